@@ -1,0 +1,42 @@
+// What the stores want, and what they can accept.
+
+// This is far beyond any store, and leaves room to multiply quantities without overflow.
+pub const max_units = 1_000_000
+
+pub type Units = Int where 0 <= it <= max_units
+
+pub data Limits { minimum: Units = 0, shelf: Units? = none }
+
+pub fn Limits.allow(self, units: Int) -> Bool {
+  units >= @minimum and (if @shelf is some(shelf) { units <= shelf } else { true })
+}
+
+// One store's demand for one flavor.
+pub data Need { wanted: Units = 0, limits: Limits = Limits {} }
+
+// `needs` has an entry for each flavor, and `total` limits all flavors together.
+pub data Store { name: Text, needs: List<Need>, total: Limits = Limits {} }
+
+pub data Chain { flavors: List<Text>, stores: List<Store> }
+
+// `delivered` has the units of each flavor.
+pub fn Store.accepts(self, delivered: [Int]) -> Bool {
+  require delivered.size == @needs.size
+
+  for flavor, need in @needs {
+    if not need.limits.allow(delivered[flavor]) { return false }
+  }
+
+  @total.allow(delivered.sum())
+}
+
+// Returns the surplus plus the shortage, over all flavors.
+pub fn Store.units_off(self, delivered: [Int]) -> Int {
+  require delivered.size == @needs.size
+
+  var off = 0
+  for flavor, need in @needs { off += (delivered[flavor] - need.wanted).abs() }
+  off
+}
+
+pub fn Store.wanted(self) -> List<Int> { @needs.map(need => Int(need.wanted)) }

@@ -1,0 +1,53 @@
+// A set of carton recipes that the packer would accept.
+
+import ./demand { Units, max_units }
+
+pub type CartonSize = Int where 1 <= it <= max_units
+pub type MixCount = Int where it >= 1
+
+pub data Packing { carton_size: CartonSize, max_mixes: MixCount, flavor_count: Size }
+
+// A recipe gives the units of each flavor in one carton.
+pub fn Packing.accepts(self, recipe: [Units]) -> Bool {
+  claim result == (recipe.size == @flavor_count and recipe.sum() == @carton_size)
+
+  recipe.size == @flavor_count and recipe.sum(units => Int(units)) == @carton_size
+}
+
+pub type Mixes { pub readonly packing: Packing, pub readonly recipes: List<List<Units>> }
+  claim every recipe in @recipes { recipe.sum() == @packing.carton_size }
+  claim every recipe in @recipes { recipe.size == @packing.flavor_count }
+  claim 1 <= @recipes.size <= @packing.max_mixes
+
+pub fn Mixes.of(packing: Packing, take recipes: List<List<Units>>) -> Mixes? {
+  claim (result is not none)
+    == (1 <= recipes.size <= packing.max_mixes and recipes.all(recipe => packing.accepts(recipe)))
+  claim if result is some(mixes) { mixes.packing == packing and mixes.recipes == recipes }
+
+  if not 1 <= recipes.size <= packing.max_mixes { return none }
+  if not recipes.all(recipe => packing.accepts(recipe)) { return none }
+  Mixes { packing, recipes }
+}
+
+// In one mix, this replaces some units of the flavor `from` with the flavor `to`.
+pub data Swap { mix: Size, from: Size, to: Size, units: Units }
+
+pub fn Mixes.apply(edit self, change: Swap) {
+  require change.units <= @recipes[change.mix][change.from]
+  claim @packing == old @packing
+
+  edit recipe = @recipes[change.mix]
+  recipe[change.from] -= change.units
+  recipe[change.to] += change.units
+}
+
+// Returns the units of each flavor in an order, which has a count of cartons for each mix.
+pub fn Mixes.contents(self, cartons: [Size]) -> List<Int> {
+  require cartons.size == @recipes.size
+
+  List.filled_by(@packing.flavor_count, flavor => {
+    var units = 0
+    for mix, recipe in @recipes { units += cartons[mix] * recipe[flavor] }
+    units
+  })
+}
