@@ -1,0 +1,167 @@
+// Reads the merchandiser's two CSV files: the stores' demand, and the current mixes.
+
+import csv
+import unicode
+import ./demand { Chain, Limits, Need, Store, Units, max_units }
+import ./mixes { Mixes, Packing }
+
+pub data Mistake { message: Text }
+
+fn mistake_at(line: Int, message: Str) -> Mistake { Mistake { message: "line {line}: {message}" } }
+
+type Row { line: Int, cells: Map<Text, Text> }
+
+// A column that the file leaves out reads as blank.
+fn Row.cell(self, column: Str) -> Str { @cells.get(column) else "" }
+
+fn Row.name(self, column: Str) -> Str {
+  name = @cell(column)
+  if name.is_empty() { fail mistake_at(@line, "{column} is blank") }
+  if name.chars.any(c => c.is_unsafe_to_print()) {
+    fail mistake_at(@line, "{column} has a control character")
+  }
+
+  name
+}
+
+fn Row.optional_units(self, column: Str) -> Units? {
+  // NFKC turns the full-width digits of a Japanese keyboard into plain ones.
+  digits = unicode.nfkc(@cell(column))
+  if digits.is_empty() { return none }
+  if digits.to_int() is some(number) and Units.of(number) is some(units) { return units }
+  fail mistake_at(@line, "{column} must be a whole number from 0 to {max_units.with_commas()}")
+}
+
+fn Row.units(self, column: Str) -> Units {
+  @optional_units(column) else fail mistake_at(@line, "{column} is blank")
+}
+
+fn Row.limits(self) -> Limits {
+  limits = Limits { minimum: @optional_units("minimum") else 0, shelf: @optional_units("shelf") }
+  if limits.shelf is some(shelf) and limits.minimum > shelf {
+    fail mistake_at(@line, "the minimum is above the shelf limit")
+  }
+
+  limits
+}
+
+// An unknown column is refused, since a misspelled "shelf" would otherwise drop every limit.
+fn check_header(header: [Text], required: [Str], optional: [Str]) {
+  for column in required {
+    if not header.any(name => name == column) {
+      fail Mistake { message: "the header has no column named {column}" }
+    }
+  }
+
+  for name in header {
+    if not required.has(name) and not optional.has(name) {
+      fail Mistake { message: "the header has an unknown column, '{name}'" }
+    }
+  }
+}
+
+fn read_rows(text: Str, required: [Str], optional: [Str]) -> List<Row> {
+  var rows = List<Row>()
+  {
+    var reader = csv.named_reader(text, ',')
+    reader.rename_columns(name => key_of(name))
+    check_header(reader.names, required, optional)
+    while reader.next() {
+      var cells = Map<Text, Text>()
+      for at, column in reader.names { cells[column] = unicode.trim(reader.row[at]) }
+      if cells.any((_, cell) => not cell.is_empty()) { rows.push(Row { line: reader.line, cells }) }
+    }
+  } catch csv.ParseError(e) {
+    fail Mistake { message: "{e}" }
+  }
+
+  rows
+}
+
+fn key_of(name: Str) -> Text { unicode.name_key(unicode.nfkc(name)) }
+
+// Numbers names in the order that they first appear, and keeps each one's first spelling.
+type Names { spellings: List<Text> = [], numbers: Map<Text, Size> = Map() }
+
+fn Names.number(edit self, name: Str) -> Size {
+  key = key_of(name)
+  if @numbers.get(key) is some(known) { return known }
+  @numbers[key] = @spellings.size
+  @spellings.push(name)
+  @spellings.size - 1
+}
+
+// Such a row limits all of a store's flavors together.
+fn Row.is_total(self) -> Bool { key_of(@cell("flavor")) == "total" }
+
+pub fn read_chain(text: Str) -> Chain {
+  rows = read_rows(text, ["store", "flavor", "wanted"], ["minimum", "shelf"])
+  var flavors = Names {}
+  for row in rows {
+    if not row.is_total() { _ = flavors.number(row.name("flavor")) }
+  }
+
+  if flavors.spellings.is_empty() { fail Mistake { message: "no store lists a flavor" } }
+
+  var stores = Map<Text, Store>(), seen = Set<(Text, Text)>()
+  no_needs = List.filled(flavors.spellings.size, Need {})
+  for row in rows {
+    name = row.name("store")
+    flavor = row.name("flavor")
+    if not seen.add((key_of(name), key_of(flavor))) {
+      fail mistake_at(row.line, "{name} already has a row for {flavor}")
+    }
+
+    edit store = stores.get_or_insert(key_of(name), Store { name, needs: no_needs })
+    if not row.is_total() {
+      store.needs[flavors.number(flavor)] = Need {
+        wanted: row.units("wanted"),
+        limits: row.limits(),
+      }
+    } else if row.cell("wanted").is_empty() {
+      store.total = row.limits()
+    } else {
+      fail mistake_at(row.line, "a total row only has limits, so leave wanted blank")
+    }
+  }
+
+  Chain { flavors: flavors.spellings, stores: stores.values() }
+}
+
+pub data NamedMixes { names: List<Text>, mixes: Mixes }
+
+pub fn read_mixes(text: Str, flavors: [Text], packing: Packing) -> NamedMixes {
+  require flavors.size == packing.flavor_count
+  claim if succeeds { result.mixes.packing == packing }
+
+  flavor_keys = flavors.map(flavor => key_of(flavor))
+  var names = Names {}, recipes = List<List<Units>>(), seen = Set<(Int, Int)>()
+  for row in read_rows(text, ["mix", "flavor", "units"], []) {
+    mix_name = row.name("mix")
+    flavor_name = row.name("flavor")
+    flavor = flavor_keys.find(key_of(flavor_name))
+      else fail mistake_at(row.line, "no store lists {flavor_name}, even as 0 wanted")
+    mix = names.number(mix_name)
+    if not seen.add((mix, flavor)) {
+      fail mistake_at(row.line, "{mix_name} already has a row for {flavor_name}")
+    }
+
+    if mix == recipes.size { recipes.push(List.filled(flavors.size, 0)) }
+    recipes[mix][flavor] = row.units("units")
+  }
+
+  for mix, recipe in recipes {
+    total = recipe.sum(units => Int(units))
+    if total != packing.carton_size {
+      name = names.spellings[mix]
+      fail Mistake { message: "{name} totals {total}, but a carton holds {packing.carton_size}" }
+    }
+  }
+
+  if not 1 <= recipes.size <= packing.max_mixes {
+    fail Mistake { message: "it has {recipes.size} mixes, but needs from 1 to {packing.max_mixes}" }
+  }
+
+  mixes = Mixes.of(packing, recipes) else panic("the recipes and their number were just checked")
+  NamedMixes { names: names.spellings, mixes }
+}
