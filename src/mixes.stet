@@ -51,3 +51,10 @@ pub fn Mixes.contents(self, cartons: [Size]) -> List<Int> {
     units
   })
 }
+
+// Every order holds a multiple of this many units of the flavor. It's 0 if no mix has any.
+pub fn Mixes.step_of(self, flavor: Size) -> Int {
+  var step = 0
+  for recipe in @recipes { step = step.gcd(recipe[flavor]) }
+  step
+}

@@ -1,0 +1,139 @@
+// Finds a store's closest order in whole cartons, by branch and bound. Floats steer the search, but
+// an order is only kept, and a branch only dropped, by arithmetic on whole numbers.
+
+import ./demand { Limits, Store }
+import ./mixes { Mixes }
+import ./relaxation { Evidence, Measure, Relaxation }
+
+// `cartons` has a count for each mix, and `delivered` the units of each flavor.
+pub data Order { cartons: List<Size>, delivered: List<Int> }
+
+// The measures are each mix's count, then the number of cartons, and then each flavor's units.
+type Equations { measures: List<Measure> = [], per_carton: List<List<Int>> = [] }
+
+// No closest order has more cartons than this of one mix, since one fewer would still cover all
+// that's wanted of its flavors, and every minimum.
+fn most_cartons(store: Store) -> Int {
+  var most = Int(store.total.minimum)
+  for need in store.needs { most = max(most, max(need.wanted, need.limits.minimum)) }
+  most
+}
+
+// Narrows limits to the multiples of `step` within them, up to `most`.
+fn in_steps(limits: Limits, step: Int, most: Int) -> (Int, Int) {
+  high = if limits.shelf is some(shelf) { min(Int(shelf), most) } else { most }
+  (Int(limits.minimum).round_up(step), high - high % step)
+}
+
+fn Equations.of(store: Store, mixes: Mixes) -> Equations {
+  (mix_count, size, most) = (mixes.recipes.size, mixes.packing.carton_size, most_cartons(store))
+  var equations = Equations {}
+  for mix in 0..mix_count {
+    equations.measures.push(Measure { low: 0, high: most })
+    equations.per_carton.push(List.filled_by(mix_count, other => if other == mix { 1 } else { 0 }))
+  }
+
+  (least_units, most_units) = in_steps(store.total, size, most * mix_count * size)
+  equations.measures.push(Measure { low: least_units / size, high: most_units / size })
+  equations.per_carton.push(List.filled(mix_count, 1))
+
+  for flavor, need in store.needs {
+    amounts = mixes.recipes.map(recipe => Int(recipe[flavor]))
+    (low, high) = in_steps(need.limits, max(mixes.step_of(flavor), 1), most * amounts.sum())
+    equations.measures.push(Measure { low, high, target: need.wanted, price: 1 })
+    equations.per_carton.push(amounts)
+  }
+
+  equations
+}
+
+// Says whether every order in a branch is at least `goal` units off. For any slopes, an order's
+// cost is the sum of (cost - slope * value) over the measures, plus the sum of slope * value. Each
+// term of the first sum is least at a limit or the target, and the second is linear in the counts.
+fn Equations.rules_out(self, branch: Relaxation, evidence: Evidence, goal: Int) -> Bool {
+  scale = i128(evidence.scale)
+  var bound: i128 = 0
+  for at, slope in evidence.slopes {
+    measure = branch.rows[at].measure
+    price = scale * measure.price
+    least_at = if slope > price {
+      measure.high
+    } else if slope < -price {
+      measure.low
+    } else {
+      measure.target.clamp(measure.low, measure.high)
+    }
+
+    bound += scale * measure.cost(least_at) - i128(slope) * least_at
+  }
+
+  for mix in 0..@per_carton[0].size {
+    var gain: i128 = 0
+    for at, slope in evidence.slopes { gain += i128(slope) * @per_carton[at][mix] }
+    count = branch.rows[mix].measure
+    bound += gain * (if gain > 0 { count.low } else { count.high })
+  }
+
+  bound > scale * (goal - 1)
+}
+
+// Chooses a count to branch on, or none if the branch holds just one order. The number of cartons
+// goes first, since fixing it does the most to raise the bound.
+fn count_to_split(branch: Relaxation, mix_count: Size) -> Size? {
+  var chosen: Size? = none, largest = -1.0
+  for at in 0..=mix_count {
+    row = branch.rows[at]
+    fraction = (row.value - row.value.round()).abs()
+    if row.measure.low == row.measure.high { continue }
+    if chosen is none or fraction > largest or (at == mix_count and fraction > 0.001) {
+      (chosen, largest) = (at, fraction)
+    }
+  }
+
+  chosen
+}
+
+// Adds a branch's two halves to the stack, with the one that's nearer its answer on top.
+fn split(take branch: Relaxation, at: Size, edit stack: List<Relaxation>) {
+  (value, low, high) =
+    (branch.rows[at].value, branch.rows[at].measure.low, branch.rows[at].measure.high)
+  cut = value.floor().to_int_clamped(low, high - 1)
+  var fewer = copy branch
+  fewer.narrow(at, low, cut)
+  branch.narrow(at, cut + 1, high)
+  stack.push(fewer)
+  stack.push(branch)
+  if value < F64(cut) + 0.5 { stack.swap(stack.size - 2, stack.size - 1) }
+}
+
+// Returns none if no order is within the store's limits.
+pub fn closest_order(store: Store, mixes: Mixes) -> Order? {
+  require store.needs.size == mixes.packing.flavor_count
+
+  equations = Equations.of(store, mixes)
+  if equations.measures.any(measure => measure.low > measure.high) { return none }
+
+  mix_count = mixes.recipes.size
+  var best: Order? = none, best_off = Int.max_value()
+  var stack: List<Relaxation> = [Relaxation.new(equations.measures, equations.per_carton)]
+  loop {
+    var branch = stack.pop() else break
+    evidence = branch.solve()
+    if equations.rules_out(branch, evidence, best_off) { continue }
+
+    cartons = branch.rows[..mix_count].map(row => {
+      Size(row.value.round().to_int_clamped(row.measure.low, row.measure.high))
+    })
+
+    delivered = mixes.contents(cartons)
+    if store.accepts(delivered) and store.units_off(delivered) < best_off {
+      best_off = store.units_off(delivered)
+      best = Order { cartons, delivered }
+      if equations.rules_out(branch, evidence, best_off) { continue }
+    }
+
+    if count_to_split(branch, mix_count) is some(at) { split(branch, at, edit stack) }
+  }
+
+  best
+}
