@@ -7,6 +7,10 @@ pub type Units = Int where 0 <= it <= max_units
 
 pub data Limits { minimum: Units = 0, shelf: Units? = none }
 
+spec fn Limits.are_broken_by(self, units: Int) -> Bool {
+  units < @minimum or (@shelf is some(shelf) and units > shelf)
+}
+
 pub fn Limits.allow(self, units: Int) -> Bool {
   units >= @minimum and (if @shelf is some(shelf) { units <= shelf } else { true })
 }
@@ -20,8 +24,15 @@ pub data Store { name: Text, needs: List<Need>, total: Limits = Limits {} }
 pub data Chain { flavors: List<Text>, stores: List<Store> }
 
 // `delivered` has the units of each flavor.
+pub spec fn Store.is_within_limits(self, delivered: [Int]) -> Bool {
+  delivered.size == @needs.size
+    and not @total.are_broken_by(delivered.sum())
+    and every flavor, need in @needs { not need.limits.are_broken_by(delivered[flavor]) }
+}
+
 pub fn Store.accepts(self, delivered: [Int]) -> Bool {
   require delivered.size == @needs.size
+  claim result == @is_within_limits(delivered)
 
   for flavor, need in @needs {
     if not need.limits.allow(delivered[flavor]) { return false }
@@ -30,9 +41,16 @@ pub fn Store.accepts(self, delivered: [Int]) -> Bool {
   @total.allow(delivered.sum())
 }
 
-// Returns the surplus plus the shortage, over all flavors.
+// The surplus plus the shortage, over all flavors.
+pub spec fn Store.misfit(self, delivered: [Int]) -> Int {
+  range_list(0, @needs.size).sum(flavor => {
+    ((delivered.get(flavor) else 0) - (@needs.get(flavor)?.wanted else 0)).abs()
+  })
+}
+
 pub fn Store.units_off(self, delivered: [Int]) -> Int {
   require delivered.size == @needs.size
+  claim result == @misfit(delivered)
 
   var off = 0
   for flavor, need in @needs { off += (delivered[flavor] - need.wanted).abs() }

@@ -41,15 +41,38 @@ pub fn Mixes.apply(edit self, change: Swap) {
   recipe[change.to] += change.units
 }
 
-// Returns the units of each flavor in an order, which has a count of cartons for each mix.
+// The units of one flavor in an order, which has a count of cartons for each mix.
+pub spec fn units_in(recipes: [List<Units>], cartons: [Size], flavor: Int) -> Int {
+  recipe = recipes.last() else return 0
+  last = recipes.size - 1
+  units_in(recipes[..last], cartons, flavor)
+    + (cartons.get(last) else 0) * (recipe.get(flavor) else 0)
+}
+
+pub spec fn Mixes.are_contents(self, cartons: [Size], units: [Int]) -> Bool {
+  cartons.size == @recipes.size
+    and units.size == @packing.flavor_count
+    and every flavor in 0..units.size { units[flavor] == units_in(@recipes, cartons, flavor) }
+}
+
+fn Mixes.units_of(self, flavor: Int, cartons: [Size]) -> Int {
+  claim result == units_in(@recipes, cartons, flavor)
+
+  var units = 0
+  for mix, recipe in @recipes {
+    invariant units == units_in(@recipes[..mix], cartons, flavor)
+
+    units += cartons[mix] * recipe[flavor]
+  }
+
+  units
+}
+
 pub fn Mixes.contents(self, cartons: [Size]) -> List<Int> {
   require cartons.size == @recipes.size
+  claim @are_contents(cartons, result)
 
-  List.filled_by(@packing.flavor_count, flavor => {
-    var units = 0
-    for mix, recipe in @recipes { units += cartons[mix] * recipe[flavor] }
-    units
-  })
+  List.filled_by(@packing.flavor_count, flavor => @units_of(flavor, cartons))
 }
 
 // Every order holds a multiple of this many units of the flavor. It's 0 if no mix has any.

@@ -8,6 +8,10 @@ import ./relaxation { Evidence, Measure, Relaxation }
 // `cartons` has a count for each mix, and `delivered` the units of each flavor.
 pub data Order { cartons: List<Size>, delivered: List<Int> }
 
+pub spec fn is_fit_to_send(order: Order, store: Store, mixes: Mixes) -> Bool {
+  mixes.are_contents(order.cartons, order.delivered) and store.is_within_limits(order.delivered)
+}
+
 // The measures are each mix's count, then the number of cartons, and then each flavor's units.
 type Equations { measures: List<Measure> = [], per_carton: List<List<Int>> = [] }
 
@@ -109,6 +113,7 @@ fn split(take branch: Relaxation, at: Size, edit stack: List<Relaxation>) {
 // Returns none if no order is within the store's limits.
 pub fn closest_order(store: Store, mixes: Mixes) -> Order? {
   require store.needs.size == mixes.packing.flavor_count
+  claim if result is some(order) { is_fit_to_send(order, store, mixes) }
 
   equations = Equations.of(store, mixes)
   if equations.measures.any(measure => measure.low > measure.high) { return none }
@@ -117,6 +122,8 @@ pub fn closest_order(store: Store, mixes: Mixes) -> Order? {
   var best: Order? = none, best_off = Int.max_value()
   var stack: List<Relaxation> = [Relaxation.new(equations.measures, equations.per_carton)]
   loop {
+    invariant if best is some(order) { is_fit_to_send(order, store, mixes) }
+
     var branch = stack.pop() else break
     evidence = branch.solve()
     if equations.rules_out(branch, evidence, best_off) { continue }

@@ -1,0 +1,80 @@
+// What one set of mixes means for the whole chain, and which of two sets to recommend.
+
+import parallel
+import ./demand { Store }
+import ./mixes { Mixes }
+import ./orders { Order, closest_order, is_fit_to_send }
+
+// A store with no order is unserved.
+pub data Outcome { store: Store, order: Order? }
+
+// An unserved store gets nothing, so it's short of all that it wants.
+spec fn Outcome.misfit(self) -> Int {
+  @store.misfit(
+    if @order is some(order) { order.delivered } else { List.filled(@store.needs.size, 0) }
+  )
+}
+
+pub fn Outcome.units_off(self) -> Int {
+  claim result == @misfit()
+
+  if @order is some(order) { return @store.units_off(order.delivered) }
+  @store.units_off(List.filled(@store.needs.size, 0))
+}
+
+pub data Score { unserved: Int, units_off: Int }
+
+pub fn Score.beats(self, other: Score) -> Bool {
+  (@unserved, @units_off) < (other.unserved, other.units_off)
+}
+
+pub type Plan {
+  pub readonly mixes: Mixes,
+  pub readonly outcomes: List<Outcome>,
+  pub readonly score: Score,
+}
+  claim every outcome in @outcomes {
+    if outcome.order is some(order) { is_fit_to_send(order, outcome.store, @mixes) }
+  }
+  claim @score.unserved == @outcomes.count(outcome => outcome.order is none)
+  claim @score.units_off == @outcomes.sum(outcome => outcome.misfit())
+
+pub spec fn Plan.is_for(self, stores: [Store]) -> Bool {
+  @outcomes.size == stores.size and every at, store in stores { @outcomes[at].store == store }
+}
+
+pub fn Plan.of(stores: [Store], take mixes: Mixes) -> Plan {
+  claim result.is_for(stores) and result.mixes == mixes
+
+  outcomes = parallel.map(stores, store => Outcome { store, order: closest_order(store, mixes) })
+  score = Score {
+    unserved: outcomes.count(outcome => outcome.order is none),
+    units_off: outcomes.sum(outcome => outcome.units_off()),
+  }
+
+  Plan { mixes, outcomes, score }
+}
+
+pub type Advice =
+  | start(designed: Plan)
+  | keep(current: Plan)
+  | switch(current: Plan, designed: Plan)
+
+pub fn advise(take current: Plan?, take designed: Plan) -> Advice {
+  claim if current is none { result == :start(designed) }
+  claim if current is some(today) {
+    if designed.score.unserved < today.score.unserved
+        or (designed.score.unserved == today.score.unserved
+          and designed.score.units_off < today.score.units_off) {
+      result == :switch(today, designed)
+    } else {
+      result == :keep(today)
+    }
+  }
+
+  // Nobody retools the packing line only to send every store what it gets today.
+  claim if result is :switch(before, after) { after.outcomes != before.outcomes }
+
+  today = current else return :start(designed)
+  if designed.score.beats(today.score) { :switch(today, designed) } else { :keep(today) }
+}
