@@ -84,7 +84,7 @@ pub fn rules_of(recipes: [List<Units>], flavor_count: Size) -> List<Rule> {
   // As in Euclid's algorithm, each pass finishes a column or leaves a smaller pivot.
   while find_pivot(columns) is some((at, row)) {
     var chosen = columns.remove(at)
-    pivot = chosen.sums[row]
+    pivot = copy chosen.sums[row]
     for edit column in columns {
       times = nearest_quotient(column.sums[row], pivot)
       column.weights = minus_multiple(column.weights, times, chosen.weights)

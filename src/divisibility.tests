@@ -1,0 +1,48 @@
+import random
+import ./helpers { mixes_of, random_mixes }
+
+fn subjects(recipes: List<List<Units>>, wanted: [Int]) -> List<Subject> {
+  book = Rulebook.of(mixes_of(recipes))
+  book.broken_by(wanted).map(at => book.reasons[at].subject)
+}
+
+test "each plain reason is given, and a combined one only if there's none" {
+  expect subjects([[4, 2], [2, 4]], [6, 6]).is_empty()
+  expect subjects([[4, 2], [2, 4]], [6, 5]) == [:carton_size, :flavor(1)]
+  expect subjects([[6, 0]], [0, 6]) == [:flavor(1)]
+  expect subjects([[3, 1], [1, 3]], [2, 2]) == [:several_flavors]
+  expect subjects([[1, 1]], [3, 1]) == [:several_flavors]
+}
+
+fn determinant(a: [Int], b: [Int], c: [Int]) -> Int {
+  a[0] * (b[1] * c[2] - b[2] * c[1])
+    - a[1] * (b[0] * c[2] - b[2] * c[0])
+    + a[2] * (b[0] * c[1] - b[1] * c[0])
+}
+
+test "there's a reason just when Cramer's rule needs a fraction, or a mix that's left out" {
+  var rng = random.new(each(0..100))
+  size = rng.between(2, 6)
+  recipes = random_mixes(edit rng, 3, 3, size).recipes
+  (a, b, c) = (recipes[0], recipes[1], recipes[2])
+  divisor = determinant(a, b, c)
+  if divisor == 0 { return }
+
+  used = each(1, 2, 3)
+  book = Rulebook.of(mixes_of(recipes[..used]))
+  for first in 0..=2 * size {
+    for second in 0..=2 * size - first {
+      wanted = [first, second, 2 * size - first - second]
+      shares = [determinant(wanted, b, c), determinant(a, wanted, c), determinant(a, b, wanted)]
+      is_whole =
+        shares.all(share => share % divisor == 0) and shares[used..].all(share => share == 0)
+      expect book.broken_by(wanted).is_empty() == is_whole
+    }
+  }
+}
+
+test "the rules of large and repeated mixes pass their check" {
+  var rng = random.new(each(0..40))
+  mixes = random_mixes(edit rng, rng.between(1, 8), rng.between(1, 10), each(2, 48, 1_000_000))
+  expect Rulebook.of(mixes).broken_by(mixes.contents(List.filled(mixes.recipes.size, 3))).is_empty()
+}
