@@ -58,3 +58,20 @@ pub fn Store.units_off(self, delivered: [Int]) -> Int {
 }
 
 pub fn Store.wanted(self) -> List<Int> { @needs.map(need => Int(need.wanted)) }
+
+// The units that a store can take in all, going by its own limits and by its flavors'.
+pub data Room { least: Int, most: Int? }
+
+pub fn Store.room(self) -> Room {
+  var shelves = List<Int>()
+  if @total.shelf is some(shelf) { shelves.push(shelf) }
+  flavor_shelves = @needs.filter_map(need => need.limits.shelf)
+  if flavor_shelves.size == @needs.size { shelves.push(flavor_shelves.sum()) }
+
+  Room { least: max(@total.minimum, @needs.sum(need => need.limits.minimum)), most: shelves.min() }
+}
+
+// If this is false, no choice of mixes can serve the store.
+pub fn Room.fits_cartons_of(self, size: Int) -> Bool {
+  if @most is some(most) { @least.round_up(size) <= most } else { true }
+}

@@ -1,0 +1,101 @@
+// Improves mixes by swapping units between flavors, while each store's cartons stay as they are.
+// A swap then only affects two flavors, so judging one is far cheaper than solving the stores
+// again.
+
+import ./demand { Limits, Need, Store, Units, max_units }
+import ./mixes { Mixes, Swap }
+import ./orders { Order, closest_order }
+import ./plans { Outcome, Plan }
+
+// How many units off it's worth to bring a flavor one unit nearer to its limits.
+const limit_weight = 20
+
+fn strain(need: Need, units: Int) -> Int {
+  overflow = if need.limits.shelf is some(shelf) { max(units - shelf, 0) } else { 0 }
+  (units - need.wanted).abs() + limit_weight * (overflow + max(need.limits.minimum - units, 0))
+}
+
+type HeldOrder { needs: List<Need>, order: Order }
+
+// An unserved store is given the order that it would get without its flavors' limits, so that it
+// pulls the mixes toward serving it.
+fn hold(outcome: Outcome, mixes: Mixes) -> HeldOrder? {
+  store = outcome.store
+  if outcome.order is some(order) { return HeldOrder { needs: store.needs, order } }
+
+  room = store.room()
+  if not room.fits_cartons_of(mixes.packing.carton_size) { return none }
+  lenient = Store {
+    name: store.name,
+    needs: store.needs.map(need => Need {
+      wanted: max(need.limits.minimum, min(need.wanted, need.limits.shelf else max_units)),
+    }),
+    total: Limits {
+      minimum: min(room.least, max_units),
+      shelf: room.most.map(most => Units(min(most, max_units))),
+    },
+  }
+
+  HeldOrder { needs: store.needs, order: try closest_order(lenient, mixes) }
+}
+
+// Returns how each flavor's strain would change if the mix held `units` more of it.
+fn changes_in_strain(held: [HeldOrder], mix: Size, units: Int, flavor_count: Size) -> List<Int> {
+  var changes = List.filled(flavor_count, 0)
+  for store in held {
+    for flavor, need in store.needs {
+      before = store.order.delivered[flavor]
+      changes[flavor] += strain(need, before + units * store.order.cartons[mix])
+        - strain(need, before)
+    }
+  }
+
+  changes
+}
+
+fn best_swap(held: [HeldOrder], mixes: Mixes, mix: Size, units: Units) -> Swap? {
+  adding = changes_in_strain(held, mix, units, mixes.packing.flavor_count)
+  removing = changes_in_strain(held, mix, -units, mixes.packing.flavor_count)
+  var best: Swap? = none, lowest = 0
+  for from, available in mixes.recipes[mix] {
+    for to, added in adding {
+      if from != to and units <= available and removing[from] + added < lowest {
+        lowest = removing[from] + added
+        best = Swap { mix, from, to, units }
+      }
+    }
+  }
+
+  best
+}
+
+// Makes the best swap of this many units in each mix, and says whether there was any.
+fn swap_in_each_mix(edit mixes: Mixes, edit held: [HeldOrder], units: Units) -> Bool {
+  claim mixes.packing == old mixes.packing
+
+  var has_swapped = false
+  for mix in 0..mixes.recipes.size {
+    change = best_swap(held, mixes, mix, units) else continue
+    mixes.apply(change)
+    has_swapped = true
+    for edit store in held {
+      store.order.delivered[change.from] -= units * store.order.cartons[mix]
+      store.order.delivered[change.to] += units * store.order.cartons[mix]
+    }
+  }
+
+  has_swapped
+}
+
+// Makes swaps for as long as they help, starting with large ones so that large cartons are quick.
+pub fn swap_units(plan: Plan) -> Mixes {
+  claim result.packing == plan.mixes.packing
+
+  var mixes = plan.mixes, held = plan.outcomes.filter_map(outcome => hold(outcome, plan.mixes))
+  var units = mixes.packing.carton_size.ceil_div(8)
+  while units > 0 {
+    if not swap_in_each_mix(edit mixes, edit held, units) { units /= 2 }
+  }
+
+  mixes
+}
