@@ -55,6 +55,11 @@ pub fn Plan.of(stores: [Store], take mixes: Mixes) -> Plan {
   Plan { mixes, outcomes, score }
 }
 
+// Returns how many cartons of a mix the whole chain orders.
+pub fn Plan.cartons_of(self, mix: Size) -> Int {
+  @outcomes.sum(outcome => if outcome.order is some(order) { order.cartons[mix] } else { 0 })
+}
+
 pub type Advice =
   | start(designed: Plan)
   | keep(current: Plan)

@@ -1,0 +1,49 @@
+import ./helpers { fewest_units_off, mixes_of, random_mixes, random_store, wanting }
+import ./plans { Score }
+
+const effort = Effort { tries: 1000, seed: 1 }
+
+test "the mixes that the demands were built from are found again" {
+  hidden = mixes_of([[7, 3, 2, 0], [1, 4, 1, 6]])
+  orders: List<List<Size>> = [[1, 2], [3, 1], [2, 5], [4, 4], [1, 1]]
+  stores = orders.map(cartons => wanting(hidden.contents(cartons).map(units => Units(units))))
+  expect design(stores, hidden.packing, none, effort).score == Score { unserved: 0, units_off: 0 }
+}
+
+test "a small chain gets the best of all pairs of mixes" {
+  var rng = random.new(each(0..12)), recipes = List<List<Units>>(), scores = List<(Int, Int)>()
+  stores = List.filled_by(5, _ => random_store(edit rng, 3, 6))
+  for a in 0..=4 {
+    for b in 0..=4 - a { recipes.push([a, b, 4 - a - b]) }
+  }
+
+  for at, first in recipes {
+    for second in recipes[at..] {
+      var unserved = 0, units_off = 0
+      for store in stores {
+        off = fewest_units_off(store, [first, second], 7)
+        if off is none { unserved += 1 }
+        units_off += off else store.wanted().sum()
+      }
+
+      scores.push((unserved, units_off))
+    }
+  }
+
+  found = design(stores, Packing { carton_size: 4, max_mixes: 2, flavor_count: 3 }, none, effort)
+  expect (found.score.unserved, found.score.units_off) == scores.min()
+}
+
+test "however short the search, it's no worse than the current mixes" {
+  var rng = random.new(each(0..30))
+  stores = List.filled_by(6, _ => random_store(edit rng, 3, 20))
+  current = random_mixes(edit rng, 3, 3, 8)
+  found = design(stores, current.packing, current, Effort { tries: each(1, 2, 20), seed: 1 })
+  expect not Plan.of(stores, current).score.beats(found.score)
+}
+
+test "mixes that repeat or that nobody orders are dropped, down to one" {
+  current = mixes_of([[6, 0], [3, 3], [3, 3]])
+  expect design([wanting([9, 9])], current.packing, current, effort).mixes.recipes == [[3, 3]]
+  expect design([wanting([0, 0])], current.packing, none, effort).mixes.recipes.size == 1
+}
