@@ -22,6 +22,8 @@ pub fn Outcome.units_off(self) -> Int {
   @store.units_off(List.filled(@store.needs.size, 0))
 }
 
+pub fn Outcome.is_exact(self) -> Bool { @order is not none and @units_off() == 0 }
+
 pub data Score { unserved: Int, units_off: Int }
 
 pub fn Score.beats(self, other: Score) -> Bool {

@@ -1,0 +1,81 @@
+import server/scenarios { CommandResult, run_command }
+
+const stores = """
+  store,flavor,wanted,minimum,shelf
+  渋谷,ume,8,,
+  渋谷,yuzu,4,,
+  Ueno,ume,5,,
+  Ueno,yuzu,1,,
+  Kiosk,ume,3,,
+  Kiosk,total,,2,5
+  """
+
+fn with_tool(scene: fn()) {
+  files: [(Str, [u8])] = [
+    ("stores", stores),
+    ("even", "mix,flavor,units\nEven,ume,3\nEven,yuzu,3"),
+    ("best", "mix,flavor,units\nSour,ume,4\nSour,yuzu,2"),
+    ("rivals", "store,flavor,wanted,minimum,shelf\nBig,ume,60,6,\nBig,yuzu,0,,0\nSmall,yuzu,3,3,"),
+    ("shift-jis", [0x8f, 0x61, 0x92, 0x4a]),
+  ]
+  scenarios.run(main, autostart: false, files: files, scene)
+}
+
+test "a better set is recommended, with its recipes and orders" with scenarios {
+  with_tool(() => {
+    expect run_command("stores --size 6 --mixes 1 --current even --tries 50") == CommandResult {
+      stdout: """
+        Switch to the new mixes: they beat the current ones.
+        Mixes    Unserved stores  Units off  Exact fits
+        Current                1         11      0 of 3
+        New                    1          5      1 of 3
+
+        Recipes, for cartons of 6
+        Mix    ume  yuzu  Cartons to pack
+        Mix 1    4     2                3
+
+        Orders: cartons of each mix, then units of each flavor (over or under what's wanted)
+        Store     Mix 1     ume    yuzu  Surplus  Short
+        渋谷          2       8       4        0      0
+        Ueno          1  (-1) 4  (+1) 2        1      1
+        Kiosk  unserved
+
+        """,
+    }
+  })
+}
+
+test "current mixes that can't be beaten are kept, under their own names" with scenarios {
+  with_tool(() => {
+    printed = run_command("stores --size 6 --mixes 1 --current best --tries 50").stdout
+    expect printed.starts_with("Keep the current mixes") and printed.contains("Sour    4     2")
+    expect run_command("stores --size 6 --mixes 1 --tries 50").stdout
+      .starts_with("These are the best")
+  })
+}
+
+test "a store that the new mixes drop is named" with scenarios {
+  with_tool(() => {
+    printed = run_command("rivals --size 6 --mixes 1 --current even --tries 200").stdout
+    expect printed.contains("Warning: Small is served today, but not by the new mixes.\n")
+  })
+}
+
+test "a bad file exits with 1, and says which file and why" with scenarios {
+  (arguments, message) = each(
+    ("missing --size 6", "missing: no such file or folder"),
+    ("shift-jis --size 6", "shift-jis: save it as CSV UTF-8"),
+    ("even --size 6", "even: the header has no column named store"),
+    ("stores --size 7 --current even", "even: Even totals 6, but a carton holds 7"),
+  )
+  with_tool(() => {
+    expect run_command("{arguments} --mixes 1")
+      == CommandResult { exit_code: 1, stderr: "cartons: {message}\n" }
+  })
+}
+
+test "a bad option exits with 2" with scenarios {
+  options =
+    each("--size 0 --mixes 1", "--size 6 --mixes 0", "--size 6", "--size 6 --mixes 1 --tries 0")
+  with_tool(() => { expect run_command("stores {options}").exit_code == 2 })
+}

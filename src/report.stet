@@ -1,0 +1,104 @@
+// Words the advice for the merchandiser.
+
+import unicode { Align }
+import ./orders { Order }
+import ./plans { Advice, Plan }
+
+pub data Names { flavors: List<Text>, current_mixes: List<Text> }
+
+// The first column holds names, and the rest hold numbers.
+fn tabulate(rows: [List<Text>]) -> Text {
+  alignments = List.filled_by(rows[0].size, at => if at == 0 { Align.left } else { Align.right })
+  unicode.format_table(rows, alignments)
+}
+
+fn row_of(name: Str, cells: [Text]) -> List<Text> {
+  var row: List<Text> = [name]
+  row.extend(cells)
+  row
+}
+
+fn score_row(name: Str, plan: Plan) -> List<Text> {
+  exact_fits = plan.outcomes.count(outcome => outcome.is_exact())
+  [name, "{plan.score.unserved}", "{plan.score.units_off}", "{exact_fits} of {plan.outcomes.size}"]
+}
+
+fn summary(advice: Advice) -> Text {
+  header: List<Text> = ["Mixes", "Unserved stores", "Units off", "Exact fits"]
+  match advice {
+    :start(designed) =>
+      "These are the best mixes found. Give --current to compare them with today's.\n"
+        + tabulate([header, score_row("New", designed)])
+    :keep(current) => "Keep the current mixes: no set that was tried beats them.\n"
+      + tabulate([header, score_row("Current", current)])
+    :switch(current, designed) => "Switch to the new mixes: they beat the current ones.\n"
+      + tabulate([header, score_row("Current", current), score_row("New", designed)])
+      + dropped_stores(current, designed)
+  }
+}
+
+fn dropped_stores(current: Plan, designed: Plan) -> Text {
+  var warnings = ""
+  for at, outcome in designed.outcomes {
+    if outcome.order is none and current.outcomes[at].order is not none {
+      warnings.add("Warning: {outcome.store.name} is served today, but not by the new mixes.\n")
+    }
+  }
+
+  warnings
+}
+
+fn recipes(plan: Plan, mix_names: [Text], flavors: [Text]) -> Text {
+  var rows: List<List<Text>> = [row_of("Mix", flavors) + ["Cartons to pack"]]
+  for mix, recipe in plan.mixes.recipes {
+    rows.push(row_of(mix_names[mix], recipe.map(units => "{units}")) + ["{plan.cartons_of(mix)}"])
+  }
+
+  "Recipes, for cartons of {plan.mixes.packing.carton_size}\n{tabulate(rows)}"
+}
+
+fn order_cells(order: Order, wanted: [Int]) -> List<Text> {
+  var cells = order.cartons.map(count => "{count}"), surplus = 0, short = 0
+  for flavor, units in order.delivered {
+    extra = units - wanted[flavor]
+    if extra > 0 {
+      surplus += extra
+      cells.push("(+{extra}) {units}")
+    } else if extra < 0 {
+      short -= extra
+      cells.push("({extra}) {units}")
+    } else {
+      cells.push("{units}")
+    }
+  }
+
+  cells + ["{surplus}", "{short}"]
+}
+
+fn store_orders(plan: Plan, mix_names: [Text], flavors: [Text]) -> Text {
+  var rows: List<List<Text>> = [row_of("Store", mix_names) + flavors + ["Surplus", "Short"]]
+  for outcome in plan.outcomes {
+    rows.push(match outcome.order {
+      some(order) => row_of(outcome.store.name, order_cells(order, outcome.store.wanted()))
+      none => row_of(outcome.store.name, ["unserved"])
+    })
+  }
+
+  "Orders: cartons of each mix, then units of each flavor (over or under what's wanted)\n"
+    + tabulate(rows)
+}
+
+pub fn report(advice: Advice, names: Names) -> Text {
+  (plan, mix_names) = match advice {
+    :keep(current) => (current, copy names.current_mixes)
+    :start(designed) | :switch(_, designed) =>
+      (designed, List.filled_by(designed.mixes.recipes.size, mix => "Mix {mix + 1}"))
+  }
+
+  sections = [
+    summary(advice),
+    recipes(plan, mix_names, names.flavors),
+    store_orders(plan, mix_names, names.flavors),
+  ]
+  sections.filter(section => not section.is_empty()).join("\n")
+}
