@@ -21,7 +21,7 @@ fn with_tool(scene: fn()) {
   scenarios.run(main, autostart: false, files: files, scene)
 }
 
-test "a better set is recommended, with its recipes and orders" with scenarios {
+test "a better set is recommended, with its recipes, orders and reasons" with scenarios {
   with_tool(() => {
     expect run_command("stores --size 6 --mixes 1 --current even --tries 50") == CommandResult {
       stdout: """
@@ -39,6 +39,18 @@ test "a better set is recommended, with its recipes and orders" with scenarios {
         渋谷          2       8       4        0      0
         Ueno          1  (-1) 4  (+1) 2        1      1
         Kiosk  unserved
+
+        Unserved
+          Kiosk: it takes 2 to 5 units, and no multiple of 6 is in that range.
+
+        Why an exact fit is impossible
+          Every order totals a multiple of the carton size, 6.
+            Kiosk would need 3, which leaves 3
+          In every mix, and so in every order, ume is a multiple of 4.
+            Ueno would need 5, which leaves 1
+            Kiosk would need 3, which leaves 3
+          In every mix, and so in every order, yuzu is a multiple of 2.
+            Ueno would need 1, which leaves 1
 
         """,
     }

@@ -1,6 +1,7 @@
 // Words the advice for the merchandiser.
 
 import unicode { Align }
+import ./explanations
 import ./orders { Order }
 import ./plans { Advice, Plan }
 
@@ -99,6 +100,8 @@ pub fn report(advice: Advice, names: Names) -> Text {
     summary(advice),
     recipes(plan, mix_names, names.flavors),
     store_orders(plan, mix_names, names.flavors),
+    explanations.unserved_stores(plan, names.flavors),
+    explanations.inexact_fits(plan, names.flavors),
   ]
   sections.filter(section => not section.is_empty()).join("\n")
 }
