@@ -10,6 +10,10 @@ import ./swapping { swap_units }
 // The search starts afresh after this many shakes in a row that don't help.
 const patience = 60
 
+// The search passes over a set that takes more branches than this for one store. That mostly
+// happens when quantities are huge and one mix is a blend of others, so that countless orders tie.
+const max_branches = 10_000
+
 // Returns a carton in the proportions that some store wants.
 fn sample_recipe(stores: [Store], packing: Packing, edit rng: random.Rng) -> List<Units> {
   var shares =
@@ -72,17 +76,36 @@ fn shake(take mixes: Mixes, stores: [Store], edit rng: random.Rng) -> Mixes {
   mixes
 }
 
-// Takes turns at solving the stores and swapping units, for as long as that helps.
-fn settle(stores: [Store], take mixes: Mixes, edit tries_left: Int) -> Plan {
-  claim result.is_for(stores) and result.mixes.packing == mixes.packing
+// Work is counted and not timed, so that every machine gives the same design. A branch costs a
+// unit for each mix and flavor, and a set has a fixed cost too, which keeps small problems quick.
+const work_per_set = 5000
 
-  var plan = Plan.of(stores, mixes)
-  tries_left -= 1
-  while tries_left > 0 {
+// This takes a few seconds.
+pub fn usual_work(store_count: Size) -> Int { 150_000_000 + 15_000 * store_count }
+
+fn evaluate(stores: [Store], mixes: Mixes, edit work_left: Int) -> Plan? {
+  claim if result is some(plan) { plan.is_for(stores) and plan.mixes == mixes }
+
+  work_per_branch = mixes.recipes.size + mixes.packing.flavor_count
+  work_left -= work_per_set
+  plan = Plan.attempt(stores, mixes, max_branches) catch too_hard {
+    work_left -= too_hard.branches * work_per_branch
+    return none
+  }
+
+  work_left -= plan.branches * work_per_branch
+  plan
+}
+
+// Takes turns at swapping units and solving the stores again, for as long as that helps.
+fn settle(stores: [Store], take plan: Plan, edit work_left: Int) -> Plan {
+  proved require plan.is_for(stores)
+  claim result.is_for(stores) and result.mixes.packing == old plan.mixes.packing
+
+  while work_left > 0 {
     swapped = swap_units(plan)
     if swapped == plan.mixes { break }
-    next = Plan.of(stores, swapped)
-    tries_left -= 1
+    next = evaluate(stores, swapped, edit work_left) else break
     if not next.score.beats(plan.score) { break }
     plan = next
   }
@@ -101,41 +124,40 @@ fn without_spare_mixes(stores: [Store], take plan: Plan) -> Plan {
   }
 }
 
-pub type Tries = Int where it >= 1
-
-// A try solves every store for one set of mixes.
-pub data Effort { tries: Tries, seed: Int }
-
-// Larger problems get fewer tries, so that a run still takes seconds.
-pub fn usual_tries(store_count: Size, packing: Packing) -> Tries {
-  require store_count > 0 and packing.flavor_count > 0
-
-  affordable =
-    60_000_000 / store_count / packing.flavor_count / packing.max_mixes / packing.max_mixes
-  affordable.clamp(100, 20_000)
-}
+pub data Effort { work: Int, seed: Int }
 
 pub fn design(stores: [Store], packing: Packing, current: Mixes?, effort: Effort) -> Plan {
   require not stores.is_empty()
   require if current is some(today) { today.packing == packing }
   claim result.is_for(stores) and result.mixes.packing == packing
 
-  var rng = random.new(effort.seed), tries_left = Int(effort.tries), setbacks = 0
-  var latest = settle(stores, current else fresh_mixes(stores, packing, edit rng), edit tries_left)
+  var rng = random.new(effort.seed), work_left = effort.work, setbacks = 0
+
+  // A single mix is always quick to solve.
+  first = current else pack(packing, [sample_recipe(stores, packing, edit rng)])
+  var latest = settle(stores, Plan.of(stores, first), edit work_left)
+  if current is none { setbacks = patience }
   var best = latest
-  while tries_left > 0 and (best.score.unserved > 0 or best.score.units_off > 0) {
+  while work_left > 0 and (best.score.unserved > 0 or best.score.units_off > 0) {
     invariant latest.is_for(stores) and latest.mixes.packing == packing
     invariant best.is_for(stores) and best.mixes.packing == packing
 
-    if setbacks == patience {
-      latest = settle(stores, fresh_mixes(stores, packing, edit rng), edit tries_left)
-      setbacks = 0
+    is_restart = setbacks >= patience
+    mixes = if is_restart {
+      fresh_mixes(stores, packing, edit rng)
     } else {
-      next = settle(stores, shake(ordered_mixes(latest), stores, edit rng), edit tries_left)
-      setbacks = if next.score.beats(latest.score) { 0 } else { setbacks + 1 }
-      if not latest.score.beats(next.score) { latest = next }
+      shake(ordered_mixes(latest), stores, edit rng)
     }
 
+    solved = evaluate(stores, mixes, edit work_left) else {
+      // Fresh sets may all be too hard, so build on the latest one for a while.
+      setbacks = if is_restart { 0 } else { setbacks + 1 }
+      continue
+    }
+
+    next = settle(stores, solved, edit work_left)
+    setbacks = if is_restart or next.score.beats(latest.score) { 0 } else { setbacks + 1 }
+    if is_restart or not latest.score.beats(next.score) { latest = next }
     if latest.score.beats(best.score) { best = latest }
   }
 

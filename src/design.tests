@@ -1,7 +1,7 @@
 import ./helpers { fewest_units_off, mixes_of, random_mixes, random_store, wanting }
 import ./plans { Score }
 
-const effort = Effort { tries: 1000, seed: 1 }
+const effort = Effort { work: 5_000_000, seed: 1 }
 
 test "the mixes that the demands were built from are found again" {
   hidden = mixes_of([[7, 3, 2, 0], [1, 4, 1, 6]])
@@ -38,7 +38,7 @@ test "however short the search, it's no worse than the current mixes" {
   var rng = random.new(each(0..30))
   stores = List.filled_by(6, _ => random_store(edit rng, 3, 20))
   current = random_mixes(edit rng, 3, 3, 8)
-  found = design(stores, current.packing, current, Effort { tries: each(1, 2, 20), seed: 1 })
+  found = design(stores, current.packing, current, Effort { work: each(0, 1, 100_000), seed: 1 })
   expect not Plan.of(stores, current).score.beats(found.score)
 }
 

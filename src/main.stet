@@ -1,7 +1,7 @@
 import cli
 import io
 import system
-import ./design { Effort, Tries, usual_tries }
+import ./design { Effort, usual_work }
 import ./input { Mistake, NamedMixes }
 import ./mixes { CartonSize, MixCount, Packing }
 import ./plans { Plan, advise }
@@ -9,16 +9,17 @@ import ./report { Names }
 
 // Designs a few mixed-flavor cartons whose whole multiples come close to what each store wants.
 data Options {
-  stores: cli.File,  // a CSV file of store,flavor,wanted and optionally minimum,shelf
-  size: CartonSize,  // the units in a carton
-  mixes: MixCount,  // how many different mixes the packer allows
-  current: cli.File?,  // today's mixes, as a CSV file of mix,flavor,units
-  tries: Tries?,  // how many sets of mixes to try (default: 100 to 20,000, by the problem's size)
-  seed: Int = 1,  // another seed searches differently
+  stores: cli.File,        // a CSV file of store,flavor,wanted and optionally minimum,shelf
+  size: CartonSize,        // the units in a carton
+  mixes: MixCount,         // how many different mixes the packer allows
+  current: cli.File?,      // today's mixes, as a CSV file of mix,flavor,units
+  effort: Multiplier = 1,  // search this many times as long
+  seed: Int = 1,           // another seed searches differently
 }
 
 Options is cli.Cli { stores as "STORES" }
 
+type Multiplier = Int where 1 <= it <= 1_000_000
 type BadFile { message: LogLine }
 
 fn load<T: Owned>(file: cli.File, parse: fn(Str) -> T fails Mistake) -> T {
@@ -47,10 +48,7 @@ fn run(options: Options) -> Text {
     none
   }
 
-  effort = Effort {
-    tries: options.tries else usual_tries(chain.stores.size, packing),
-    seed: options.seed,
-  }
+  effort = Effort { work: options.effort * usual_work(chain.stores.size), seed: options.seed }
 
   designed = design.design(chain.stores, packing, current?.mixes, effort)
   advice = advise(current.map(today => Plan.of(chain.stores, today.mixes)), designed)

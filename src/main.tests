@@ -23,7 +23,7 @@ fn with_tool(scene: fn()) {
 
 test "a better set is recommended, with its recipes, orders and reasons" with scenarios {
   with_tool(() => {
-    expect run_command("stores --size 6 --mixes 1 --current even --tries 50") == CommandResult {
+    expect run_command("stores --size 6 --mixes 1 --current even") == CommandResult {
       stdout: """
         Switch to the new mixes: they beat the current ones.
         Mixes    Unserved stores  Units off  Exact fits
@@ -59,16 +59,15 @@ test "a better set is recommended, with its recipes, orders and reasons" with sc
 
 test "current mixes that can't be beaten are kept, under their own names" with scenarios {
   with_tool(() => {
-    printed = run_command("stores --size 6 --mixes 1 --current best --tries 50").stdout
+    printed = run_command("stores --size 6 --mixes 1 --current best").stdout
     expect printed.starts_with("Keep the current mixes") and printed.contains("Sour    4     2")
-    expect run_command("stores --size 6 --mixes 1 --tries 50").stdout
-      .starts_with("These are the best")
+    expect run_command("stores --size 6 --mixes 1").stdout.starts_with("These are the best")
   })
 }
 
 test "a store that the new mixes drop is named" with scenarios {
   with_tool(() => {
-    printed = run_command("rivals --size 6 --mixes 1 --current even --tries 200").stdout
+    printed = run_command("rivals --size 6 --mixes 1 --current even").stdout
     expect printed.contains("Warning: Small is served today, but not by the new mixes.\n")
   })
 }
@@ -88,6 +87,6 @@ test "a bad file exits with 1, and says which file and why" with scenarios {
 
 test "a bad option exits with 2" with scenarios {
   options =
-    each("--size 0 --mixes 1", "--size 6 --mixes 0", "--size 6", "--size 6 --mixes 1 --tries 0")
+    each("--size 0 --mixes 1", "--size 6 --mixes 0", "--size 6", "--size 6 --mixes 1 --effort 0")
   with_tool(() => { expect run_command("stores {options}").exit_code == 2 })
 }

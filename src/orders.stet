@@ -110,21 +110,29 @@ fn split(take branch: Relaxation, at: Size, edit stack: List<Relaxation>) {
   if value < F64(cut) + 0.5 { stack.swap(stack.size - 2, stack.size - 1) }
 }
 
-// Returns none if no order is within the store's limits.
-pub fn closest_order(store: Store, mixes: Mixes) -> Order? {
+// `order` is none if no order is within the store's limits. `branches` measures the work done.
+pub data Solution { order: Order?, branches: Int }
+
+pub data TooHard { branches: Int }
+
+pub fn solve(store: Store, mixes: Mixes, max_branches: Int = Int.max_value()) -> Solution {
   require store.needs.size == mixes.packing.flavor_count
-  claim if result is some(order) { is_fit_to_send(order, store, mixes) }
+  claim if succeeds and result.order is some(order) { is_fit_to_send(order, store, mixes) }
 
   equations = Equations.of(store, mixes)
-  if equations.measures.any(measure => measure.low > measure.high) { return none }
+  if equations.measures.any(measure => measure.low > measure.high) {
+    return Solution { order: none, branches: 1 }
+  }
 
   mix_count = mixes.recipes.size
-  var best: Order? = none, best_off = Int.max_value()
+  var best: Order? = none, best_off = Int.max_value(), branches = 0
   var stack: List<Relaxation> = [Relaxation.new(equations.measures, equations.per_carton)]
   loop {
     invariant if best is some(order) { is_fit_to_send(order, store, mixes) }
 
     var branch = stack.pop() else break
+    if branches == max_branches { fail TooHard { branches } }
+    branches += 1
     evidence = branch.solve()
     if equations.rules_out(branch, evidence, best_off) { continue }
 
@@ -142,5 +150,5 @@ pub fn closest_order(store: Store, mixes: Mixes) -> Order? {
     if count_to_split(branch, mix_count) is some(at) { split(branch, at, edit stack) }
   }
 
-  best
+  Solution { order: best, branches }
 }

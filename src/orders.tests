@@ -3,27 +3,27 @@ import ./demand { Need }
 import ./helpers { fewest_units_off, mixes_of, random_mixes, random_store, wanting }
 
 test "an exact fit is found" {
-  expect closest_order(wanting([14, 16]), mixes_of([[4, 2], [2, 4]]))
+  expect solve(wanting([14, 16]), mixes_of([[4, 2], [2, 4]])).order
     == Order { cartons: [2, 3], delivered: [14, 16] }
 }
 
 test "limits outrank closeness" {
   mixes = mixes_of([[3, 3]])
   store = wanting([7, 7])
-  expect closest_order(store, mixes)?.cartons == [2]
-  expect closest_order(Store { ..store, total: Limits { minimum: 13 } }, mixes)?.cartons == [3]
-  expect closest_order(Store { ..store, total: Limits { shelf: 11 } }, mixes)?.cartons == [1]
-  expect closest_order(Store { ..store, total: Limits { minimum: 7, shelf: 11 } }, mixes) is none
+  expect solve(store, mixes).order?.cartons == [2]
+  expect solve(Store { ..store, total: Limits { minimum: 13 } }, mixes).order?.cartons == [3]
+  expect solve(Store { ..store, total: Limits { shelf: 11 } }, mixes).order?.cartons == [1]
+  expect solve(Store { ..store, total: Limits { minimum: 7, shelf: 11 } }, mixes).order is none
 }
 
 test "a minimum of a flavor that's in no mix can't be met" {
   store = Store { name: "a", needs: [Need { wanted: 6 }, Need { limits: Limits { minimum: 1 } }] }
-  expect closest_order(store, mixes_of([[6, 0]])) is none
+  expect solve(store, mixes_of([[6, 0]])).order is none
 }
 
 test "the largest quantities are solved exactly" {
   mixes = mixes_of([[7, 3, 2], [1, 9, 2], [2, 2, 8]])
-  expect closest_order(wanting([880_010, 960_014, 800_012]), mixes)?.cartons
+  expect solve(wanting([880_010, 960_014, 800_012]), mixes).order?.cartons
     == [100_001, 60_001, 60_001]
 }
 
@@ -33,7 +33,13 @@ test "the order is as close as any that trying them all finds" {
     flavors = rng.between(1, 4)
     mixes = random_mixes(edit rng, rng.between(1, 4), flavors, rng.between(4, 9))
     store = random_store(edit rng, flavors, 12)
-    expect closest_order(store, mixes).map(order => store.units_off(order.delivered))
+    expect solve(store, mixes).order.map(order => store.units_off(order.delivered))
       == fewest_units_off(store, mixes.recipes, 13)
+  }
+}
+
+test "a search that runs out of branches fails, and doesn't guess" {
+  expect solve(wanting([15, 16]), mixes_of([[4, 2], [2, 4]]), max_branches: 1) fails TooHard {
+    branches: 1,
   }
 }

@@ -3,7 +3,7 @@
 import parallel
 import ./demand { Store }
 import ./mixes { Mixes }
-import ./orders { Order, closest_order, is_fit_to_send }
+import ./orders { Order, TooHard, is_fit_to_send, solve }
 
 // A store with no order is unserved.
 pub data Outcome { store: Store, order: Order? }
@@ -34,6 +34,7 @@ pub type Plan {
   pub readonly mixes: Mixes,
   pub readonly outcomes: List<Outcome>,
   pub readonly score: Score,
+  pub readonly branches: Int,
 }
   claim every outcome in @outcomes {
     if outcome.order is some(order) { is_fit_to_send(order, outcome.store, @mixes) }
@@ -45,16 +46,29 @@ pub spec fn Plan.is_for(self, stores: [Store]) -> Bool {
   @outcomes.size == stores.size and every at, store in stores { @outcomes[at].store == store }
 }
 
-pub fn Plan.of(stores: [Store], take mixes: Mixes) -> Plan {
-  claim result.is_for(stores) and result.mixes == mixes
+// Fails if a store takes more than `max_branches` to solve, so that no plan holds a guess.
+pub fn Plan.attempt(stores: [Store], take mixes: Mixes, max_branches: Int) -> Plan {
+  claim if succeeds { result.is_for(stores) and result.mixes == mixes }
 
-  outcomes = parallel.map(stores, store => Outcome { store, order: closest_order(store, mixes) })
+  solutions =
+    parallel.map(stores, store => some(solve(store, mixes, max_branches)) catch _ { none })
+  branches = solutions.sum(solution => solution?.branches else max_branches)
+  if solutions.any(solution => solution is none) { fail TooHard { branches } }
+
+  outcomes =
+    List.filled_by(stores.size, at => Outcome { store: stores[at], order: solutions[at]?.order })
   score = Score {
     unserved: outcomes.count(outcome => outcome.order is none),
     units_off: outcomes.sum(outcome => outcome.units_off()),
   }
 
-  Plan { mixes, outcomes, score }
+  Plan { mixes, outcomes, score, branches }
+}
+
+pub fn Plan.of(stores: [Store], take mixes: Mixes) -> Plan {
+  claim result.is_for(stores) and result.mixes == mixes
+
+  Plan.attempt(stores, mixes, Int.max_value()) catch _ { panic("no run lasts for 2^63 branches") }
 }
 
 // Returns how many cartons of a mix the whole chain orders.

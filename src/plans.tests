@@ -23,3 +23,8 @@ test "serving one more store outranks any number of units" {
   expect advise(close, serving) == :switch(close, serving)
   expect advise(serving, close) == :keep(serving)
 }
+
+test "a store that's too hard to solve isn't passed off as unserved" {
+  stores = [wanting([4, 2]), wanting([15, 16])]
+  expect Plan.attempt(stores, mixes_of([[4, 2], [2, 4]]), 1) fails TooHard { branches: 2 }
+}

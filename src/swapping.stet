@@ -4,7 +4,7 @@
 
 import ./demand { Limits, Need, Store, Units, max_units }
 import ./mixes { Mixes, Swap }
-import ./orders { Order, closest_order }
+import ./orders { Order, solve }
 import ./plans { Outcome, Plan }
 
 // How many units off it's worth to bring a flavor one unit nearer to its limits.
@@ -36,7 +36,9 @@ fn hold(outcome: Outcome, mixes: Mixes) -> HeldOrder? {
     },
   }
 
-  HeldOrder { needs: store.needs, order: try closest_order(lenient, mixes) }
+  // This order only guides the swaps, so it isn't worth a long search.
+  solution = solve(lenient, mixes, max_branches: 1000) catch _ { return none }
+  HeldOrder { needs: store.needs, order: try solution.order }
 }
 
 // Returns how each flavor's strain would change if the mix held `units` more of it.
