@@ -14,6 +14,12 @@ const patience = 60
 // happens when quantities are huge and one mix is a blend of others, so that countless orders tie.
 const max_branches = 10_000
 
+// A set that has already won is worth a longer wait.
+const max_branches_for_winner = 100 * max_branches
+
+// A larger chain's mixes are drafted on this many of its stores, which allows far more sets.
+const sample_size = 300
+
 // Returns a carton in the proportions that some store wants.
 fn sample_recipe(stores: [Store], packing: Packing, edit rng: random.Rng) -> List<Units> {
   var shares =
@@ -81,7 +87,7 @@ fn shake(take mixes: Mixes, stores: [Store], edit rng: random.Rng) -> Mixes {
 const work_per_set = 5000
 
 // This takes a few seconds.
-pub fn usual_work(store_count: Size) -> Int { 150_000_000 + 15_000 * store_count }
+pub const usual_work = 150_000_000
 
 fn evaluate(stores: [Store], mixes: Mixes, edit work_left: Int) -> Plan? {
   claim if result is some(plan) { plan.is_for(stores) and plan.mixes == mixes }
@@ -120,24 +126,21 @@ fn without_spare_mixes(stores: [Store], take plan: Plan) -> Plan {
   loop {
     needed = ordered_mixes(plan)
     if needed == plan.mixes { return plan }
-    plan = Plan.of(stores, needed)
+    plan = Plan.attempt(stores, needed, max_branches_for_winner) catch _ { return plan }
   }
 }
 
-pub data Effort { work: Int, seed: Int }
+fn search(stores: [Store], take start: Plan, work: Int, edit rng: random.Rng) -> Plan {
+  proved require start.is_for(stores)
+  claim result.is_for(stores) and result.mixes.packing == start.mixes.packing
 
-pub fn design(stores: [Store], packing: Packing, current: Mixes?, effort: Effort) -> Plan {
-  require not stores.is_empty()
-  require if current is some(today) { today.packing == packing }
-  claim result.is_for(stores) and result.mixes.packing == packing
-
-  var rng = random.new(effort.seed), work_left = effort.work, setbacks = 0
-
-  // A single mix is always quick to solve.
-  first = current else pack(packing, [sample_recipe(stores, packing, edit rng)])
-  var latest = settle(stores, Plan.of(stores, first), edit work_left)
-  if current is none { setbacks = patience }
+  packing = start.mixes.packing
+  var work_left = work, setbacks = 0
+  var latest = settle(stores, start, edit work_left)
   var best = latest
+
+  // Starting afresh is the quickest way to fill a set that has room for more mixes.
+  if latest.mixes.recipes.size < packing.max_mixes { setbacks = patience }
   while work_left > 0 and (best.score.unserved > 0 or best.score.units_off > 0) {
     invariant latest.is_for(stores) and latest.mixes.packing == packing
     invariant best.is_for(stores) and best.mixes.packing == packing
@@ -161,5 +164,30 @@ pub fn design(stores: [Store], packing: Packing, current: Mixes?, effort: Effort
     if latest.score.beats(best.score) { best = latest }
   }
 
-  without_spare_mixes(stores, best)
+  best
+}
+
+pub data Effort { work: Int, seed: Int }
+
+pub fn design(stores: [Store], packing: Packing, current: Plan?, effort: Effort) -> Plan {
+  require not stores.is_empty()
+  proved require if current is some(today) {
+    today.is_for(stores) and today.mixes.packing == packing
+  }
+
+  claim result.is_for(stores) and result.mixes.packing == packing
+
+  var rng = random.new(effort.seed)
+
+  // A single mix is always quick to solve.
+  var start =
+    current else Plan.of(stores, pack(packing, [sample_recipe(stores, packing, edit rng)]))
+  if stores.size > sample_size {
+    sample = rng.sample(stores, sample_size)
+    draft = search(sample, Plan.of(sample, start.mixes), effort.work, edit rng)
+    drafted = Plan.attempt(stores, draft.mixes, max_branches_for_winner) catch _ { copy start }
+    if drafted.score.beats(start.score) { start = drafted }
+  }
+
+  without_spare_mixes(stores, search(stores, start, effort.work, edit rng))
 }

@@ -38,12 +38,25 @@ test "however short the search, it's no worse than the current mixes" {
   var rng = random.new(each(0..30))
   stores = List.filled_by(6, _ => random_store(edit rng, 3, 20))
   current = random_mixes(edit rng, 3, 3, 8)
-  found = design(stores, current.packing, current, Effort { work: each(0, 1, 100_000), seed: 1 })
+  found = design(stores, current.packing, Plan.of(stores, current), Effort {
+    work: each(0, 1, 100_000),
+    seed: 1,
+  })
+
   expect not Plan.of(stores, current).score.beats(found.score)
 }
 
 test "mixes that repeat or that nobody orders are dropped, down to one" {
   current = mixes_of([[6, 0], [3, 3], [3, 3]])
-  expect design([wanting([9, 9])], current.packing, current, effort).mixes.recipes == [[3, 3]]
+  stores = [wanting([9, 9])]
+  expect design(stores, current.packing, Plan.of(stores, current), effort).mixes.recipes == [[3, 3]]
   expect design([wanting([0, 0])], current.packing, none, effort).mixes.recipes.size == 1
+}
+
+test "a store that the sample may miss is still served" {
+  var stores = List.filled(4 * sample_size, wanting([6, 0]))
+  stores[0].needs[1].limits.minimum = 1
+  packing = Packing { carton_size: 6, max_mixes: 1, flavor_count: 2 }
+  found = design(stores, packing, none, Effort { work: 100_000, seed: each(1..5) })
+  expect found.outcomes.size == stores.size and found.mixes.recipes == [[5, 1]]
 }

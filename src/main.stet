@@ -48,10 +48,10 @@ fn run(options: Options) -> Text {
     none
   }
 
-  effort = Effort { work: options.effort * usual_work(chain.stores.size), seed: options.seed }
+  effort = Effort { work: options.effort * usual_work, seed: options.seed }
 
-  designed = design.design(chain.stores, packing, current?.mixes, effort)
-  advice = advise(current.map(today => Plan.of(chain.stores, today.mixes)), designed)
+  today = current.map(named => Plan.of(chain.stores, named.mixes))
+  advice = advise(today, design.design(chain.stores, packing, today, effort))
   report.report(advice, Names { flavors: chain.flavors, current_mixes: current?.names else [] })
 }
 
