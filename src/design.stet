@@ -20,10 +20,9 @@ const max_branches_for_winner = 100 * max_branches
 // A larger chain's mixes are drafted on this many of its stores, which allows far more sets.
 const sample_size = 300
 
-// Returns a carton in the proportions that some store wants.
-fn sample_recipe(stores: [Store], packing: Packing, edit rng: random.Rng) -> List<Units> {
-  var shares =
-    stores[rng.below(stores.size)].needs.map(need => Int(max(need.wanted, need.limits.minimum)))
+// Returns a carton in these proportions, leaving out any flavor whose share is negative.
+fn recipe_like(proportions: [Int], packing: Packing, edit rng: random.Rng) -> List<Units> {
+  var shares = proportions.map(share => max(share, 0))
   if shares.sum() == 0 { shares[rng.below(shares.size)] = 1 }
 
   // Each flavor's remainder is carried to the next, so the rounding loses no unit.
@@ -36,6 +35,35 @@ fn sample_recipe(stores: [Store], packing: Packing, edit rng: random.Rng) -> Lis
   }
 
   recipe
+}
+
+// Two stores whose demands differ by about one carton suggest what's in that carton.
+fn sample_difference(stores: [Store], packing: Packing, edit rng: random.Rng) -> List<Int> {
+  differences = List.filled_by(rng.between(1, 64), _ => {
+    more = stores[rng.below(stores.size)].wanted()
+    less = stores[rng.below(stores.size)].wanted()
+    List.filled_by(more.size, flavor => more[flavor] - less[flavor])
+  })
+
+  nearest = differences.find_min_by(difference => {
+    (difference.sum() - packing.carton_size).abs() + difference.sum(units => max(-units, 0))
+  })
+
+  differences[nearest else panic("at least one pair was drawn")]
+}
+
+// Good mixes are more lopsided than the demands that are blended from them. So a new one may also
+// follow what one store wants beyond another, or hold a single flavor.
+fn sample_recipe(stores: [Store], packing: Packing, edit rng: random.Rng) -> List<Units> {
+  needs = stores[rng.below(stores.size)].needs
+  only = rng.below(needs.size)
+  proportions = match rng.below(4) {
+    0 => needs.map(need => Int(max(need.wanted, need.limits.minimum)))
+    1 => List.filled_by(needs.size, flavor => if flavor == only { 1 } else { 0 })
+    else => sample_difference(stores, packing, edit rng)
+  }
+
+  recipe_like(proportions, packing, edit rng)
 }
 
 fn pack(packing: Packing, take recipes: List<List<Units>>) -> Mixes {
@@ -59,7 +87,7 @@ fn ordered_mixes(plan: Plan) -> Mixes {
   pack(plan.mixes.packing, recipes)
 }
 
-// Makes a few swaps at random, or brings in a new mix.
+// Brings in a new mix, shifts one by the difference between two, or makes a few swaps at random.
 fn shake(take mixes: Mixes, stores: [Store], edit rng: random.Rng) -> Mixes {
   claim result.packing == old mixes.packing
 
@@ -69,6 +97,18 @@ fn shake(take mixes: Mixes, stores: [Store], edit rng: random.Rng) -> Mixes {
     if recipes.size == packing.max_mixes { _ = recipes.remove(rng.below(recipes.size)) }
     recipes.push(sample_recipe(stores, packing, edit rng))
     return pack(packing, recipes)
+  }
+
+  // A shift tends to keep the stores' orders possible, so it can cross ground that swaps can't.
+  if rng.chance(0.2) {
+    var recipes = copy mixes.recipes
+    (mix, plus, minus) = (rng.below(recipes.size), rng.below(recipes.size), rng.below(recipes.size))
+    shifted = List.filled_by(
+      packing.flavor_count,
+      at => recipes[mix][at] + recipes[plus][at] - recipes[minus][at],
+    )
+    recipes[mix] = recipe_like(shifted, packing, edit rng)
+    if minus != mix and minus != plus { return pack(packing, recipes) }
   }
 
   for _ in 0..rng.between(1, 3) {

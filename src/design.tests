@@ -60,3 +60,15 @@ test "a store that the sample may miss is still served" {
   found = design(stores, packing, none, Effort { work: 100_000, seed: each(1..5) })
   expect found.outcomes.size == stores.size and found.mixes.recipes == [[5, 1]]
 }
+
+test "mixes are found that are more lopsided than any store's demand" {
+  hidden = mixes_of([[20, 1, 3, 0], [0, 17, 2, 5], [4, 0, 9, 11]])
+  var rng = random.new(1)
+  stores = List.filled_by(12, _ => {
+    cartons = List.filled_by(3, _ => Size(rng.between(1, 4)))
+    wanting(hidden.contents(cartons).map(units => Units(units)))
+  })
+
+  found = design(stores, hidden.packing, none, Effort { work: usual_work, seed: 1 })
+  expect found.score == Score { unserved: 0, units_off: 0 }
+}
