@@ -2,6 +2,7 @@
 // an order is only kept, and a branch only dropped, by arithmetic on whole numbers.
 
 import ./demand { Limits, Store }
+import ./lattice
 import ./mixes { Mixes }
 import ./relaxation { Evidence, Measure, Relaxation }
 
@@ -110,12 +111,60 @@ fn split(take branch: Relaxation, at: Size, edit stack: List<Relaxation>) {
   if value < F64(cut) + 0.5 { stack.swap(stack.size - 2, stack.size - 1) }
 }
 
+// Finds cartons of these mixes that can be traded for others with the same contents, such as two
+// of 6 + 6 for one of 12 + 0 and one of 0 + 12. It returns the mixes and counts on the side that
+// has the earliest mix, so that trades can't go round in circles.
+fn find_trade(mixes: Mixes, among: [Size], most: Int) -> List<(Size, Int)>? {
+  by_flavor = List.filled_by(
+    mixes.packing.flavor_count,
+    flavor => among.map(mix => mixes.recipes[mix][flavor]),
+  )
+  rules = lattice.rules_of(by_flavor, among.size)
+  balance = try rules.first_where(rule => rule.step.is_zero())
+  earliest = try balance.weights.first_where(weight => not weight.is_zero())
+  var side = List<(Size, Int)>()
+  for at, weight in balance.weights {
+    if weight.sign() == earliest.sign() { side.push((among[at], try weight.abs().to_int())) }
+  }
+
+  if side.all(((_, count)) => count <= most) { side } else { none }
+}
+
+// Trades turn any order into one that has too few of some mix to trade again. These branches cover
+// only such orders, which leaves out the countless others that tie with them.
+fn branches_without_trades(equations: Equations, mixes: Mixes, most: Int) -> List<Relaxation> {
+  mix_count = mixes.recipes.size
+  var branches = List<Relaxation>(), seen = Set<List<Int>>()
+  var pending: List<List<Int>> = [List.filled(mix_count, most)]
+  while pending.pop() is some(caps) {
+    if not seen.add(caps) { continue }
+    uncapped = List.filled_by(mix_count, mix => Size(mix)).filter(mix => caps[mix] == most)
+    if find_trade(mixes, uncapped, most) is some(side) {
+      for (mix, count) in side {
+        pending.push(List.filled_by(mix_count, at => if at == mix { count - 1 } else { caps[at] }))
+      }
+    } else {
+      var branch = Relaxation.new(equations.measures, equations.per_carton)
+      for mix, cap in caps { branch.narrow(mix, 0, cap) }
+      branches.push(branch)
+    }
+  }
+
+  branches
+}
+
 // `order` is none if no order is within the store's limits. `branches` measures the work done.
 pub data Solution { order: Order?, branches: Int }
 
 pub data TooHard { branches: Int }
 
-pub fn solve(store: Store, mixes: Mixes, max_branches: Int = Int.max_value()) -> Solution {
+// Looking for trades is slow, so only a search that reaches `restart_at` branches does it.
+pub fn solve(
+  store: Store,
+  mixes: Mixes,
+  max_branches: Int = Int.max_value(),
+  restart_at: Int = 20_000,
+) -> Solution {
   require store.needs.size == mixes.packing.flavor_count
   claim if succeeds and result.order is some(order) { is_fit_to_send(order, store, mixes) }
 
@@ -129,6 +178,10 @@ pub fn solve(store: Store, mixes: Mixes, max_branches: Int = Int.max_value()) ->
   var stack: List<Relaxation> = [Relaxation.new(equations.measures, equations.per_carton)]
   loop {
     invariant if best is some(order) { is_fit_to_send(order, store, mixes) }
+
+    if branches == restart_at {
+      stack = branches_without_trades(equations, mixes, most_cartons(store))
+    }
 
     var branch = stack.pop() else break
     if branches == max_branches { fail TooHard { branches } }

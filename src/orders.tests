@@ -33,8 +33,10 @@ test "the order is as close as any that trying them all finds" {
     flavors = rng.between(1, 4)
     mixes = random_mixes(edit rng, rng.between(1, 4), flavors, rng.between(4, 9))
     store = random_store(edit rng, flavors, 12)
-    expect solve(store, mixes).order.map(order => store.units_off(order.delivered))
-      == fewest_units_off(store, mixes.recipes, 13)
+    fewest = fewest_units_off(store, mixes.recipes, 13)
+    for solution in [solve(store, mixes), solve(store, mixes, restart_at: 0)] {
+      expect solution.order.map(order => store.units_off(order.delivered)) == fewest
+    }
   }
 }
 
@@ -42,4 +44,11 @@ test "a search that runs out of branches fails, and doesn't guess" {
   expect solve(wanting([15, 16]), mixes_of([[4, 2], [2, 4]]), max_branches: 1) fails TooHard {
     branches: 1,
   }
+}
+
+test "huge quantities are solved even when some mixes are blends of others" {
+  mixes = mixes_of([[12, 0, 0], [0, 12, 0], [0, 0, 12], [6, 6, 0], [4, 4, 4], [0, 6, 6]])
+  store = wanting([600_001, 840_001, 959_999])
+  order = solve(store, mixes, max_branches: 30_000).order else panic("the store has no limits")
+  expect store.units_off(order.delivered) == 3
 }
