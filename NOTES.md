@@ -11,3 +11,12 @@
 4. A store is unserved only if no order of the printed mixes fits its limits, and otherwise no order comes closer than the one it gets.
 5. A new set of mixes is recommended only if it beats the current one.
 6. When a divisibility reason says that an exact fit is impossible, it is.
+
+## Other rules
+- A flavor that a store has no row for is wanted 0 times, with no limit. A shelf limit of 0 keeps it out.
+- A store may want more or less than its limits allow, and the limits win. A row whose minimum is above its own shelf limit is refused, and a store whose rows contradict each other is unserved.
+- Names match whatever their case or character width. Repeated rows and unknown columns are refused.
+- The current mixes are refused if one isn't the carton size, there are more than the packer allows, or they have a flavor that no store lists.
+- Of two equally close orders, a store may get either.
+- A new set leaves out mixes that nobody orders, so it may have fewer than are allowed.
+- A store is given every reason about the carton size or a single flavor that applies to it. Only if there's none is it given one about several flavors.
