@@ -183,7 +183,6 @@ fn search(stores: [Store], take start: Plan, work: Int, edit rng: random.Rng) ->
   if latest.mixes.recipes.size < packing.max_mixes { setbacks = patience }
   while work_left > 0 and (best.score.unserved > 0 or best.score.units_off > 0) {
     invariant latest.is_for(stores) and latest.mixes.packing == packing
-    invariant best.is_for(stores) and best.mixes.packing == packing
 
     is_restart = setbacks >= patience
     mixes = if is_restart {

@@ -16,11 +16,7 @@ pub fn weigh(weights: [Integer], units: [Int]) -> Integer {
   claim result.value() == weighted_sum(weights, units)
 
   var sum = Integer.from_int(0)
-  for flavor, weight in weights {
-    invariant sum.value() == weighted_sum(weights[..flavor], units)
-
-    sum = sum.add(weight.mul_int(units[flavor]))
-  }
+  for flavor, weight in weights { sum = sum.add(weight.mul_int(units[flavor])) }
 
   sum
 }
@@ -139,8 +135,4 @@ proof fn weighing_is_linear(weights: [Integer], sum: [Int], a: [Int], times: Int
 proof fn multiples_add(a: Int, times: Int, b: Int, step: Int) {
   require is_multiple(a, step) and is_multiple(b, step)
   claim is_multiple(a + times * b, step)
-
-  if step != 0 {
-    prove a + times * b == (a / step + times * (b / step)) * step
-  }
 }

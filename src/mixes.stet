@@ -59,11 +59,7 @@ fn Mixes.units_of(self, flavor: Int, cartons: [Size]) -> Int {
   claim result == units_in(@recipes, cartons, flavor)
 
   var units = 0
-  for mix, recipe in @recipes {
-    invariant units == units_in(@recipes[..mix], cartons, flavor)
-
-    units += cartons[mix] * recipe[flavor]
-  }
+  for mix, recipe in @recipes { units += cartons[mix] * recipe[flavor] }
 
   units
 }

@@ -177,6 +177,7 @@ pub fn solve(
   var best: Order? = none, best_off = Int.max_value(), branches = 0
   var stack: List<Relaxation> = [Relaxation.new(equations.measures, equations.per_carton)]
   loop {
+    // Only checked orders are kept, so the claim doesn't depend on how the search goes.
     invariant if best is some(order) { is_fit_to_send(order, store, mixes) }
 
     if branches == restart_at {
