@@ -69,3 +69,28 @@ pub fn fewest_units_off(store: Store, recipes: [List<Units>], most: Int) -> Int?
 
   found.min()
 }
+
+// Mixes like a real chain's: 6 to 12 flavors, in cartons of 24 or 48.
+pub fn realistic_mixes(edit rng: random.Rng, count: Size) -> Mixes {
+  random_mixes(edit rng, count, rng.between(6, 12), if rng.chance(0.5) { 24 } else { 48 })
+}
+
+// Limits a little to either side of `units`, which now and then leave it out.
+fn limits_near(edit rng: random.Rng, units: Int, spread: Int, chance: F64) -> Limits {
+  minimum = if rng.chance(chance) { max(units - rng.between(-2, spread), 0) } else { 0 }
+  shelf = max(units + rng.between(-2, spread), minimum)
+  Limits { minimum, shelf: if rng.chance(chance) { shelf } else { none } }
+}
+
+// A store that wants about what's in some cartons of these mixes, give or take a few units or many.
+pub fn realistic_store(edit rng: random.Rng, mixes: Mixes) -> Store {
+  (noise, strictness) = ([0, 1, 4, 20][rng.below(4)], [0.0, 0.2, 0.8][rng.below(3)])
+  cartons = mixes.recipes.map(_ => Size(rng.between(0, 4)))
+  needs = mixes.contents(cartons).map(units => {
+    wanted = max(units + rng.between(-noise, noise), 0)
+    Need { wanted, limits: limits_near(edit rng, wanted, 16, strictness) }
+  })
+
+  total = limits_near(edit rng, needs.sum(need => Int(need.wanted)), 40, strictness)
+  Store { name: "store", needs, total }
+}

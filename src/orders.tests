@@ -1,6 +1,9 @@
 import random
-import ./demand { Need }
-import ./helpers { fewest_units_off, mixes_of, random_mixes, random_store, wanting }
+import /test/model { least_misfit }
+import ./demand { Need, Units }
+import ./helpers {
+  fewest_units_off, mixes_of, random_mixes, random_store, realistic_mixes, realistic_store, wanting,
+}
 
 test "an exact fit is found" {
   expect solve(wanting([14, 16]), mixes_of([[4, 2], [2, 4]])).order
@@ -34,10 +37,45 @@ test "the order is as close as any that trying them all finds" {
     mixes = random_mixes(edit rng, rng.between(1, 4), flavors, rng.between(4, 9))
     store = random_store(edit rng, flavors, 12)
     fewest = fewest_units_off(store, mixes.recipes, 13)
+    expect least_misfit(store, mixes.recipes) == fewest
     for solution in [solve(store, mixes), solve(store, mixes, restart_at: 0)] {
       expect solution.order.map(order => store.units_off(order.delivered)) == fewest
     }
   }
+}
+
+// The search may turn to trades at any point, so that's tried early, late and never.
+fn expect_closest(store: Store, mixes: Mixes) -> Int? {
+  fewest = least_misfit(store, mixes.recipes)
+  for restart_at in [0, 3, 20_000] {
+    order = solve(store, mixes, restart_at: restart_at).order
+    expect order.map(found => store.units_off(found.delivered)) == fewest
+  }
+
+  fewest
+}
+
+test "the order is the closest at a real chain's sizes" {
+  var rng = random.new(each(0..10))
+  mix_count = each(2..=6)
+  misfits = List.filled_by(30, _ => {
+    mixes = realistic_mixes(edit rng, mix_count)
+    expect_closest(realistic_store(edit rng, mixes), mixes)
+  })
+
+  expect misfits.has(none) and misfits.any(off => (off else 0) > 0)
+}
+
+test "the order is the closest at those sizes when some mixes are blends of others" {
+  var rng = random.new(each(0..100))
+  (flavors, half) = (rng.between(6, 12), each(12, 24))
+  halves = random_mixes(edit rng, 3, flavors, half)
+  pairs: List<List<Size>> = [[2, 0, 0], [0, 2, 0], [0, 0, 2], [1, 1, 0], [1, 0, 1], [0, 1, 1]]
+  mixes = mixes_of(List.filled_by(rng.between(4, 5), _ => {
+    halves.contents(pairs[rng.below(pairs.size)]).map(units => Units(units))
+  }))
+
+  _ = expect_closest(realistic_store(edit rng, mixes), mixes)
 }
 
 test "a search that runs out of branches fails, and doesn't guess" {
