@@ -13,6 +13,7 @@ spec fn weighted_sum(weights: [Integer], units: [Int]) -> Int {
 }
 
 pub fn weigh(weights: [Integer], units: [Int]) -> Integer {
+  proved require weights.size == units.size
   claim result.value() == weighted_sum(weights, units)
 
   var sum = Integer.from_int(0)
@@ -30,6 +31,7 @@ spec fn holds(rule: Rule, units: [Int]) -> Bool {
 }
 
 fn obeys(units: [Int], rule: Rule) -> Bool {
+  proved require rule.weights.size == units.size
   claim result == holds(rule, units)
 
   sum = weigh(rule.weights, units)
@@ -44,8 +46,22 @@ spec fn holds_for_all(rule: Rule, recipes: [List<Units>]) -> Bool {
 pub type Subject = carton_size | flavor(Size) | several_flavors
 pub data Reason { subject: Subject, rule: Rule }
 
+// The report words a plain reason from its subject, so its rule has to be about just that.
+spec fn Reason.matches_subject(self, carton_size: Int) -> Bool {
+  match @subject {
+    :carton_size => @rule.step.value() == carton_size
+      and every weight in @rule.weights { weight.value() == 1 }
+    :flavor(flavor) => flavor < @rule.weights.size and every at, weight in @rule.weights {
+      weight.value() == if at == flavor { 1 } else { 0 }
+    }
+    :several_flavors => true
+  }
+}
+
 pub type Rulebook { pub readonly mixes: Mixes, pub readonly reasons: List<Reason> }
   claim every reason in @reasons { holds_for_all(reason.rule, @mixes.recipes) }
+  claim every reason in @reasons { reason.rule.weights.size == @mixes.packing.flavor_count }
+  claim every reason in @reasons { reason.matches_subject(@mixes.packing.carton_size) }
 
 pub fn Rulebook.of(take mixes: Mixes) -> Rulebook {
   claim result.mixes == mixes
@@ -58,15 +74,20 @@ pub fn Rulebook.of(take mixes: Mixes) -> Rulebook {
 
   var reasons: List<Reason> = [Reason { subject: :carton_size, rule: total }]
   for flavor in 0..flavor_count {
+    invariant every reason in reasons { reason.matches_subject(mixes.packing.carton_size) }
+
     weights = lattice.only_flavor(flavor, flavor_count)
     step = Integer.from_int(mixes.step_of(flavor))
     reasons.push(Reason { subject: :flavor(flavor), rule: Rule { weights, step } })
   }
 
   for rule in lattice.rules_of(mixes.recipes, flavor_count) {
+    invariant every reason in reasons { reason.matches_subject(mixes.packing.carton_size) }
+
     reasons.push(Reason { subject: :several_flavors, rule })
   }
 
+  prove every reason in reasons { reason.rule.weights.size == flavor_count }
   if not reasons.all(reason => mixes.recipes.all(recipe => obeys(recipe, reason.rule))) {
     panic("a recipe breaks a rule that was derived from the recipes")
   }
@@ -77,7 +98,9 @@ pub fn Rulebook.of(take mixes: Mixes) -> Rulebook {
 // Returns positions in `reasons`: every plain rule that the demand breaks, or failing that, the
 // simplest one about several flavors.
 pub fn Rulebook.broken_by(self, wanted: [Int]) -> List<Size> {
+  proved require wanted.size == @mixes.packing.flavor_count
   claim every at in result { at < @reasons.size and not holds(@reasons[at].rule, wanted) }
+  claim result.is_empty() == every reason in @reasons { holds(reason.rule, wanted) }
 
   var broken = List<Size>()
   for at, reason in @reasons {

@@ -69,6 +69,8 @@ fn statement(reason: Reason, flavors: [Text]) -> Text {
 }
 
 fn breach(store: Store, rule: Rule) -> Text {
+  proved require rule.weights.size == store.needs.size
+
   sum = weigh(rule.weights, store.wanted())
   division = sum.div_rem_floor(rule.step) else return "{store.name} would need {sum}"
   "{store.name} would need {sum}, which leaves {division.remainder}"

@@ -52,6 +52,8 @@ fn find_pivot(columns: [Column]) -> (Size, Size)? {
 
 // Adding one balance to another gives a third, so this trades them for ones with smaller weights.
 fn shorten(edit balances: [List<Integer>]) {
+  claim every at, balance in balances { balance.size == (old balances)[at].size }
+
   var has_changed = true
   while has_changed {
     has_changed = false
@@ -75,6 +77,8 @@ fn shorten(edit balances: [List<Integer>]) {
 // Quantities obey all of these rules just if they're a sum of whole multiples of the recipes,
 // counting negative multiples. Those with the smallest weights come first.
 pub fn rules_of(recipes: [List<Units>], flavor_count: Size) -> List<Rule> {
+  claim every rule in result { rule.weights.size == flavor_count }
+
   var rules = List<Rule>()
   var columns = List.filled_by(flavor_count, flavor => Column {
     weights: only_flavor(flavor, flavor_count),
@@ -83,6 +87,9 @@ pub fn rules_of(recipes: [List<Units>], flavor_count: Size) -> List<Rule> {
 
   // As in Euclid's algorithm, each pass finishes a column or leaves a smaller pivot.
   while find_pivot(columns) is some((at, row)) {
+    invariant every column in columns { column.weights.size == flavor_count }
+    invariant every rule in rules { rule.weights.size == flavor_count }
+
     var chosen = columns.remove(at)
     pivot = copy chosen.sums[row]
     for edit column in columns {
@@ -112,6 +119,7 @@ pub fn rules_of(recipes: [List<Units>], flavor_count: Size) -> List<Rule> {
   var balances = columns.map(column => column.weights)
   shorten(edit balances)
   rules.extend(balances.map(weights => Rule { weights, step: Integer.from_int(0) }))
+  prove every rule in rules { rule.weights.size == flavor_count }
   rules.sort_with((a, b) => is_shorter(a.weights, b.weights))
   rules
 }

@@ -36,6 +36,7 @@ pub type Plan {
   pub readonly score: Score,
   pub readonly branches: Int,
 }
+  claim every outcome in @outcomes { outcome.store.needs.size == @mixes.packing.flavor_count }
   claim every outcome in @outcomes {
     if outcome.order is some(order) { is_fit_to_send(order, outcome.store, @mixes) }
   }

@@ -59,7 +59,7 @@ fn try_orders(store: Store, recipes: [List<Units>], take units: List<Int>, edit 
       return
     }
 
-    try_orders(store, recipes[1..], units, edit fewest)
+    try_orders(store, recipes[1..], copy units, edit fewest)
     if not is_of_use(recipe, store, units) { return }
     for flavor, amount in recipe { units[flavor] += amount }
   }
