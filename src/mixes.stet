@@ -41,6 +41,9 @@ pub fn Mixes.apply(edit self, change: Swap) {
   recipe[change.to] += change.units
 }
 
+// Any number of cartons of each mix, however large.
+pub spec data Cartons { counts: List<Int> }
+
 // The units of one flavor in an order, which has a count of cartons for each mix.
 pub spec fn units_in(recipes: [List<Units>], cartons: [Size], flavor: Int) -> Int {
   recipe = recipes.last() else return 0

@@ -1,9 +1,11 @@
 // Finds a store's closest order in whole cartons, by branch and bound. Floats steer the search, but
 // an order is only kept, and a branch only dropped, by arithmetic on whole numbers.
 
+part proofs/bounds
+
 import ./demand { Limits, Store }
 import ./lattice
-import ./mixes { Mixes }
+import ./mixes { Cartons, Mixes }
 import ./relaxation { Evidence, Measure, Relaxation }
 
 // `cartons` has a count for each mix, and `delivered` the units of each flavor.
@@ -52,13 +54,18 @@ fn Equations.of(store: Store, mixes: Mixes) -> Equations {
   equations
 }
 
-// Says whether every order in a branch is at least `goal` units off. For any slopes, an order's
-// cost is the sum of (cost - slope * value) over the measures, plus the sum of slope * value. Each
-// term of the first sum is least at a limit or the target, and the second is linear in the counts.
-fn Equations.rules_out(self, branch: Relaxation, evidence: Evidence, goal: Int) -> Bool {
+// Returns a number that's at most `scale` times the cost of any order in a branch. For any slopes,
+// an order's cost is the sum of (cost - slope * value) over the measures, plus the sum of
+// slope * value. Each term of the first sum is least at a limit or the target, and the second is
+// linear in the counts.
+fn Equations.bound(self, branch: Relaxation, evidence: Evidence) -> i128 {
+  claim result == @exact_bound(branch.measures(), evidence, @per_carton[0].size)
+
   scale = i128(evidence.scale)
   var bound: i128 = 0
   for at, slope in evidence.slopes {
+    invariant bound == least_net_costs(branch.measures(), evidence, at)
+
     measure = branch.rows[at].measure
     price = scale * measure.price
     least_at = if slope > price {
@@ -73,13 +80,36 @@ fn Equations.rules_out(self, branch: Relaxation, evidence: Evidence, goal: Int) 
   }
 
   for mix in 0..@per_carton[0].size {
+    invariant bound == @exact_bound(branch.measures(), evidence, mix)
+
     var gain: i128 = 0
-    for at, slope in evidence.slopes { gain += i128(slope) * @per_carton[at][mix] }
+    for at, slope in evidence.slopes {
+      invariant gain == @gain_of(mix, evidence.slopes, at)
+
+      gain += i128(slope) * @per_carton[at][mix]
+    }
+
     count = branch.rows[mix].measure
     bound += gain * (if gain > 0 { count.low } else { count.high })
   }
 
-  bound > scale * (goal - 1)
+  bound
+}
+
+// Says whether every order in a branch is at least `goal` units off. With no goal, it says whether
+// the branch has no order at all.
+fn Equations.rules_out(self, branch: Relaxation, evidence: Evidence, goal: Int?) -> Bool {
+  proved require @is_well_formed() and evidence.slopes.size == branch.rows.size
+  claim every rival: Cartons {
+    if result and @admits(branch.measures(), rival.counts) {
+      goal is some(off) and @cost_of(branch.measures(), rival.counts, @per_carton.size) >= off
+    }
+  } by {
+    bound_is_sound(self, branch.measures(), evidence, rival.counts)
+  }
+
+  off = goal else return evidence.scale == 0 and @bound(branch, evidence) > 0
+  @bound(branch, evidence) > i128(evidence.scale) * (off - 1)
 }
 
 // Chooses a count to branch on, or none if the branch holds just one order. The number of cartons
@@ -174,7 +204,7 @@ pub fn solve(
   }
 
   mix_count = mixes.recipes.size
-  var best: Order? = none, best_off = Int.max_value(), branches = 0
+  var best: Order? = none, best_off: Int? = none, branches = 0
   var stack: List<Relaxation> = [Relaxation.new(equations.measures, equations.per_carton)]
   loop {
     // Only checked orders are kept, so the claim doesn't depend on how the search goes.
@@ -195,7 +225,8 @@ pub fn solve(
     })
 
     delivered = mixes.contents(cartons)
-    if store.accepts(delivered) and store.units_off(delivered) < best_off {
+    if store.accepts(delivered)
+        and (best_off is not some(off) or store.units_off(delivered) < off) {
       best_off = store.units_off(delivered)
       best = Order { cartons, delivered }
       if equations.rules_out(branch, evidence, best_off) { continue }

@@ -3,9 +3,17 @@
 
 // A quantity that follows from an order, such as the units of one flavor. It has to be from `low`
 // to `high`, and costs `price` for each unit that it's away from `target`.
-pub data Measure { low: Int, high: Int, target: Int = 0, price: Int = 0 }
+pub data Measure { low: Int, high: Int, target: Int = 0, price: Size = 0 }
 
-pub fn Measure.cost(self, value: Int) -> Int { @price * (value - @target).abs() }
+pub spec fn Measure.exact_cost(self, value: Int) -> Int {
+  @price * max(value - @target, @target - value)
+}
+
+pub fn Measure.cost(self, value: Int) -> Int {
+  claim result == @exact_cost(value)
+
+  @price * (value - @target).abs()
+}
 
 // Returns the slopes of the cost just below and just above a value. A limit is a vertical wall.
 fn Measure.slopes_at(self, value: F64) -> (F64, F64) {
@@ -37,9 +45,13 @@ pub data Row { measure: Measure, value: F64, slope: F64, is_pinned: Bool }
 // value changes with each of the pinned ones.
 pub type Relaxation { pub readonly rows: List<Row>, pinned: List<Size>, rates: List<F64> }
 
+pub spec fn Relaxation.measures(self) -> [Measure] { @rows.map(row => row.measure) }
+
 // `per_carton` says what a carton of each mix adds to each measure. The first measures have to be
 // the mixes' own counts, which start at 0.
 pub fn Relaxation.new(measures: [Measure], per_carton: [List<Int>]) -> Relaxation {
+  claim result.measures() == measures
+
   mix_count = per_carton[0].size
   var rows = List<Row>(), rates = List<F64>()
   for at, measure in measures {
@@ -56,11 +68,16 @@ pub fn Relaxation.new(measures: [Measure], per_carton: [List<Int>]) -> Relaxatio
 fn Relaxation.rate(self, row: Int, pin: Int) -> F64 { @rates[row * @pinned.size + pin] }
 
 fn Relaxation.move_pin(edit self, pin: Int, distance: F64) {
+  claim @measures() == (old self).measures()
+
   for row in 0..@rows.size { @rows[row].value += distance * @rate(row, pin) }
 }
 
 // Tightens a measure's limits. The next `solve` carries on from the last answer.
 pub fn Relaxation.narrow(edit self, row: Size, low: Int, high: Int) {
+  claim @measures()
+    == (old self).measures().with_item_at(row, Measure { ..(old @rows)[row].measure, low, high })
+
   @rows[row].measure.low = low
   @rows[row].measure.high = high
   if @pinned.find(row) is some(pin) {
@@ -89,6 +106,8 @@ fn Relaxation.most_misplaced(self) -> (Size, F64)? {
 
 // Pins `row` at `goal`, in place of the row that `pin` held.
 fn Relaxation.pivot(edit self, row: Size, goal: F64, pin: Int) {
+  claim @measures() == (old self).measures()
+
   width = @pinned.size
   pivot_rate = @rate(row, pin)
   @move_pin(pin, (goal - @rows[row].value) / pivot_rate)
@@ -115,6 +134,8 @@ fn Relaxation.pivot(edit self, row: Size, goal: F64, pin: Int) {
 // Turns a row's slope toward `goal`, with the pinned rows' slopes turning to balance it, until one
 // of them can turn no further. Returns false if none ever stops, which means that limits conflict.
 fn Relaxation.turn(edit self, row: Size, goal: F64, direction: F64) -> Bool {
+  claim @measures() == (old self).measures()
+
   (below_goal, above_goal) = @rows[row].measure.slopes_at(goal)
   var stopped = row, last_slope = if direction > 0.0 { above_goal } else { below_goal }
   var step = (last_slope - @rows[row].slope) * direction
@@ -153,6 +174,8 @@ fn round_evidence(slopes: [F64], is_conflict: Bool) -> Evidence {
 }
 
 pub fn Relaxation.solve(edit self) -> Evidence {
+  claim @measures() == (old self).measures() and result.slopes.size == @rows.size
+
   // Ties can make the method cycle. Stopping early only weakens the evidence.
   for _ in 0..10 * @rows.size {
     (row, goal) = @most_misplaced() else break
