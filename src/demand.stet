@@ -7,7 +7,7 @@ pub type Units = Int where 0 <= it <= max_units
 
 pub data Limits { minimum: Units = 0, shelf: Units? = none }
 
-spec fn Limits.are_broken_by(self, units: Int) -> Bool {
+pub spec fn Limits.are_broken_by(self, units: Int) -> Bool {
   units < @minimum or (@shelf is some(shelf) and units > shelf)
 }
 

@@ -4,7 +4,7 @@
 import big { Integer }
 import ./demand { Units }
 import ./lattice { Rule }
-import ./mixes { Mixes, units_in }
+import ./mixes { Mixes, is_multiple, multiples_add, units_in }
 
 spec fn weighted_sum(weights: [Integer], units: [Int]) -> Int {
   weight = weights.last() else return 0
@@ -20,10 +20,6 @@ pub fn weigh(weights: [Integer], units: [Int]) -> Integer {
   for flavor, weight in weights { sum = sum.add(weight.mul_int(units[flavor])) }
 
   sum
-}
-
-spec fn is_multiple(number: Int, step: Int) -> Bool {
-  if step == 0 { number == 0 } else { number % step == 0 }
 }
 
 spec fn holds(rule: Rule, units: [Int]) -> Bool {
@@ -153,9 +149,4 @@ proof fn weighing_is_linear(weights: [Integer], sum: [Int], a: [Int], times: Int
   if weights.size > 0 {
     weighing_is_linear(weights[..weights.size - 1], sum, a, times, b)
   }
-}
-
-proof fn multiples_add(a: Int, times: Int, b: Int, step: Int) {
-  require is_multiple(a, step) and is_multiple(b, step)
-  claim is_multiple(a + times * b, step)
 }

@@ -1,5 +1,7 @@
 // A set of carton recipes that the packer would accept.
 
+part proofs/multiples
+
 import ./demand { Units, max_units }
 
 pub type CartonSize = Int where 1 <= it <= max_units
@@ -45,11 +47,15 @@ pub fn Mixes.apply(edit self, change: Swap) {
 pub spec data Cartons { counts: List<Int> }
 
 // The units of one flavor in an order, which has a count of cartons for each mix.
-pub spec fn units_in(recipes: [List<Units>], cartons: [Size], flavor: Int) -> Int {
+pub spec fn units_in(recipes: [List<Units>], cartons: [Int], flavor: Int) -> Int {
   recipe = recipes.last() else return 0
   last = recipes.size - 1
   units_in(recipes[..last], cartons, flavor)
     + (cartons.get(last) else 0) * (recipe.get(flavor) else 0)
+}
+
+pub spec fn Mixes.units_for(self, cartons: [Int]) -> [Int] {
+  range_list(0, @packing.flavor_count).map(flavor => units_in(@recipes, cartons, flavor))
 }
 
 pub spec fn Mixes.are_contents(self, cartons: [Size], units: [Int]) -> Bool {
@@ -76,7 +82,27 @@ pub fn Mixes.contents(self, cartons: [Size]) -> List<Int> {
 
 // Every order holds a multiple of this many units of the flavor. It's 0 if no mix has any.
 pub fn Mixes.step_of(self, flavor: Size) -> Int {
+  claim result >= 0 and is_step(result, @recipes, flavor)
+
   var step = 0
-  for recipe in @recipes { step = step.gcd(recipe[flavor]) }
+  for mix, recipe in @recipes {
+    invariant step >= 0 and is_step(step, @recipes[..mix], flavor)
+
+    common = step.gcd(recipe[flavor])
+    prove every earlier in @recipes[..mix] { is_multiple(earlier[flavor], common) } by {
+      multiples_chain(earlier[flavor], step, common)
+    }
+
+    step = common
+  }
+
   step
+}
+
+pub spec fn is_multiple(number: Int, step: Int) -> Bool {
+  if step == 0 { number == 0 } else { number % step == 0 }
+}
+
+pub spec fn is_step(step: Int, recipes: [List<Units>], flavor: Int) -> Bool {
+  every recipe in recipes { is_multiple(recipe.get(flavor) else 0, step) }
 }

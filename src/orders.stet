@@ -1,11 +1,13 @@
 // Finds a store's closest order in whole cartons, by branch and bound. Floats steer the search, but
 // an order is only kept, and a branch only dropped, by arithmetic on whole numbers.
 
-part proofs/bounds
+part proofs/bounds, proofs/equations
 
-import ./demand { Limits, Store }
+import ./demand { Limits, Need, Store, Units }
 import ./lattice
-import ./mixes { Cartons, Mixes }
+import ./mixes {
+  Cartons, Mixes, is_multiple, is_step, orders_fill_cartons, orders_keep_step, units_in,
+}
 import ./relaxation { Evidence, Measure, Relaxation }
 
 // `cartons` has a count for each mix, and `delivered` the units of each flavor.
@@ -15,12 +17,20 @@ pub spec fn is_fit_to_send(order: Order, store: Store, mixes: Mixes) -> Bool {
   mixes.are_contents(order.cartons, order.delivered) and store.is_within_limits(order.delivered)
 }
 
+pub spec fn can_serve(counts: [Int], store: Store, mixes: Mixes) -> Bool {
+  counts.size == mixes.recipes.size
+    and counts.all(count => count >= 0)
+    and store.is_within_limits(mixes.units_for(counts))
+}
+
 // The measures are each mix's count, then the number of cartons, and then each flavor's units.
 type Equations { measures: List<Measure> = [], per_carton: List<List<Int>> = [] }
 
 // No closest order has more cartons than this of one mix, since one fewer would still cover all
 // that's wanted of its flavors, and every minimum.
 fn most_cartons(store: Store) -> Int {
+  claim is_plenty(result, store)
+
   var most = Int(store.total.minimum)
   for need in store.needs { most = max(most, max(need.wanted, need.limits.minimum)) }
   most
@@ -28,27 +38,67 @@ fn most_cartons(store: Store) -> Int {
 
 // Narrows limits to the multiples of `step` within them, up to `most`.
 fn in_steps(limits: Limits, step: Int, most: Int) -> (Int, Int) {
+  proved require step > 0 and most >= 0
+  claim spans(result.0, result.1, limits, step, most)
+
   high = if limits.shelf is some(shelf) { min(Int(shelf), most) } else { most }
   (Int(limits.minimum).round_up(step), high - high % step)
 }
 
-fn Equations.of(store: Store, mixes: Mixes) -> Equations {
-  (mix_count, size, most) = (mixes.recipes.size, mixes.packing.carton_size, most_cartons(store))
+fn measure_cartons(total: Limits, mixes: Mixes, most: Int) -> Measure {
+  proved require most >= 0
+  claim measures_cartons(result, total, mixes, most)
+
+  size = mixes.packing.carton_size
+  (least_units, most_units) = in_steps(total, size, most * mixes.recipes.size * size)
+  measure = Measure { low: least_units / size, high: most_units / size }
+  prove every rival: Cartons {
+    if is_capped(rival.counts, mixes, most)
+        and not total.are_broken_by(mixes.units_for(rival.counts).sum()) {
+      measure.low <= rival.counts.sum() <= measure.high
+    }
+  } by {
+    cartons_are_spanned(least_units, most_units, total, mixes, most, rival.counts)
+  }
+
+  measure
+}
+
+fn measure_flavor(need: Need, flavor: Size, mixes: Mixes, most: Int) -> Measure {
+  proved require most >= 0
+  claim measures_flavor(result, need, flavor, mixes, most)
+
+  step = max(mixes.step_of(flavor), 1)
+  (low, high) = in_steps(need.limits, step, most * mixes.recipes.sum(recipe => Int(recipe[flavor])))
+  prove every rival: Cartons {
+    if is_capped(rival.counts, mixes, most)
+        and not need.limits.are_broken_by(units_in(mixes.recipes, rival.counts, flavor)) {
+      low <= units_in(mixes.recipes, rival.counts, flavor) <= high
+    }
+  } by {
+    flavor_is_spanned(low, high, need.limits, step, flavor, mixes, most, rival.counts)
+  }
+
+  Measure { low, high, target: need.wanted, price: 1 }
+}
+
+fn Equations.of(store: Store, mixes: Mixes, most: Int) -> Equations {
+  proved require store.needs.size == mixes.packing.flavor_count and most >= 0
+  claim result.describe(store, mixes, most)
+
+  mix_count = mixes.recipes.size
   var equations = Equations {}
   for mix in 0..mix_count {
     equations.measures.push(Measure { low: 0, high: most })
     equations.per_carton.push(List.filled_by(mix_count, other => if other == mix { 1 } else { 0 }))
   }
 
-  (least_units, most_units) = in_steps(store.total, size, most * mix_count * size)
-  equations.measures.push(Measure { low: least_units / size, high: most_units / size })
+  equations.measures.push(measure_cartons(store.total, mixes, most))
   equations.per_carton.push(List.filled(mix_count, 1))
 
   for flavor, need in store.needs {
-    amounts = mixes.recipes.map(recipe => Int(recipe[flavor]))
-    (low, high) = in_steps(need.limits, max(mixes.step_of(flavor), 1), most * amounts.sum())
-    equations.measures.push(Measure { low, high, target: need.wanted, price: 1 })
-    equations.per_carton.push(amounts)
+    equations.measures.push(measure_flavor(need, flavor, mixes, most))
+    equations.per_carton.push(mixes.recipes.map(recipe => Int(recipe[flavor])))
   }
 
   equations
@@ -198,7 +248,8 @@ pub fn solve(
   require store.needs.size == mixes.packing.flavor_count
   claim if succeeds and result.order is some(order) { is_fit_to_send(order, store, mixes) }
 
-  equations = Equations.of(store, mixes)
+  most = most_cartons(store)
+  equations = Equations.of(store, mixes, most)
   if equations.measures.any(measure => measure.low > measure.high) {
     return Solution { order: none, branches: 1 }
   }
@@ -210,9 +261,7 @@ pub fn solve(
     // Only checked orders are kept, so the claim doesn't depend on how the search goes.
     invariant if best is some(order) { is_fit_to_send(order, store, mixes) }
 
-    if branches == restart_at {
-      stack = branches_without_trades(equations, mixes, most_cartons(store))
-    }
+    if branches == restart_at { stack = branches_without_trades(equations, mixes, most) }
 
     var branch = stack.pop() else break
     if branches == max_branches { fail TooHard { branches } }
