@@ -1,7 +1,7 @@
 // Finds a store's closest order in whole cartons, by branch and bound. Floats steer the search, but
 // an order is only kept, and a branch only dropped, by arithmetic on whole numbers.
 
-part proofs/bounds, proofs/equations
+part proofs/bounds, proofs/equations, proofs/trades
 
 import ./demand { Limits, Need, Store, Units }
 import ./lattice
@@ -191,46 +191,96 @@ fn split(take branch: Relaxation, at: Size, edit stack: List<Relaxation>) {
   if value < F64(cut) + 0.5 { stack.swap(stack.size - 2, stack.size - 1) }
 }
 
-// Finds cartons of these mixes that can be traded for others with the same contents, such as two
-// of 6 + 6 for one of 12 + 0 and one of 0 + 12. It returns the mixes and counts on the side that
-// has the earliest mix, so that trades can't go round in circles.
-fn find_trade(mixes: Mixes, among: [Size], most: Int) -> List<(Size, Int)>? {
+// Cartons that can be traded for others with the same contents, such as two of 6 + 6 for one of
+// 12 + 0 and one of 0 + 12. The earliest mix in a trade is given up, so that trades can't go round
+// in circles.
+type Trade { given: List<Size>, taken: List<Size>, earliest: Size }
+
+fn Trade.is_fair(self, mixes: Mixes) -> Bool {
+  proved require @given.size == mixes.recipes.size and @taken.size == mixes.recipes.size
+  claim if result { is_trade(self, mixes) }
+
+  @given[@earliest] > 0
+    and @taken[..=@earliest].all(count => count == 0)
+    and mixes.contents(@given) == mixes.contents(@taken)
+}
+
+// Looks for a trade among these mixes that gives up at most `most` cartons of each.
+fn find_trade(mixes: Mixes, among: [Size], most: Int) -> Trade? {
+  claim if result is some(trade) { is_trade(trade, mixes) }
+
   by_flavor = List.filled_by(
     mixes.packing.flavor_count,
     flavor => among.map(mix => mixes.recipes[mix][flavor]),
   )
   rules = lattice.rules_of(by_flavor, among.size)
   balance = try rules.first_where(rule => rule.step.is_zero())
-  earliest = try balance.weights.first_where(weight => not weight.is_zero())
-  var side = List<(Size, Int)>()
+  first = try balance.weights.find_where(weight => not weight.is_zero())
+  no_cartons = List.filled(mixes.recipes.size, Size(0))
+  var trade = Trade { given: no_cartons, taken: no_cartons, earliest: among[first] }
   for at, weight in balance.weights {
-    if weight.sign() == earliest.sign() { side.push((among[at], try weight.abs().to_int())) }
+    edit side = if weight.sign() == balance.weights[first].sign() {
+      trade.given
+    } else {
+      trade.taken
+    }
+
+    side[among[at]] = try Size.of(try weight.abs().to_int())
   }
 
-  if side.all(((_, count)) => count <= most) { side } else { none }
+  if trade.given.any(count => count > most) { return none }
+  if not trade.is_fair(mixes) {
+    panic("a trade that was derived from the recipes isn't fair")
+  }
+
+  trade
+}
+
+// Lists of caps on each mix's count. `found` between them hold each order that can't be traded and
+// is within any of `covered`.
+type Caps { found: List<List<Int>> = [], covered: Set<List<Int>> = Set() }
+
+// An order that can't make a trade has too few cartons of some mix that the trade gives up.
+fn Caps.cover(edit self, caps: List<Int>, mixes: Mixes, most: Int) {
+  proved require caps.size == mixes.recipes.size and @are_sound(mixes)
+  claim @are_sound(mixes) and covers(@found, caps, mixes)
+  claim (old @found).is_prefix_of(@found)
+
+  if @covered.has(caps) { return }
+  uncapped = List.filled_by(caps.size, mix => Size(mix)).filter(mix => caps[mix] == most)
+  if find_trade(mixes, uncapped, most) is some(trade) {
+    for mix, count in reverse trade.given {
+      invariant @are_sound(mixes) and (old @found).is_prefix_of(@found)
+      invariant every rival: Cartons {
+        if is_under(rival.counts, caps)
+            and not can_trade(rival.counts, mixes)
+            and any later in mix..caps.size { rival.counts[later] < trade.given[later] } {
+          is_under_any(rival.counts, @found)
+        }
+      }
+
+      if count == 0 { continue }
+      var lower = copy caps
+      lower[mix] = count - 1
+      @cover(lower, mixes, most)
+    }
+  } else {
+    @found.push(caps)
+  }
+
+  @covered.add(caps)
 }
 
 // Trades turn any order into one that has too few of some mix to trade again. These branches cover
 // only such orders, which leaves out the countless others that tie with them.
 fn branches_without_trades(equations: Equations, mixes: Mixes, most: Int) -> List<Relaxation> {
-  mix_count = mixes.recipes.size
-  var branches = List<Relaxation>(), seen = Set<List<Int>>()
-  var pending: List<List<Int>> = [List.filled(mix_count, most)]
-  while pending.pop() is some(caps) {
-    if not seen.add(caps) { continue }
-    uncapped = List.filled_by(mix_count, mix => Size(mix)).filter(mix => caps[mix] == most)
-    if find_trade(mixes, uncapped, most) is some(side) {
-      for (mix, count) in side {
-        pending.push(List.filled_by(mix_count, at => if at == mix { count - 1 } else { caps[at] }))
-      }
-    } else {
-      var branch = Relaxation.new(equations.measures, equations.per_carton)
-      for mix, cap in caps { branch.narrow(mix, 0, cap) }
-      branches.push(branch)
-    }
-  }
-
-  branches
+  var all_caps = Caps {}
+  all_caps.cover(List.filled(mixes.recipes.size, most), mixes, most)
+  all_caps.found.map(caps => {
+    var branch = Relaxation.new(equations.measures, equations.per_carton)
+    for mix, cap in caps { branch.narrow(mix, 0, cap) }
+    branch
+  })
 }
 
 // `order` is none if no order is within the store's limits. `branches` measures the work done.
