@@ -1,7 +1,7 @@
 // Finds a store's closest order in whole cartons, by branch and bound. Floats steer the search, but
 // an order is only kept, and a branch only dropped, by arithmetic on whole numbers.
 
-part proofs/bounds, proofs/equations, proofs/trades
+part proofs/bounds, proofs/equations, proofs/trades, proofs/search
 
 import ./demand { Limits, Need, Store, Units }
 import ./lattice
@@ -21,6 +21,16 @@ pub spec fn can_serve(counts: [Int], store: Store, mixes: Mixes) -> Bool {
   counts.size == mixes.recipes.size
     and counts.all(count => count >= 0)
     and store.is_within_limits(mixes.units_for(counts))
+}
+
+// Either no cartons can serve the store and it has no order, or none come closer than its order.
+pub spec fn is_closest(order: Order?, store: Store, mixes: Mixes) -> Bool {
+  every rival: Cartons {
+    if can_serve(rival.counts, store, mixes) {
+      order is some(sent)
+        and store.misfit(sent.delivered) <= store.misfit(mixes.units_for(rival.counts))
+    }
+  }
 }
 
 // The measures are each mix's count, then the number of cartons, and then each flavor's units.
@@ -165,6 +175,8 @@ fn Equations.rules_out(self, branch: Relaxation, evidence: Evidence, goal: Int?)
 // Chooses a count to branch on, or none if the branch holds just one order. The number of cartons
 // goes first, since fixing it does the most to raise the bound.
 fn count_to_split(branch: Relaxation, mix_count: Size) -> Size? {
+  claim if result is none { is_single(branch.measures(), mix_count) }
+
   var chosen: Size? = none, largest = -1.0
   for at in 0..=mix_count {
     row = branch.rows[at]
@@ -180,6 +192,15 @@ fn count_to_split(branch: Relaxation, mix_count: Size) -> Size? {
 
 // Adds a branch's two halves to the stack, with the one that's nearer its answer on top.
 fn split(take branch: Relaxation, at: Size, edit stack: List<Relaxation>) {
+  claim every equations: Equations {
+    every rival: Cartons {
+      if equations.is_pending(old stack, rival.counts)
+          or equations.is_in((old branch).measures(), rival.counts) {
+        equations.is_pending(stack, rival.counts)
+      }
+    }
+  }
+
   (value, low, high) =
     (branch.rows[at].value, branch.rows[at].measure.low, branch.rows[at].measure.high)
   cut = value.floor().to_int_clamped(low, high - 1)
@@ -274,13 +295,44 @@ fn Caps.cover(edit self, caps: List<Int>, mixes: Mixes, most: Int) {
 // Trades turn any order into one that has too few of some mix to trade again. These branches cover
 // only such orders, which leaves out the countless others that tie with them.
 fn branches_without_trades(equations: Equations, mixes: Mixes, most: Int) -> List<Relaxation> {
+  proved require equations.is_well_formed() and equations.mix_count() == mixes.recipes.size
+  claim every rival: Cartons {
+    if equations.admits(equations.measures, rival.counts)
+        and is_capped(rival.counts, mixes, most)
+        and not can_trade(rival.counts, mixes) {
+      equations.is_pending(result, rival.counts)
+    }
+  }
+
   var all_caps = Caps {}
   all_caps.cover(List.filled(mixes.recipes.size, most), mixes, most)
-  all_caps.found.map(caps => {
-    var branch = Relaxation.new(equations.measures, equations.per_carton)
-    for mix, cap in caps { branch.narrow(mix, 0, cap) }
-    branch
-  })
+  all_caps.found.map(caps => equations.branch_under(caps))
+}
+
+fn Equations.branch_under(self, caps: [Int]) -> Relaxation {
+  claim every rival: Cartons {
+    if @is_well_formed()
+        and caps.size == @mix_count()
+        and @admits(@measures, rival.counts)
+        and is_under(rival.counts, caps) {
+      @is_in(result.measures(), rival.counts)
+    }
+  } by {
+    counts_are_measured(self, rival.counts)
+  }
+
+  var branch = Relaxation.new(@measures, @per_carton)
+  for mix, cap in caps {
+    invariant branch.rows.size == @measures.size
+    invariant every at, measure in @measures {
+      branch.measures()[at]
+        == if at < mix { Measure { ..measure, low: 0, high: caps[at] } } else { measure }
+    }
+
+    branch.narrow(mix, 0, cap)
+  }
+
+  branch
 }
 
 // `order` is none if no order is within the store's limits. `branches` measures the work done.
@@ -297,10 +349,13 @@ pub fn solve(
 ) -> Solution {
   require store.needs.size == mixes.packing.flavor_count
   claim if succeeds and result.order is some(order) { is_fit_to_send(order, store, mixes) }
+  claim if succeeds { is_closest(result.order, store, mixes) }
 
   most = most_cartons(store)
   equations = Equations.of(store, mixes, most)
+  proof contenders_are_admitted(equations, store, mixes, most)
   if equations.measures.any(measure => measure.low > measure.high) {
+    proof search_is_complete(none, none, store, mixes, most)
     return Solution { order: none, branches: 1 }
   }
 
@@ -308,8 +363,17 @@ pub fn solve(
   var best: Order? = none, best_off: Int? = none, branches = 0
   var stack: List<Relaxation> = [Relaxation.new(equations.measures, equations.per_carton)]
   loop {
-    // Only checked orders are kept, so the claim doesn't depend on how the search goes.
+    // Only checked orders are kept, so they're fit to send however the search goes.
     invariant if best is some(order) { is_fit_to_send(order, store, mixes) }
+    invariant is_misfit_of(best, best_off, store)
+
+    // Each contender is either no closer than the best order, or in a branch that's still to come.
+    invariant every rival: Cartons {
+      if is_contender(rival.counts, store, mixes, most) {
+        is_matched(rival.counts, best_off, store, mixes)
+          or equations.is_pending(stack, rival.counts)
+      }
+    }
 
     if branches == restart_at { stack = branches_without_trades(equations, mixes, most) }
 
@@ -317,6 +381,15 @@ pub fn solve(
     if branches == max_branches { fail TooHard { branches } }
     branches += 1
     evidence = branch.solve()
+    prove every rival: Cartons {
+      if is_contender(rival.counts, store, mixes, most) {
+        is_matched(rival.counts, best_off, store, mixes)
+          or equations.is_pending(stack, rival.counts)
+          or equations.is_in(branch.measures(), rival.counts)
+      }
+    }
+
+    proof branch_keeps_costs(equations, branch.measures(), store, mixes, most)
     if equations.rules_out(branch, evidence, best_off) { continue }
 
     cartons = branch.rows[..mix_count].map(row => {
@@ -324,6 +397,10 @@ pub fn solve(
     })
 
     delivered = mixes.contents(cartons)
+    proof if is_single(branch.measures(), mix_count) {
+      branch_has_one_order(equations, branch.measures(), cartons, delivered, mixes)
+    }
+
     if store.accepts(delivered)
         and (best_off is not some(off) or store.units_off(delivered) < off) {
       best_off = store.units_off(delivered)
@@ -334,5 +411,6 @@ pub fn solve(
     if count_to_split(branch, mix_count) is some(at) { split(branch, at, edit stack) }
   }
 
+  proof search_is_complete(best, best_off, store, mixes, most)
   Solution { order: best, branches }
 }

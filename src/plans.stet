@@ -3,7 +3,7 @@
 import parallel
 import ./demand { Store }
 import ./mixes { Mixes }
-import ./orders { Order, TooHard, is_fit_to_send, solve }
+import ./orders { Order, TooHard, is_closest, is_fit_to_send, solve }
 
 // A store with no order is unserved.
 pub data Outcome { store: Store, order: Order? }
@@ -40,6 +40,7 @@ pub type Plan {
   claim every outcome in @outcomes {
     if outcome.order is some(order) { is_fit_to_send(order, outcome.store, @mixes) }
   }
+  claim every outcome in @outcomes { is_closest(outcome.order, outcome.store, @mixes) }
   claim @score.unserved == @outcomes.count(outcome => outcome.order is none)
   claim @score.units_off == @outcomes.sum(outcome => outcome.misfit())
 

@@ -132,7 +132,7 @@ proof fn units_are_capped(recipes: [List<Units>], counts: [Int], flavor: Int, mo
   }
 }
 
-pub proof fn equations_admit(
+proof fn equations_admit(
   equations: Equations,
   store: Store,
   mixes: Mixes,

@@ -78,7 +78,7 @@ spec fn rank(counts: [Int], most: Int, digits: Int) -> Int {
 }
 
 // Capping and trading, in turn, lead from any order to a contender that's at least as close.
-pub proof fn contenders_suffice(off: Int?, store: Store, mixes: Mixes, most: Int, counts: [Int]) {
+proof fn contenders_suffice(off: Int?, store: Store, mixes: Mixes, most: Int, counts: [Int]) {
   require is_plenty(most, store) and contenders_are_matched(off, store, mixes, most)
   require can_serve(counts, store, mixes)
   claim is_matched(counts, off, store, mixes)

@@ -1,0 +1,105 @@
+// Proves that branch and bound overlooks no contender.
+
+part of orders
+
+// A branch has the equations' targets and prices, and limits of its own.
+spec fn Equations.is_in(self, branch: [Measure], counts: [Int]) -> Bool {
+  @admits(branch, counts) and branch.size == @measures.size and every at, measure in branch {
+    measure.target == @measures[at].target and measure.price == @measures[at].price
+  }
+}
+
+spec fn Equations.is_pending(self, stack: [Relaxation], counts: [Int]) -> Bool {
+  any branch in stack { @is_in(branch.measures(), counts) }
+}
+
+spec fn is_single(branch: [Measure], mix_count: Int) -> Bool {
+  mix_count <= branch.size and every mix in 0..mix_count { branch[mix].low == branch[mix].high }
+}
+
+spec fn is_misfit_of(best: Order?, off: Int?, store: Store) -> Bool {
+  if best is some(order) {
+    off is some(units) and units == store.misfit(order.delivered)
+  } else {
+    off is none
+  }
+}
+
+proof fn counts_are_measured(equations: Equations, counts: [Int]) {
+  require equations.is_well_formed()
+  claim every mix in 0..equations.mix_count() {
+    equations.value_of(mix, counts, equations.mix_count()) == item(counts, mix)
+  } by {
+    count_is_measured(equations, mix, counts, equations.mix_count())
+  }
+}
+
+proof fn contenders_are_admitted(equations: Equations, store: Store, mixes: Mixes, most: Int) {
+  require equations.describe(store, mixes, most)
+  claim every rival: Cartons {
+    if is_contender(rival.counts, store, mixes, most) {
+      equations.is_in(equations.measures, rival.counts)
+    }
+  } by {
+    equations_admit(equations, store, mixes, most, rival)
+  }
+}
+
+proof fn branch_keeps_costs(
+  equations: Equations,
+  branch: [Measure],
+  store: Store,
+  mixes: Mixes,
+  most: Int,
+) {
+  require equations.describe(store, mixes, most)
+  claim every rival: Cartons {
+    if is_contender(rival.counts, store, mixes, most) and equations.is_in(branch, rival.counts) {
+      equations.cost_of(branch, rival.counts, equations.per_carton.size)
+        == store.misfit(mixes.units_for(rival.counts))
+    }
+  } by {
+    equations_admit(equations, store, mixes, most, rival)
+    limits_cost_nothing(equations, branch, rival.counts, branch.size)
+  }
+}
+
+proof fn limits_cost_nothing(equations: Equations, branch: [Measure], counts: [Int], terms: Int) {
+  require equations.is_in(branch, counts)
+  claim equations.cost_of(branch, counts, terms)
+    == equations.cost_of(equations.measures, counts, terms)
+
+  if terms > 0 { limits_cost_nothing(equations, branch, counts, terms - 1) }
+}
+
+proof fn branch_has_one_order(
+  equations: Equations,
+  branch: [Measure],
+  cartons: [Size],
+  delivered: [Int],
+  mixes: Mixes,
+) {
+  require equations.is_well_formed() and equations.mix_count() == mixes.recipes.size
+  require is_single(branch, mixes.recipes.size) and mixes.are_contents(cartons, delivered)
+  require every mix, count in cartons { count == branch[mix].low }
+  claim every rival: Cartons {
+    if rival.counts.size == cartons.size and equations.is_in(branch, rival.counts) {
+      mixes.units_for(rival.counts) == delivered
+    }
+  } by {
+    counts_are_measured(equations, rival.counts)
+    prove rival.counts == cartons
+  }
+}
+
+proof fn search_is_complete(best: Order?, off: Int?, store: Store, mixes: Mixes, most: Int) {
+  require is_plenty(most, store) and is_misfit_of(best, off, store)
+  require contenders_are_matched(off, store, mixes, most)
+  claim is_closest(best, store, mixes)
+
+  prove every rival: Cartons {
+    if can_serve(rival.counts, store, mixes) { is_matched(rival.counts, off, store, mixes) }
+  } by {
+    contenders_suffice(off, store, mixes, most, rival.counts)
+  }
+}
