@@ -62,11 +62,45 @@ pub fn Store.wanted(self) -> List<Int> { @needs.map(need => Int(need.wanted)) }
 // The units that a store can take in all, going by its own limits and by its flavors'.
 pub data Room { least: Int, most: Int? }
 
+// The store's limits allow `least` to `most` units in all, and one of them sets each end.
+pub spec fn Store.takes(self, least: Int, most: Int) -> Bool {
+  flavor_shelves = @needs.sum(need => need.limits.shelf else 0)
+  least == max(@total.minimum, @needs.sum(need => need.limits.minimum))
+    and if @needs.all(need => need.limits.shelf is not none) {
+      most == min(flavor_shelves, @total.shelf else flavor_shelves)
+    } else {
+      @total.shelf is some(shelf) and most == shelf
+    }
+}
+
+pub proof fn total_is_in_range(store: Store, least: Int, most: Int, delivered: [Int]) {
+  require store.takes(least, most) and store.is_within_limits(delivered)
+  claim least <= delivered.sum() <= most
+
+  flavors_add_up(store.needs, delivered)
+}
+
+proof fn flavors_add_up(needs: [Need], delivered: [Int]) {
+  require needs.size == delivered.size
+  require every flavor, need in needs { not need.limits.are_broken_by(delivered[flavor]) }
+  claim delivered.sum() >= needs.sum(need => need.limits.minimum)
+  claim if needs.all(need => need.limits.shelf is not none) {
+    delivered.sum() <= needs.sum(need => need.limits.shelf else 0)
+  }
+
+  if needs.size > 0 {
+    flavors_add_up(needs[..needs.size - 1], delivered[..needs.size - 1])
+  }
+}
+
 pub fn Store.room(self) -> Room {
+  claim if result.most is some(most) { @takes(result.least, most) }
+
   var shelves = List<Int>()
   if @total.shelf is some(shelf) { shelves.push(shelf) }
-  flavor_shelves = @needs.filter_map(need => need.limits.shelf)
-  if flavor_shelves.size == @needs.size { shelves.push(flavor_shelves.sum()) }
+  if @needs.all(need => need.limits.shelf is not none) {
+    shelves.push(@needs.sum(need => need.limits.shelf else 0))
+  }
 
   Room { least: max(@total.minimum, @needs.sum(need => need.limits.minimum)), most: shelves.min() }
 }

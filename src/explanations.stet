@@ -4,31 +4,27 @@ import big { Integer }
 import ./demand { Store }
 import ./divisibility { Reason, Rulebook, weigh }
 import ./lattice { Rule }
-import ./mixes { Mixes }
+import ./mixes { Cartons, Mixes }
+import ./obstacles { find_obstacle }
+import ./orders { can_serve }
 import ./plans { Plan }
 
 fn why_unserved(store: Store, mixes: Mixes, flavors: [Text]) -> Text {
-  (room, size) = (store.room(), mixes.packing.carton_size)
-  if room.most is some(most) and not room.fits_cartons_of(size) {
-    if room.least > most {
-      return "it needs at least {room.least} units, but has shelves for {most}"
-    }
+  // This is what the first sentence says.
+  proved require every order: Cartons { not can_serve(order.counts, store, mixes) }
 
-    return "it takes {room.least} to {most} units, and no multiple of {size} is in that range"
+  obstacle = find_obstacle(store, mixes)
+    else return "every order of these mixes that reaches its minimums passes a shelf limit"
+  size = mixes.packing.carton_size
+  match obstacle {
+    :too_few_shelves(least, most) => "it needs at least {least} units, but has shelves for {most}"
+    :no_whole_cartons(least, most) =>
+      "it takes {least} to {most} units, and no multiple of {size} is in that range"
+    :missing_flavor(flavor, minimum) =>
+      "it needs at least {minimum} {flavors[flavor]}, which is in no mix"
+    :flavor_step(flavor, minimum, shelf, step) =>
+      "it takes {minimum} to {shelf} {flavors[flavor]}, which only comes in multiples of {step}"
   }
-
-  for flavor, need in store.needs {
-    (name, step, minimum) = (flavors[flavor], mixes.step_of(flavor), Int(need.limits.minimum))
-    if step == 0 and minimum > 0 {
-      return "it needs at least {minimum} {name}, which is in no mix"
-    }
-
-    if step > 0 and need.limits.shelf is some(shelf) and minimum.round_up(step) > shelf {
-      return "it takes {minimum} to {shelf} {name}, which only comes in multiples of {step}"
-    }
-  }
-
-  "every order of these mixes that reaches its minimums passes a shelf limit"
 }
 
 pub fn unserved_stores(plan: Plan, flavors: [Text]) -> Text {
