@@ -1,0 +1,70 @@
+import random
+import /test/audit { Request, audit }
+import ./demand { Chain, Store }
+import ./helpers { random_mixes, random_store, realistic_mixes, realistic_store }
+import ./mixes { Mixes }
+import ./plans { advise }
+
+// Two sets that are drawn at random stand in for today's mixes and the search's.
+type Case { stores: List<Store>, current: Mixes?, designed: Mixes }
+
+fn Case.request(self) -> Request {
+  var stores = copy @stores
+  for at in 0..stores.size { stores[at].name = "s{at}" }
+  packing = @designed.packing
+  current = @current?.recipes else []
+  Request {
+    chain: Chain { flavors: List.filled_by(packing.flavor_count, at => "f{at}"), stores },
+    size: packing.carton_size,
+    max_mixes: max(packing.max_mixes, current.size),
+    current,
+    current_names: List.filled_by(current.size, at => "old{at}"),
+  }
+}
+
+fn Case.printed(self) -> Text {
+  request = @request()
+  stores = request.chain.stores
+  advice = advise(@current.map(mixes => Plan.of(stores, mixes)), Plan.of(stores, @designed))
+  report(advice, Names { flavors: request.chain.flavors, current_mixes: request.current_names })
+}
+
+fn rival_of(mixes: Mixes, edit rng: random.Rng) -> Mixes? {
+  if rng.chance(0.2) { return none }
+  packing = mixes.packing
+  random_mixes(edit rng, rng.between(1, 4), packing.flavor_count, packing.carton_size)
+}
+
+fn small_case(edit rng: random.Rng) -> Case {
+  flavors = rng.between(1, 4)
+  designed = random_mixes(edit rng, rng.between(1, 4), flavors, rng.between(1, 9))
+  stores = List.filled_by(8, _ => random_store(edit rng, flavors, 12))
+  Case { stores, current: rival_of(designed, edit rng), designed }
+}
+
+fn realistic_case(edit rng: random.Rng) -> Case {
+  designed = realistic_mixes(edit rng, rng.between(1, 5))
+  stores = List.filled_by(8, _ => realistic_store(edit rng, designed))
+  Case { stores, current: rival_of(designed, edit rng), designed }
+}
+
+test "a drawn chain's report passes the audit" (seed: Int) {
+  var rng = random.new(seed)
+  for case in [small_case(edit rng), realistic_case(edit rng)] {
+    expect audit(case.request(), case.printed()) succeeds
+  }
+}
+
+const phrases: List<Text> = ["These are the best", "Keep the", "Switch to", "Warning:", "(+", "(-"]
+
+test "every kind of sentence is audited" {
+  var rng = random.new(1), unseen = copy phrases
+  for _ in 0..300 {
+    case = small_case(edit rng)
+    printed = case.printed()
+    expect audit(case.request(), printed) succeeds
+    unseen.retain(phrase => not printed.contains(phrase))
+  }
+
+  expect unseen == []
+}
