@@ -55,7 +55,19 @@ test "a drawn chain's report passes the audit" (seed: Int) {
   }
 }
 
-const phrases: List<Text> = ["These are the best", "Keep the", "Switch to", "Warning:", "(+", "(-"]
+const phrases: List<Text> = [
+  "These are the best",
+  "Keep the",
+  "Switch to",
+  "Warning:",
+  "(+",
+  "(-",
+  "but has shelves for",
+  "is in that range",
+  "which is in no mix",
+  "only comes in multiples",
+  "passes a shelf limit",
+]
 
 test "every kind of sentence is audited" {
   var rng = random.new(1), unseen = copy phrases

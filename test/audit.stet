@@ -1,7 +1,9 @@
 // Audits a printed report against the input, as a merchandiser with a calculator would. It shares
 // only data types with the program, and takes names to have no spaces.
 
-import /src/demand { Chain, Store, Units }
+part audit_unserved
+
+import /src/demand { Chain, Limits, Store, Units }
 import ./model { fits, least_misfit, surplus_and_shortage }
 
 // `current` and `current_names` are empty if no current mixes are given.
@@ -139,6 +141,12 @@ fn audit_advice(request: Request, recipes: Recipes, misfits: [Int?], section: St
   for at, row in rows { insist_on_row(lines[at + 1], row) }
 }
 
+// Returns the lines below a title. A section that would have none is left out.
+fn body_of(title: Str, sections: [Str]) -> List<Text> {
+  section = sections.first_where(text => text.starts_with("{title}\n")) else return []
+  section.lines()[1..].map(line => "{line}")
+}
+
 // Fails at the first thing in the report that's false or missing.
 pub fn audit(request: Request, report: Str) {
   sections = report.split_text("\n\n")
@@ -147,4 +155,5 @@ pub fn audit(request: Request, report: Str) {
   misfits = request.chain.stores.map(store => least_misfit(store, recipes.units))
   audit_orders(request.chain, recipes, misfits, sections[2])
   audit_advice(request, recipes, misfits, sections[0])
+  audit_unserved(request, recipes.units, misfits, body_of("Unserved", sections))
 }
