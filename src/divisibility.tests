@@ -1,5 +1,6 @@
 import random
-import ./helpers { mixes_of, random_mixes }
+import /test/model { is_whole_combination }
+import ./helpers { mixes_of, random_mixes, realistic_mixes }
 
 fn subjects(recipes: List<List<Units>>, wanted: [Int]) -> List<Subject> {
   book = Rulebook.of(mixes_of(recipes))
@@ -37,7 +38,25 @@ test "there's a reason just when Cramer's rule needs a fraction, or a mix that's
       is_whole =
         shares.all(share => share % divisor == 0) and shares[used..].all(share => share == 0)
       expect book.broken_by(wanted).is_empty() == is_whole
+      expect is_whole_combination(wanted, recipes[..used]) == is_whole
     }
+  }
+}
+
+test "at a real chain's sizes, there's a reason just when no whole combination fits" {
+  var rng = random.new(each(0..100))
+  mixes = realistic_mixes(edit rng, rng.between(1, 7))
+  book = Rulebook.of(mixes)
+  for _ in 0..10 {
+    more = mixes.contents(mixes.recipes.map(_ => Size(rng.between(0, 5))))
+    less = mixes.contents(mixes.recipes.map(_ => Size(rng.between(0, 2))))
+    var wanted = List.filled_by(more.size, flavor => more[flavor] - less[flavor])
+    expect book.broken_by(wanted).is_empty()
+
+    // This keeps the total, so the carton size can't be the reason.
+    wanted[rng.below(wanted.size)] += 1
+    wanted[rng.below(wanted.size)] -= 1
+    expect book.broken_by(wanted).is_empty() == is_whole_combination(wanted, mixes.recipes)
   }
 }
 

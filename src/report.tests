@@ -67,6 +67,13 @@ const phrases: List<Text> = [
   "which is in no mix",
   "only comes in multiples",
   "passes a shelf limit",
+  "Every order totals",
+  "No mix has any",
+  "f0 is a multiple of",
+  " × ",
+  " is 0.",
+  "outside the store's own limits",
+  "negative number of cartons",
 ]
 
 test "every kind of sentence is audited" {

@@ -1,10 +1,10 @@
 // Audits a printed report against the input, as a merchandiser with a calculator would. It shares
 // only data types with the program, and takes names to have no spaces.
 
-part audit_unserved
+part audit_inexact, audit_unserved
 
 import /src/demand { Chain, Limits, Store, Units }
-import ./model { fits, least_misfit, surplus_and_shortage }
+import ./model { fits, is_whole_combination, least_misfit, surplus_and_shortage }
 
 // `current` and `current_names` are empty if no current mixes are given.
 pub data Request {
@@ -156,4 +156,10 @@ pub fn audit(request: Request, report: Str) {
   audit_orders(request.chain, recipes, misfits, sections[2])
   audit_advice(request, recipes, misfits, sections[0])
   audit_unserved(request, recipes.units, misfits, body_of("Unserved", sections))
+  audit_inexact(
+    request,
+    recipes.units,
+    misfits,
+    body_of("Why an exact fit is impossible", sections),
+  )
 }

@@ -1,5 +1,5 @@
-// A plain search for a store's closest order, which is quick enough for a real chain's sizes. It
-// shares only data types with the program, and knows nothing of its bounds or divisibility rules.
+// Plain answers to what the program works out cleverly, which are quick enough for a real chain's
+// sizes. They share only data types with it, and know nothing of its bounds or divisibility rules.
 
 import /src/demand { Limits, Store, Units }
 
@@ -70,4 +70,29 @@ pub fn least_misfit(store: Store, recipes: [List<Units>]) -> Int? {
   var fewest: Int? = none
   try_orders(store, recipes, List.filled(store.needs.size, 0), edit fewest)
   fewest
+}
+
+fn subtract(edit row: List<i128>, times: i128, other: [i128]) {
+  for at, amount in other { row[at] -= times * amount }
+}
+
+// Says whether whole cartons add up to these units, if negative numbers of them are allowed. For
+// each flavor in turn, Euclid's algorithm leaves it in just one row, which has to supply all of it.
+pub fn is_whole_combination(units: [Int], recipes: [List<Units>]) -> Bool {
+  var rows = recipes.map(recipe => recipe.map(amount => i128(amount)))
+  var left = units.map(amount => i128(amount))
+  for flavor in 0..units.size {
+    at = rows.find_where(row => row[flavor] != 0) else continue
+    var supplier = rows.remove(at)
+    for edit row in rows {
+      while row[flavor] != 0 {
+        subtract(edit supplier, supplier[flavor] / row[flavor], row)
+        swap(edit supplier, edit row)
+      }
+    }
+
+    subtract(edit left, left[flavor] / supplier[flavor], supplier)
+  }
+
+  left.all(amount => amount == 0)
 }
