@@ -147,8 +147,10 @@ fn body_of(title: Str, sections: [Str]) -> List<Text> {
   section.lines()[1..].map(line => "{line}")
 }
 
+pub data Findings { mixes: Int, unserved: Int }
+
 // Fails at the first thing in the report that's false or missing.
-pub fn audit(request: Request, report: Str) {
+pub fn audit(request: Request, report: Str) -> Findings {
   sections = report.split_text("\n\n")
   insist(sections.size >= 3, "advice, recipes and orders", report)
   recipes = audit_recipes(request, sections[1])
@@ -162,4 +164,5 @@ pub fn audit(request: Request, report: Str) {
     misfits,
     body_of("Why an exact fit is impossible", sections),
   )
+  Findings { mixes: recipes.units.size, unserved: misfits.count(off => off is none) }
 }
