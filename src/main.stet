@@ -1,10 +1,11 @@
 import cli
 import io
 import system
+import ./demand { Chain, Store }
 import ./design { Effort, usual_work }
 import ./input { Mistake, NamedMixes }
-import ./mixes { CartonSize, MixCount, Packing }
-import ./plans { Plan, advise }
+import ./mixes { CartonSize, MixCount, Mixes, Packing }
+import ./plans { Advice, Plan, advise }
 import ./report { Names }
 
 // Designs a few mixed-flavor cartons whose whole multiples come close to what each store wants.
@@ -34,8 +35,36 @@ fn load<T: Owned>(file: cli.File, parse: fn(Str) -> T fails Mistake) -> T {
   }
 }
 
+fn load_chain(file: cli.File) -> Chain { load(file, text => input.read_chain(text)) }
+
+// Designs mixes for these stores, and compares them with the current ones on the same stores.
+fn recommend(stores: [Store], packing: Packing, current: Mixes?, effort: Effort) -> Advice {
+  proved require if current is some(mixes) { mixes.packing == packing }
+  claim result.chosen().is_for(stores) and result.chosen().mixes.packing == packing
+  claim match result {
+    :start(_) => current is none
+    :keep(today) => current == today.mixes
+    :switch(today, designed) =>
+      current == today.mixes and today.is_for(stores) and designed.score.beats(today.score)
+  }
+
+  today = current.map(mixes => Plan.of(stores, mixes))
+  advise(today, design.design(stores, packing, today, effort))
+}
+
 fn run(options: Options) -> Text {
-  chain = load(options.stores, text => input.read_chain(text))
+  claim before recommend(stores, packing, current, _) {
+    packing.carton_size == options.size
+      and packing.max_mixes == options.mixes
+      and (current is none) == (options.current is none)
+      and any load_chain(_) returned chain { stores == chain.stores }
+  }
+
+  claim before report.report(advice, _) {
+    any recommend returned made { advice == made }
+  }
+
+  chain = load_chain(options.stores)
   packing = Packing {
     carton_size: options.size,
     max_mixes: options.mixes,
@@ -50,8 +79,7 @@ fn run(options: Options) -> Text {
 
   effort = Effort { work: options.effort * usual_work, seed: options.seed }
 
-  today = current.map(named => Plan.of(chain.stores, named.mixes))
-  advice = advise(today, design.design(chain.stores, packing, today, effort))
+  advice = recommend(chain.stores, packing, current?.mixes, effort)
   report.report(advice, Names { flavors: chain.flavors, current_mixes: current?.names else [] })
 }
 

@@ -83,6 +83,13 @@ pub type Advice =
   | keep(current: Plan)
   | switch(current: Plan, designed: Plan)
 
+// The plan that the merchandiser is told to follow.
+pub spec fn Advice.chosen(self) -> Plan {
+  match self {
+    :start(plan) | :keep(plan) | :switch(_, plan) => plan
+  }
+}
+
 pub fn advise(take current: Plan?, take designed: Plan) -> Advice {
   claim if current is none { result == :start(designed) }
   claim if current is some(today) {

@@ -90,6 +90,11 @@ fn store_orders(plan: Plan, mix_names: [Text], flavors: [Text]) -> Text {
 }
 
 pub fn report(advice: Advice, names: Names) -> Text {
+  claim before recipes(shown, _, _) { shown == advice.chosen() }
+  claim before store_orders(shown, _, _) { shown == advice.chosen() }
+  claim before explanations.unserved_stores(shown, _) { shown == advice.chosen() }
+  claim before explanations.inexact_fits(shown, _) { shown == advice.chosen() }
+
   (plan, mix_names) = match advice {
     :keep(current) => (current, copy names.current_mixes)
     :start(designed) | :switch(_, designed) =>
