@@ -60,6 +60,24 @@ test "at a real chain's sizes, there's a reason just when no whole combination f
   }
 }
 
+// Mixes and demands are built from the same thirds of a carton. So they keep the same proportions,
+// which would otherwise be the reason nearly every time.
+test "at those sizes, a demand that needs a fraction of a carton has a reason" {
+  var rng = random.new(each(0..100))
+  thirds = random_mixes(edit rng, rng.between(2, 5), rng.between(6, 12), each(8, 16))
+  blends = List.filled_by(thirds.recipes.size + 10, _ => {
+    var counts = List.filled(thirds.recipes.size, Size(0))
+    for _ in 0..3 { counts[rng.below(counts.size)] += 1 }
+    thirds.contents(counts)
+  })
+
+  recipes = blends[10..].map(blend => blend.map(units => Units(units)))
+  book = Rulebook.of(mixes_of(recipes))
+  for wanted in blends[..10] {
+    expect book.broken_by(wanted).is_empty() == is_whole_combination(wanted, recipes)
+  }
+}
+
 test "the rules of large and repeated mixes pass their check" {
   var rng = random.new(each(0..40))
   mixes = random_mixes(edit rng, rng.between(1, 8), rng.between(1, 10), each(2, 48, 1_000_000))
