@@ -53,6 +53,22 @@ test "mixes that repeat or that nobody orders are dropped, down to one" {
   expect design([wanting([0, 0])], current.packing, none, effort).mixes.recipes.size == 1
 }
 
+test "a drawn chain's new set has no mix that nobody orders" (seed: Int) {
+  var rng = random.new(seed)
+  stores = List.filled_by(4, _ => random_store(edit rng, 4, 20))
+  current = random_mixes(edit rng, 5, 4, 8)
+  found = design(stores, current.packing, Plan.of(stores, current), Effort { work: 20_000, seed })
+  mix_count = found.mixes.recipes.size
+  for mix in 0..mix_count { expect mix_count == 1 or found.cartons_of(mix) > 0 }
+}
+
+test "a set that's too hard is passed over, and still uses up work" {
+  mixes = mixes_of([[12, 0, 0], [0, 12, 0], [0, 0, 12], [6, 6, 0], [4, 4, 4], [0, 6, 6]])
+  var work_left = 0
+  expect evaluate([wanting([600_001, 840_001, 959_999])], mixes, edit work_left) is none
+  expect work_left < -max_branches
+}
+
 test "a store that the sample may miss is still served" {
   var stores = List.filled(4 * sample_size, wanting([6, 0]))
   stores[0].needs[1].limits.minimum = 1
