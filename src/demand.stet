@@ -76,21 +76,6 @@ pub spec fn Store.takes(self, least: Int, most: Int) -> Bool {
 pub proof fn total_is_in_range(store: Store, least: Int, most: Int, delivered: [Int]) {
   require store.takes(least, most) and store.is_within_limits(delivered)
   claim least <= delivered.sum() <= most
-
-  flavors_add_up(store.needs, delivered)
-}
-
-proof fn flavors_add_up(needs: [Need], delivered: [Int]) {
-  require needs.size == delivered.size
-  require every flavor, need in needs { not need.limits.are_broken_by(delivered[flavor]) }
-  claim delivered.sum() >= needs.sum(need => need.limits.minimum)
-  claim if needs.all(need => need.limits.shelf is not none) {
-    delivered.sum() <= needs.sum(need => need.limits.shelf else 0)
-  }
-
-  if needs.size > 0 {
-    flavors_add_up(needs[..needs.size - 1], delivered[..needs.size - 1])
-  }
 }
 
 pub fn Store.room(self) -> Room {

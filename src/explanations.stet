@@ -10,7 +10,7 @@ import ./orders { can_serve }
 import ./plans { Plan }
 
 fn why_unserved(store: Store, mixes: Mixes, flavors: [Text]) -> Text {
-  // This is what the first sentence says.
+  // This makes the sentence for a store with no plain obstacle true.
   proved require every order: Cartons { not can_serve(order.counts, store, mixes) }
 
   obstacle = find_obstacle(store, mixes)

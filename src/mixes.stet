@@ -85,17 +85,7 @@ pub fn Mixes.step_of(self, flavor: Size) -> Int {
   claim result >= 0 and is_step(result, @recipes, flavor)
 
   var step = 0
-  for mix, recipe in @recipes {
-    invariant step >= 0 and is_step(step, @recipes[..mix], flavor)
-
-    common = step.gcd(recipe[flavor])
-    prove every earlier in @recipes[..mix] { is_multiple(earlier[flavor], common) } by {
-      multiples_chain(earlier[flavor], step, common)
-    }
-
-    step = common
-  }
-
+  for recipe in @recipes { step = step.gcd(recipe[flavor]) }
   step
 }
 

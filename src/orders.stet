@@ -271,7 +271,6 @@ fn Caps.cover(edit self, caps: List<Int>, mixes: Mixes, most: Int) {
   uncapped = List.filled_by(caps.size, mix => Size(mix)).filter(mix => caps[mix] == most)
   if find_trade(mixes, uncapped, most) is some(trade) {
     for mix, count in reverse trade.given {
-      invariant @are_sound(mixes) and (old @found).is_prefix_of(@found)
       invariant every rival: Cartons {
         if is_under(rival.counts, caps)
             and not can_trade(rival.counts, mixes)
@@ -365,6 +364,8 @@ pub fn solve(
   loop {
     // Only checked orders are kept, so they're fit to send however the search goes.
     invariant if best is some(order) { is_fit_to_send(order, store, mixes) }
+
+    // `best_off` is how far off the best order is.
     invariant is_misfit_of(best, best_off, store)
 
     // Each contender is either no closer than the best order, or in a branch that's still to come.
@@ -381,14 +382,6 @@ pub fn solve(
     if branches == max_branches { fail TooHard { branches } }
     branches += 1
     evidence = branch.solve()
-    prove every rival: Cartons {
-      if is_contender(rival.counts, store, mixes, most) {
-        is_matched(rival.counts, best_off, store, mixes)
-          or equations.is_pending(stack, rival.counts)
-          or equations.is_in(branch.measures(), rival.counts)
-      }
-    }
-
     proof branch_keeps_costs(equations, branch.measures(), store, mixes, most)
     if equations.rules_out(branch, evidence, best_off) { continue }
 

@@ -157,7 +157,6 @@ proof fn gains_are_least(
   if mixes > 0 {
     gains_are_least(equations, measures, evidence, counts, mixes - 1)
     count_is_measured(equations, mixes - 1, counts, equations.mix_count())
-    prove measures[mixes - 1].low <= item(counts, mixes - 1) <= measures[mixes - 1].high
   }
 }
 

@@ -66,19 +66,6 @@ spec fn Equations.describe(self, store: Store, mixes: Mixes, most: Int) -> Bool 
     }
 }
 
-proof fn multiple_is_spanned(
-  low: Int,
-  high: Int,
-  limits: Limits,
-  step: Int,
-  most: Int,
-  units: Int,
-) {
-  require spans(low, high, limits, step, most)
-  require is_multiple(units, step) and units <= most and not limits.are_broken_by(units)
-  claim low <= units <= high
-}
-
 proof fn cartons_are_spanned(
   low: Int,
   high: Int,
@@ -96,8 +83,6 @@ proof fn cartons_are_spanned(
 
   orders_fill_cartons(mixes, counts)
   sum_bounds(counts, count => count, 0, most)
-  mul_monotonic(counts.sum(), most * mixes.recipes.size, size)
-  multiple_is_spanned(low, high, total, size, most * mixes.recipes.size * size, counts.sum() * size)
 }
 
 proof fn flavor_is_spanned(
@@ -120,7 +105,6 @@ proof fn flavor_is_spanned(
 
   orders_keep_step(step, mixes.recipes, counts, flavor)
   units_are_capped(mixes.recipes, counts, flavor, most)
-  multiple_is_spanned(low, high, limits, step, most_units, units_in(mixes.recipes, counts, flavor))
 }
 
 proof fn units_are_capped(recipes: [List<Units>], counts: [Int], flavor: Int, most: Int) {
@@ -156,8 +140,6 @@ proof fn equations_admit(
     } else {
       flavor = at - mix_count - 1
       flavor_is_measured(equations, at, flavor, mixes.recipes, rival.counts)
-      prove measures_flavor(measure, store.needs[flavor], flavor, mixes, most)
-      prove mixes.units_for(rival.counts)[flavor] == units_in(mixes.recipes, rival.counts, flavor)
     }
   }
 

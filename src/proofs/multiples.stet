@@ -7,13 +7,6 @@ pub proof fn multiples_add(a: Int, times: Int, b: Int, step: Int) {
   claim is_multiple(a + times * b, step)
 }
 
-proof fn multiples_chain(number: Int, step: Int, smaller: Int) {
-  require is_multiple(number, step) and is_multiple(step, smaller)
-  claim is_multiple(number, smaller)
-
-  if step != 0 { multiples_add(0, number / step, step, smaller) }
-}
-
 pub proof fn orders_keep_step(step: Int, recipes: [List<Units>], cartons: [Int], flavor: Int) {
   require is_step(step, recipes, flavor)
   claim is_multiple(units_in(recipes, cartons, flavor), step)
@@ -21,12 +14,6 @@ pub proof fn orders_keep_step(step: Int, recipes: [List<Units>], cartons: [Int],
   if recipes.last() is some(recipe) {
     earlier = recipes[..recipes.size - 1]
     orders_keep_step(step, earlier, cartons, flavor)
-    multiples_add(
-      units_in(earlier, cartons, flavor),
-      cartons.get(earlier.size) else 0,
-      recipe.get(flavor) else 0,
-      step,
-    )
   }
 }
 

@@ -29,8 +29,6 @@ proof fn counts_are_measured(equations: Equations, counts: [Int]) {
   require equations.is_well_formed()
   claim every mix in 0..equations.mix_count() {
     equations.value_of(mix, counts, equations.mix_count()) == item(counts, mix)
-  } by {
-    count_is_measured(equations, mix, counts, equations.mix_count())
   }
 }
 
@@ -60,16 +58,7 @@ proof fn branch_keeps_costs(
     }
   } by {
     equations_admit(equations, store, mixes, most, rival)
-    limits_cost_nothing(equations, branch, rival.counts, branch.size)
   }
-}
-
-proof fn limits_cost_nothing(equations: Equations, branch: [Measure], counts: [Int], terms: Int) {
-  require equations.is_in(branch, counts)
-  claim equations.cost_of(branch, counts, terms)
-    == equations.cost_of(equations.measures, counts, terms)
-
-  if terms > 0 { limits_cost_nothing(equations, branch, counts, terms - 1) }
 }
 
 proof fn branch_has_one_order(

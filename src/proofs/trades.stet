@@ -96,11 +96,6 @@ proof fn contenders_suffice(off: Int?, store: Store, mixes: Mixes, most: Int, co
     rank_falls(counts, next, most, trade.earliest, counts.size)
     contenders_suffice(off, store, mixes, most, next)
   }
-
-  prove is_capped(fewer.counts, mixes, most)
-  prove is_matched(fewer.counts, off, store, mixes) by {
-    cases is_contender(fewer.counts, store, mixes, most)
-  }
 }
 
 proof fn rank_falls(before: [Int], after: [Int], most: Int, earliest: Int, digits: Int) {
