@@ -11,6 +11,7 @@
 4. A store is unserved only if no order of the printed mixes fits its limits, and otherwise no order comes closer than the one it gets.
 5. A new set of mixes is recommended only if it beats the current one.
 6. When a divisibility reason says that an exact fit is impossible, it is.
+7. The reason given for an unserved store is true of that store.
 
 ## Other rules
 - A flavor that a store has no row for is wanted 0 times, with no limit. A shelf limit of 0 keeps it out.
@@ -18,5 +19,5 @@
 - Names match whatever their case or character width. Repeated rows and unknown columns are refused.
 - The current mixes are refused if one isn't the carton size, there are more than the packer allows, or they have a flavor that no store lists.
 - Of two equally close orders, a store may get either.
-- A new set leaves out mixes that nobody orders, so it may have fewer than are allowed.
+- A new set leaves out mixes that nobody orders, so it may have fewer than are allowed. It always has one, and keeps a spare mix if a store would take too long to solve without it.
 - A store is given every reason about the carton size or a single flavor that applies to it. Only if there's none is it given one about several flavors.

@@ -58,15 +58,22 @@ Both are CSV in UTF-8, and names can be Japanese. Quantities are whole numbers u
 - [The current mixes](example/current.csv) have a row for each mix and flavor: `mix,flavor,units`.
 
 ## What's proved and what isn't
-**Proved,** for every input:
-- Every recipe totals exactly the carton size, and no set has more mixes than the packer allows.
-- A plan has every store in it. Each is either marked unserved, or gets cartons whose contents are within all of its minimums and shelf limits.
-- A plan's score is its true count of unserved stores and units off. Given the current plan and a new one, the advice is to switch exactly when the new score is better.
-- No divisibility reason is found against a demand that some order meets exactly. This rests on each reason holding for every recipe, which is checked on every run.
+**Proved,** for every input on which the program finishes:
+- Every recipe totals exactly `--size`, and no set has more mixes than `--mixes`.
+- A plan has every store that was read. Each is either marked unserved, or gets cartons whose contents are within all of its minimums and shelf limits.
+- A store is unserved only if no order of the plan's mixes fits its limits. Otherwise no order that fits them comes closer than the one it gets.
+- A plan's score is its true count of unserved stores and units off. Given the current plan and a new one, the advice is to switch exactly when the new score is better. The report's recipes, orders and reasons are made from the plan that's advised.
+- The reason found for an unserved store is true of that store, and rules out every order by itself.
+- No divisibility reason is found against a demand that some order meets exactly. Each rule has one weight for each flavor, and one about the carton size or a single flavor is about just that.
+
+The proofs begin once the files are read, and stop where numbers are put into words and tables. They don't say how long a run takes, or that it can't panic.
+
+**Checked on every run,** with a panic if it fails: that each divisibility rule holds for every recipe, and that cartons which the search treats as interchangeable have the same contents. The proofs about divisibility and closest orders rest on these checks.
 
 **Only tested:**
-- That each order is the closest possible, and that a store is unserved only if no order fits. Small cases are compared with trying every order.
-- That a divisibility reason is found whenever there is one, and so that "it would take a negative number of cartons" is true. This is compared with Cramer's rule. The reasons for being unserved are tested by example.
-- Reading the files, passing them to the proved parts, and wording the report. A script audits the report for 20,000 stores.
+- The printed text. An audit works out each number again from the input, including the units of each flavor, the cartons to pack and the warnings, and checks each sentence under "Unserved" and "Why an exact fit is impossible". It runs on drawn chains of up to 12 flavors in cartons of up to 48. It also runs on the built program, with and without `--current`, for up to 20,000 stores.
+- That a reason is found whenever there is one, and so that "it would take a negative number of cartons" is true. Divisibility is compared with Cramer's rule for 3 flavors, and with plain elimination for 6 to 12.
+- Reading the files and the options.
+- That the search finishes at real sizes, where its orders are also compared with a plain search's: 6 to 12 flavors, up to 6 mixes, and cartons of 24 or 48.
 
 **Not promised:** that the mixes are the best possible. The search finds the best in small tests, but with many mixes or tight limits, more effort or another seed may do better. Apart from those about the carton size or a store's own limits, the reasons are about the printed mixes, and other mixes might fit that store.
