@@ -90,3 +90,19 @@ test "huge quantities are solved even when some mixes are blends of others" {
   order = solve(store, mixes, max_branches: 30_000).order else panic("the store has no limits")
   expect store.units_off(order.delivered) == 3
 }
+
+test "a narrow range that no order reaches is found out quickly" {
+  // The first flavor comes in 8s and 15s, which make 24 or 30.
+  mixes = mixes_of([
+    [0, 12, 0, 0, 0, 12],
+    [8, 16, 0, 0, 0, 0],
+    [0, 1, 10, 4, 7, 2],
+    [0, 0, 0, 8, 0, 16],
+    [0, 0, 12, 6, 0, 6],
+    [15, 6, 0, 1, 1, 1],
+    [0, 0, 12, 12, 0, 0],
+  ])
+  var store = wanting([25, 50, 50, 50, 50, 50])
+  store.needs[0].limits = Limits { minimum: 25, shelf: 28 }
+  expect solve(store, mixes, max_branches: 10_000).order is none
+}
