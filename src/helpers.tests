@@ -94,3 +94,13 @@ pub fn realistic_store(edit rng: random.Rng, mixes: Mixes) -> Store {
   total = limits_near(edit rng, needs.sum(need => Int(need.wanted)), 40, strictness)
   Store { name: "store", needs, total }
 }
+
+// Mixes as people design them, in halves, thirds, quarters or sixths of a carton.
+pub fn tidy_mixes(edit rng: random.Rng, count: Size, flavors: Size, size: Units) -> Mixes {
+  mixes_of(List.filled_by(count, _ => {
+    var recipe = List.filled(flavors, Units(0))
+    parts = [2, 3, 4, 6][rng.below(4)]
+    for _ in 0..parts { recipe[rng.below(flavors)] += size / parts }
+    recipe
+  }))
+}

@@ -2,7 +2,8 @@ import random
 import /test/model { least_misfit }
 import ./demand { Need, Units }
 import ./helpers {
-  fewest_units_off, mixes_of, random_mixes, random_store, realistic_mixes, realistic_store, wanting,
+  fewest_units_off, mixes_of, random_mixes, random_store, realistic_mixes, realistic_store,
+  tidy_mixes, wanting,
 }
 
 test "an exact fit is found" {
@@ -105,4 +106,25 @@ test "a narrow range that no order reaches is found out quickly" {
   var store = wanting([25, 50, 50, 50, 50, 50])
   store.needs[0].limits = Limits { minimum: 25, shelf: 28 }
   expect solve(store, mixes, max_branches: 10_000).order is none
+}
+
+test "a convenience store is solved in a moment, whatever the mixes and its limits" {
+  var rng = random.new(each(0..20))
+  size = each(24, 48)
+  for _ in 0..250 {
+    (count, flavors) = (rng.between(2, 8), rng.between(2, 12))
+    var store = random_store(edit rng, flavors, 100)
+    if rng.chance(0.5) {
+      store = wanting(store.needs.map(need => need.wanted))
+      minimum = rng.below(50)
+      store.needs[0].limits = Limits { minimum, shelf: minimum + rng.below(6) }
+    }
+
+    for mixes in [
+      tidy_mixes(edit rng, count, flavors, size),
+      random_mixes(edit rng, count, flavors, size),
+    ] {
+      expect solve(store, mixes, max_branches: 50_000) succeeds
+    }
+  }
 }
