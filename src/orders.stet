@@ -8,7 +8,7 @@ import ./lattice
 import ./mixes {
   Cartons, Mixes, is_multiple, is_step, orders_fill_cartons, orders_keep_step, units_in,
 }
-import ./relaxation { Evidence, Measure, Relaxation }
+import ./relaxation { Evidence, Measure, Relaxation, value_tolerance }
 
 // `cartons` has a count for each mix, and `delivered` the units of each flavor.
 pub data Order { cartons: List<Size>, delivered: List<Int> }
@@ -172,19 +172,20 @@ fn Equations.rules_out(self, branch: Relaxation, evidence: Evidence, goal: Int?)
   @bound(branch, evidence) > i128(evidence.scale) * (off - 1)
 }
 
-// Chooses a count to branch on, or none if the branch holds just one order. The number of cartons
-// goes first, since fixing it does the most to raise the bound.
+// Chooses a count to branch on, or none if the branch holds just one order. Fractional counts take
+// turns, or two of them could push each other up a carton at a time while a third, which would
+// settle the branch, waited. The number of cartons goes first, since fixing it does the most to
+// raise the bound.
 fn count_to_split(branch: Relaxation, mix_count: Size) -> Size? {
   claim if result is none { is_single(branch.measures(), mix_count) }
 
-  var chosen: Size? = none, largest = -1.0
+  var chosen: Size? = none, earliest = (false, 0, false, 0.0)
   for at in 0..=mix_count {
     row = branch.rows[at]
-    fraction = (row.value - row.value.round()).abs()
     if row.measure.low == row.measure.high { continue }
-    if chosen is none or fraction > largest or (at == mix_count and fraction > 0.001) {
-      (chosen, largest) = (at, fraction)
-    }
+    fraction = (row.value - row.value.round()).abs()
+    turn = (fraction < value_tolerance, Int(row.times_narrowed), at != mix_count, -fraction)
+    if chosen is none or turn < earliest { (chosen, earliest) = (at, turn) }
   }
 
   chosen

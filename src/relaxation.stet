@@ -39,7 +39,7 @@ fn Measure.nearest_with_slope(self, value: F64, slope: F64) -> F64 {
 }
 
 // A pinned row is held at its target or at a limit, and the other rows' values follow from those.
-pub data Row { measure: Measure, value: F64, slope: F64, is_pinned: Bool }
+pub data Row { measure: Measure, value: F64, slope: F64, is_pinned: Bool, times_narrowed: Size = 0 }
 
 // `pinned` has as many rows as there are mixes. For each row in turn, `rates` says how fast its
 // value changes with each of the pinned ones.
@@ -80,13 +80,14 @@ pub fn Relaxation.narrow(edit self, row: Size, low: Int, high: Int) {
 
   @rows[row].measure.low = low
   @rows[row].measure.high = high
+  @rows[row].times_narrowed += 1
   if @pinned.find(row) is some(pin) {
     value = @rows[row].value
     @move_pin(pin, value.clamp(F64(low), F64(high)) - value)
   }
 }
 
-const value_tolerance = 1e-7
+pub const value_tolerance = 1e-7
 const rate_tolerance = 1e-11
 
 // Returns the row that's furthest from where its slope says it should be, and that place.
