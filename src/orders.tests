@@ -128,3 +128,10 @@ test "a convenience store is solved in a moment, whatever the mixes and its limi
     }
   }
 }
+
+test "wanting a flavor between two of its multiples doesn't make the search try every tie" {
+  // The second flavor comes in 8s, so each of the many orders that tie is a little off in it.
+  mixes = mixes_of([[0, 24, 0, 0, 0], [12, 0, 0, 12, 0], [8, 8, 0, 0, 8], [8, 0, 16, 0, 0]])
+  store = wanting([900_001, 873_601, 756_501, 845_901, 802_101])
+  expect solve(store, mixes, max_branches: 10_000) succeeds
+}
