@@ -1,4 +1,4 @@
-import ./helpers { fewest_units_off, mixes_of, random_mixes, random_store, wanting }
+import ./helpers { fewest_units_off, hard_case, mixes_of, random_mixes, random_store, wanting }
 import ./plans { Score }
 
 const effort = Effort { work: 5_000_000, seed: 1 }
@@ -63,9 +63,9 @@ test "a drawn chain's new set has no mix that nobody orders" (seed: Int) {
 }
 
 test "a set that's too hard is passed over, and still uses up work" {
-  mixes = mixes_of([[12, 0, 0], [0, 12, 0], [0, 0, 12], [6, 6, 0], [4, 4, 4], [0, 6, 6]])
+  (store, mixes) = hard_case()
   var work_left = 0
-  expect evaluate([wanting([600_001, 840_001, 959_999])], mixes, edit work_left) is none
+  expect evaluate([store], mixes, edit work_left) is none
   expect work_left < -max_branches
 }
 

@@ -104,3 +104,16 @@ pub fn tidy_mixes(edit rng: random.Rng, count: Size, flavors: Size, size: Units)
     recipe
   }))
 }
+
+// So many orders nearly tie for this store that finding the closest takes millions of branches.
+pub fn hard_case() -> (Store, Mixes) {
+  mixes = mixes_of([
+    [0, 24, 0, 0, 24],
+    [0, 16, 16, 16, 0],
+    [0, 0, 0, 48, 0],
+    [24, 0, 0, 24, 0],
+    [0, 0, 48, 0, 0],
+    [0, 0, 24, 0, 24],
+  ])
+  (wanting([496_277, 550_111, 302_090, 374_558, 527_620]), mixes)
+}

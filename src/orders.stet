@@ -80,16 +80,17 @@ fn measure_flavor(need: Need, flavor: Size, mixes: Mixes, most: Int) -> Measure 
 
   step = max(mixes.step_of(flavor), 1)
   (low, high) = in_steps(need.limits, step, most * mixes.recipes.sum(recipe => Int(recipe[flavor])))
+  measure = Measure { low, high, target: need.wanted, price: 1, step }
   prove every rival: Cartons {
     if is_capped(rival.counts, mixes, most)
         and not need.limits.are_broken_by(units_in(mixes.recipes, rival.counts, flavor)) {
-      low <= units_in(mixes.recipes, rival.counts, flavor) <= high
+      allows(measure, units_in(mixes.recipes, rival.counts, flavor))
     }
   } by {
     flavor_is_spanned(low, high, need.limits, step, flavor, mixes, most, rival.counts)
   }
 
-  Measure { low, high, target: need.wanted, price: 1 }
+  measure
 }
 
 fn Equations.of(store: Store, mixes: Mixes, most: Int) -> Equations {
@@ -172,19 +173,24 @@ fn Equations.rules_out(self, branch: Relaxation, evidence: Evidence, goal: Int?)
   @bound(branch, evidence) > i128(evidence.scale) * (off - 1)
 }
 
-// Chooses a count to branch on, or none if the branch holds just one order. Fractional counts take
+// Chooses a measure to branch on, or none if the branch holds just one order. Fractional ones take
 // turns, or two of them could push each other up a carton at a time while a third, which would
 // settle the branch, waited. The number of cartons goes first, since fixing it does the most to
 // raise the bound.
-fn count_to_split(branch: Relaxation, mix_count: Size) -> Size? {
+fn measure_to_split(branch: Relaxation, mix_count: Size) -> Size? {
+  require mix_count < branch.rows.size
   claim if result is none { is_single(branch.measures(), mix_count) }
 
   var chosen: Size? = none, earliest = (false, 0, false, 0.0)
-  for at in 0..=mix_count {
-    row = branch.rows[at]
+  for at, row in branch.rows {
     if row.measure.low == row.measure.high { continue }
-    fraction = (row.value - row.value.round()).abs()
-    turn = (fraction < value_tolerance, Int(row.times_narrowed), at != mix_count, -fraction)
+    steps = row.value / F64(row.measure.step)
+    fraction = (steps - steps.round()).abs()
+    is_whole = fraction < value_tolerance
+
+    // A flavor is only worth splitting if it's held at a demand that whole cartons can't meet.
+    if at > mix_count and (is_whole or not row.is_pinned) { continue }
+    turn = (is_whole, Int(row.times_narrowed), at != mix_count, -fraction)
     if chosen is none or turn < earliest { (chosen, earliest) = (at, turn) }
   }
 
@@ -202,15 +208,18 @@ fn split(take branch: Relaxation, at: Size, edit stack: List<Relaxation>) {
     }
   }
 
-  (value, low, high) =
-    (branch.rows[at].value, branch.rows[at].measure.low, branch.rows[at].measure.high)
-  cut = value.floor().to_int_clamped(low, high - 1)
+  value = branch.rows[at].value
+  Measure { low, high, step, .. } = branch.rows[at].measure
+  below = value.floor().to_int_clamped(low, high - 1)
+  cut = below - below.floor_mod(step)
+  spec whole = branch.measures()
   var fewer = copy branch
   fewer.narrow(at, low, cut)
-  branch.narrow(at, cut + 1, high)
+  branch.narrow(at, cut + step, high)
+  proof halves_hold_all(whole, fewer.measures(), branch.measures(), at, cut)
   stack.push(fewer)
   stack.push(branch)
-  if value < F64(cut) + 0.5 { stack.swap(stack.size - 2, stack.size - 1) }
+  if value < F64(cut) + F64(step) / 2.0 { stack.swap(stack.size - 2, stack.size - 1) }
 }
 
 // Cartons that can be traded for others with the same contents, such as two of 6 + 6 for one of
@@ -402,7 +411,7 @@ pub fn solve(
       if equations.rules_out(branch, evidence, best_off) { continue }
     }
 
-    if count_to_split(branch, mix_count) is some(at) { split(branch, at, edit stack) }
+    if measure_to_split(branch, mix_count) is some(at) { split(branch, at, edit stack) }
   }
 
   proof search_is_complete(best, best_off, store, mixes, most)

@@ -135,3 +135,11 @@ test "wanting a flavor between two of its multiples doesn't make the search try 
   store = wanting([900_001, 873_601, 756_501, 845_901, 802_101])
   expect solve(store, mixes, max_branches: 10_000) succeeds
 }
+
+test "trades settle a store that branching alone doesn't" {
+  mixes = mixes_of([[24, 0], [0, 24], [24, 0], [12, 12], [24, 0], [16, 8], [0, 24]])
+  var store = wanting([4041, 9852])
+  store.needs[1].limits.shelf = 3293
+  expect solve(store, mixes, 30_000, restart_at: Int.max_value()) fails TooHard { .. }
+  expect solve(store, mixes, 30_000) succeeds
+}

@@ -2,8 +2,11 @@
 // It works in floats, so the search for whole orders only takes its answers as advice.
 
 // A quantity that follows from an order, such as the units of one flavor. It has to be from `low`
-// to `high`, and costs `price` for each unit that it's away from `target`.
-pub data Measure { low: Int, high: Int, target: Int = 0, price: Size = 0 }
+// to `high`, and costs `price` for each unit that it's away from `target`. In whole cartons, it's
+// always a multiple of `step`.
+pub data Measure { low: Int, high: Int, target: Int = 0, price: Size = 0, step: Step = 1 }
+
+pub type Step = Int where it >= 1
 
 pub spec fn Measure.exact_cost(self, value: Int) -> Int {
   @price * max(value - @target, @target - value)

@@ -26,10 +26,13 @@ spec fn Equations.value_of(self, at: Int, counts: [Int], mixes: Int) -> Int {
   @value_of(at, counts, mixes - 1) + item(counts, mixes - 1) * @amount(at, mixes - 1)
 }
 
+spec fn allows(measure: Measure, value: Int) -> Bool {
+  measure.low <= value <= measure.high and value % measure.step == 0
+}
+
 spec fn Equations.admits(self, measures: [Measure], counts: [Int]) -> Bool {
-  measures.size == @per_carton.size and every at, measure in measures {
-    measure.low <= @value_of(at, counts, @mix_count()) <= measure.high
-  }
+  measures.size == @per_carton.size
+    and every at, measure in measures { allows(measure, @value_of(at, counts, @mix_count())) }
 }
 
 spec fn Equations.cost_of(self, measures: [Measure], counts: [Int], terms: Int) -> Int {

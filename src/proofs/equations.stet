@@ -21,7 +21,7 @@ spec fn spans(low: Int, high: Int, limits: Limits, step: Int, most: Int) -> Bool
 }
 
 spec fn measures_cartons(measure: Measure, total: Limits, mixes: Mixes, most: Int) -> Bool {
-  measure.price == 0 and every rival: Cartons {
+  measure.price == 0 and measure.step == 1 and every rival: Cartons {
     if is_capped(rival.counts, mixes, most)
         and not total.are_broken_by(mixes.units_for(rival.counts).sum()) {
       measure.low <= rival.counts.sum() <= measure.high
@@ -39,7 +39,7 @@ spec fn measures_flavor(
   measure.price == 1 and measure.target == need.wanted and every rival: Cartons {
     if is_capped(rival.counts, mixes, most)
         and not need.limits.are_broken_by(units_in(mixes.recipes, rival.counts, flavor)) {
-      measure.low <= units_in(mixes.recipes, rival.counts, flavor) <= measure.high
+      allows(measure, units_in(mixes.recipes, rival.counts, flavor))
     }
   }
 }
@@ -55,6 +55,7 @@ spec fn Equations.describe(self, store: Store, mixes: Mixes, most: Int) -> Bool 
     and every mix in 0..mix_count {
       @measures[mix].low == 0
         and @measures[mix].price == 0
+        and @measures[mix].step == 1
         and @measures[mix].high == most
         and @amount(mix_count, mix) == 1
     }
@@ -102,6 +103,7 @@ proof fn flavor_is_spanned(
   require not limits.are_broken_by(units_in(mixes.recipes, counts, flavor))
 
   claim low <= units_in(mixes.recipes, counts, flavor) <= high
+  claim units_in(mixes.recipes, counts, flavor) % step == 0
 
   orders_keep_step(step, mixes.recipes, counts, flavor)
   units_are_capped(mixes.recipes, counts, flavor, most)
@@ -131,7 +133,7 @@ proof fn equations_admit(
 
   mix_count = mixes.recipes.size
   prove every at, measure in equations.measures {
-    measure.low <= equations.value_of(at, rival.counts, mix_count) <= measure.high
+    allows(measure, equations.value_of(at, rival.counts, mix_count))
   } by {
     if at < mix_count {
       count_is_measured(equations, at, rival.counts, mix_count)

@@ -61,6 +61,30 @@ proof fn branch_keeps_costs(
   }
 }
 
+proof fn halves_hold_all(whole: [Measure], fewer: [Measure], more: [Measure], at: Size, cut: Int) {
+  require at < whole.size and cut % whole[at].step == 0
+  require fewer == whole.with_item_at(at, Measure { ..whole[at], high: cut })
+  require more == whole.with_item_at(at, Measure { ..whole[at], low: cut + whole[at].step })
+  claim every equations: Equations {
+    every rival: Cartons {
+      if equations.is_in(whole, rival.counts) {
+        equations.is_in(fewer, rival.counts) or equations.is_in(more, rival.counts)
+      }
+    }
+  } by {
+    multiples_are_apart(
+      equations.value_of(at, rival.counts, equations.mix_count()),
+      cut,
+      whole[at].step,
+    )
+  }
+}
+
+proof fn multiples_are_apart(a: Int, b: Int, step: Int) {
+  require step > 0 and a % step == 0 and b % step == 0
+  claim a <= b or a >= b + step
+}
+
 proof fn branch_has_one_order(
   equations: Equations,
   branch: [Measure],
