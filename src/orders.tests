@@ -143,3 +143,11 @@ test "trades settle a store that branching alone doesn't" {
   expect solve(store, mixes, 30_000, restart_at: Int.max_value()) fails TooHard { .. }
   expect solve(store, mixes, 30_000) succeeds
 }
+
+test "rounding errors don't hide that every carton is too much for a shelf" {
+  mixes =
+    mixes_of([[394, 606], [343, 657], [835, 165], [342, 658], [852, 148], [737, 263], [765, 235]])
+  var store = wanting([2879, 2599])
+  store.needs[0].limits = Limits { minimum: 29, shelf: 32 }
+  expect solve(store, mixes, max_branches: 10_000).order is none
+}
