@@ -108,12 +108,12 @@ test "a narrow range that no order reaches is found out quickly" {
   expect solve(store, mixes, max_branches: 10_000).order is none
 }
 
-test "a convenience store is solved in a moment, whatever the mixes and its limits" {
+test "a store of ordinary size is solved in a moment, whatever the mixes and its limits" {
   var rng = random.new(each(0..20))
-  size = each(24, 48)
+  (size, most) = each((24, 100), (48, 100), (144, 400), (1200, 3000))
   for _ in 0..250 {
     (count, flavors) = (rng.between(2, 8), rng.between(2, 12))
-    var store = random_store(edit rng, flavors, 100)
+    var store = random_store(edit rng, flavors, most)
     if rng.chance(0.5) {
       store = wanting(store.needs.map(need => need.wanted))
       minimum = rng.below(50)
