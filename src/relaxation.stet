@@ -108,6 +108,12 @@ fn Relaxation.most_misplaced(self) -> (Size, F64)? {
   found
 }
 
+// A rate that cancels out has to become exactly 0. A pivot on its rounding error would ruin every
+// later answer, and the search would then try each order in turn.
+fn difference(a: F64, b: F64) -> F64 {
+  if (a - b).abs() <= 1e-9 * a.abs() { 0.0 } else { a - b }
+}
+
 // Pins `row` at `goal`, in place of the row that `pin` held.
 fn Relaxation.pivot(edit self, row: Size, goal: F64, pin: Int) {
   claim @measures() == (old self).measures()
@@ -119,7 +125,7 @@ fn Relaxation.pivot(edit self, row: Size, goal: F64, pin: Int) {
     factor = @rate(other, pin) / pivot_rate
     if other == row or factor == 0.0 { continue }
     for column in 0..width {
-      @rates[other * width + column] -= factor * @rate(row, column)
+      @rates[other * width + column] = difference(@rate(other, column), factor * @rate(row, column))
     }
 
     @rates[other * width + pin] = factor
