@@ -39,6 +39,7 @@ fn load_chain(file: cli.File) -> Chain { load(file, text => input.read_chain(tex
 
 // Designs mixes for these stores, and compares them with the current ones on the same stores.
 fn recommend(stores: [Store], packing: Packing, current: Mixes?, effort: Effort) -> Advice {
+  proved require effort.work >= usual_work
   proved require if current is some(mixes) { mixes.packing == packing }
   claim result.chosen().is_for(stores) and result.chosen().mixes.packing == packing
   claim match result {
@@ -47,6 +48,9 @@ fn recommend(stores: [Store], packing: Packing, current: Mixes?, effort: Effort)
     :switch(today, designed) =>
       current == today.mixes and today.is_for(stores) and designed.score.beats(today.score)
   }
+
+  // No set of mixes is worked on for longer than --effort allows.
+  claim before Plan.attempt(_, _, limit) { limit <= effort.work }
 
   today = current.map(mixes => Plan.of(stores, mixes))
   advise(today, design.design(stores, packing, today, effort))
