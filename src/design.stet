@@ -4,18 +4,11 @@
 import random
 import ./demand { Store, Units }
 import ./mixes { Mixes, Packing, Swap }
-import ./plans { Plan }
+import ./plans { Plan, work_per_branch }
 import ./swapping { swap_units }
 
 // The search starts afresh after this many shakes in a row that don't help.
 const patience = 60
-
-// The search passes over a set that takes more branches than this for one store. That mostly
-// happens when quantities are huge and one mix is a blend of others, so that countless orders tie.
-const max_branches = 10_000
-
-// A set that has already won is worth a longer wait.
-const max_branches_for_winner = 100 * max_branches
 
 // A larger chain's mixes are drafted on this many of its stores, which allows far more sets.
 const sample_size = 300
@@ -122,24 +115,23 @@ fn shake(take mixes: Mixes, stores: [Store], edit rng: random.Rng) -> Mixes {
   mixes
 }
 
-// Work is counted and not timed, so that every machine gives the same design. A branch costs a
-// unit for each mix and flavor, and a set has a fixed cost too, which keeps small problems quick.
+// A set has a fixed cost on top of its branches, which keeps small problems quick.
 const work_per_set = 5000
 
 // This takes a few seconds.
 pub const usual_work = 150_000_000
 
+// The search passes over a set that's unusually hard for any store.
 fn evaluate(stores: [Store], mixes: Mixes, edit work_left: Int) -> Plan? {
   claim if result is some(plan) { plan.is_for(stores) and plan.mixes == mixes }
 
-  work_per_branch = mixes.recipes.size + mixes.packing.flavor_count
   work_left -= work_per_set
-  plan = Plan.attempt(stores, mixes, max_branches) catch too_hard {
-    work_left -= too_hard.branches * work_per_branch
+  plan = Plan.attempt(stores, mixes, spare_work: 0) catch too_hard {
+    work_left -= too_hard.branches * work_per_branch(mixes)
     return none
   }
 
-  work_left -= plan.branches * work_per_branch
+  work_left -= plan.branches * work_per_branch(mixes)
   plan
 }
 
@@ -159,14 +151,14 @@ fn settle(stores: [Store], take plan: Plan, edit work_left: Int) -> Plan {
   plan
 }
 
-fn without_spare_mixes(stores: [Store], take plan: Plan) -> Plan {
+fn without_spare_mixes(stores: [Store], take plan: Plan, work: Int) -> Plan {
   proved require plan.is_for(stores)
   claim result.is_for(stores) and result.mixes.packing == old plan.mixes.packing
 
   loop {
     needed = ordered_mixes(plan)
     if needed == plan.mixes { return plan }
-    plan = Plan.attempt(stores, needed, max_branches_for_winner) catch _ { return plan }
+    plan = Plan.attempt(stores, needed, work) catch _ { return plan }
   }
 }
 
@@ -206,7 +198,31 @@ fn search(stores: [Store], take start: Plan, work: Int, edit rng: random.Rng) ->
   best
 }
 
-pub data Effort { work: Int, seed: Int }
+fn single_mix(stores: [Store], packing: Packing, edit rng: random.Rng) -> Plan {
+  claim result.is_for(stores) and result.mixes.packing == packing
+
+  mixes = pack(packing, [sample_recipe(stores, packing, edit rng)])
+  Plan.attempt(stores, mixes, spare_work: 0) catch _ { panic("one mix only takes a few branches") }
+}
+
+// Designs mixes for `stand_ins`, and takes them if they beat `plan` for the real stores.
+fn redraft(
+  stores: [Store],
+  take plan: Plan,
+  stand_ins: [Store],
+  work: Int,
+  edit rng: random.Rng,
+) -> Plan {
+  proved require plan.is_for(stores)
+  claim result.is_for(stores) and result.mixes.packing == plan.mixes.packing
+
+  start = Plan.attempt(stand_ins, plan.mixes, work) catch _ { return plan }
+  draft = search(stand_ins, start, work, edit rng)
+  drafted = Plan.attempt(stores, draft.mixes, work) catch _ { return plan }
+  if drafted.score.beats(plan.score) { drafted } else { plan }
+}
+
+pub data Effort { work: Size, seed: Int }
 
 pub fn design(stores: [Store], packing: Packing, current: Plan?, effort: Effort) -> Plan {
   require not stores.is_empty()
@@ -217,16 +233,10 @@ pub fn design(stores: [Store], packing: Packing, current: Plan?, effort: Effort)
   claim result.is_for(stores) and result.mixes.packing == packing
 
   var rng = random.new(effort.seed)
-
-  // A single mix is always quick to solve.
-  var start =
-    current else Plan.of(stores, pack(packing, [sample_recipe(stores, packing, edit rng)]))
+  var start = current else single_mix(stores, packing, edit rng)
   if stores.size > sample_size {
-    sample = rng.sample(stores, sample_size)
-    draft = search(sample, Plan.of(sample, start.mixes), effort.work, edit rng)
-    drafted = Plan.attempt(stores, draft.mixes, max_branches_for_winner) catch _ { copy start }
-    if drafted.score.beats(start.score) { start = drafted }
+    start = redraft(stores, start, rng.sample(stores, sample_size), effort.work, edit rng)
   }
 
-  without_spare_mixes(stores, search(stores, start, effort.work, edit rng))
+  without_spare_mixes(stores, search(stores, start, effort.work, edit rng), effort.work)
 }

@@ -1,5 +1,7 @@
-import ./helpers { fewest_units_off, hard_case, mixes_of, random_mixes, random_store, wanting }
-import ./plans { Score }
+import ./helpers {
+  fewest_units_off, hard_case, mixes_of, plan_of, random_mixes, random_store, wanting,
+}
+import ./plans { Score, usual_branches }
 
 const effort = Effort { work: 5_000_000, seed: 1 }
 
@@ -38,18 +40,18 @@ test "however short the search, it's no worse than the current mixes" {
   var rng = random.new(each(0..30))
   stores = List.filled_by(6, _ => random_store(edit rng, 3, 20))
   current = random_mixes(edit rng, 3, 3, 8)
-  found = design(stores, current.packing, Plan.of(stores, current), Effort {
+  found = design(stores, current.packing, plan_of(stores, current), Effort {
     work: each(0, 1, 100_000),
     seed: 1,
   })
 
-  expect not Plan.of(stores, current).score.beats(found.score)
+  expect not plan_of(stores, current).score.beats(found.score)
 }
 
 test "mixes that repeat or that nobody orders are dropped, down to one" {
   current = mixes_of([[6, 0], [3, 3], [3, 3]])
   stores = [wanting([9, 9])]
-  expect design(stores, current.packing, Plan.of(stores, current), effort).mixes.recipes == [[3, 3]]
+  expect design(stores, current.packing, plan_of(stores, current), effort).mixes.recipes == [[3, 3]]
   expect design([wanting([0, 0])], current.packing, none, effort).mixes.recipes.size == 1
 }
 
@@ -57,7 +59,7 @@ test "a drawn chain's new set has no mix that nobody orders" (seed: Int) {
   var rng = random.new(seed)
   stores = List.filled_by(4, _ => random_store(edit rng, 4, 20))
   current = random_mixes(edit rng, 5, 4, 8)
-  found = design(stores, current.packing, Plan.of(stores, current), Effort { work: 20_000, seed })
+  found = design(stores, current.packing, plan_of(stores, current), Effort { work: 20_000, seed })
   mix_count = found.mixes.recipes.size
   for mix in 0..mix_count { expect mix_count == 1 or found.cartons_of(mix) > 0 }
 }
@@ -66,7 +68,7 @@ test "a set that's too hard is passed over, and still uses up work" {
   (store, mixes) = hard_case()
   var work_left = 0
   expect evaluate([store], mixes, edit work_left) is none
-  expect work_left < -max_branches
+  expect work_left < -usual_branches
 }
 
 test "a store that the sample may miss is still served" {

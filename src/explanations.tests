@@ -1,10 +1,10 @@
 import ./demand { Limits, Need, Units }
-import ./helpers { mixes_of, wanting }
+import ./helpers { mixes_of, plan_of, wanting }
 
 const flavors: List<Text> = ["ume", "yuzu"]
 
 fn explained(recipes: List<List<Units>>, store: Store) -> Text {
-  inexact_fits(Plan.of([store], mixes_of(recipes)), flavors)
+  inexact_fits(plan_of([store], mixes_of(recipes)), flavors)
     .lines()[1..]
     .map(line => line.trim())
     .join(" ")
@@ -28,7 +28,7 @@ test "each kind of obstacle to an exact fit has its own words" {
 }
 
 test "an exact fit needs no explanation" {
-  plan = Plan.of([wanting([3, 3])], mixes_of([[1, 1]]))
+  plan = plan_of([wanting([3, 3])], mixes_of([[1, 1]]))
   expect inexact_fits(plan, flavors) == "" and unserved_stores(plan, flavors) == ""
 }
 
@@ -61,6 +61,6 @@ test "an unserved store is told which limit can't be met" {
     ),
   )
   store = Store { name: "Ueno", needs: [Need { limits: ume }, Need {}], total }
-  plan = Plan.of([store], mixes_of([recipe.map(units => Units(units))]))
+  plan = plan_of([store], mixes_of([recipe.map(units => Units(units))]))
   expect unserved_stores(plan, flavors) == "Unserved\n  Ueno: {why}.\n"
 }

@@ -1,6 +1,7 @@
 import random
 import ./demand { Limits, Need, Store, Units }
 import ./mixes { Mixes, Packing }
+import ./plans { Plan }
 
 // Returns a store with no limits.
 pub fn wanting(wanted: [Units]) -> Store {
@@ -105,7 +106,7 @@ pub fn tidy_mixes(edit rng: random.Rng, count: Size, flavors: Size, size: Units)
   }))
 }
 
-// So many orders nearly tie for this store that finding the closest takes millions of branches.
+// So many orders nearly tie for this store that finding the closest takes over a million branches.
 pub fn hard_case() -> (Store, Mixes) {
   mixes = mixes_of([
     [0, 24, 0, 0, 24],
@@ -116,4 +117,8 @@ pub fn hard_case() -> (Store, Mixes) {
     [0, 0, 24, 0, 24],
   ])
   (wanting([496_277, 550_111, 302_090, 374_558, 527_620]), mixes)
+}
+
+pub fn plan_of(stores: [Store], mixes: Mixes) -> Plan {
+  Plan.attempt(stores, mixes, 10_000_000) catch _ { panic("a test's stores are easy") }
 }

@@ -21,17 +21,17 @@ data Options {
 Options is cli.Cli { stores as "STORES" }
 
 type Multiplier = Int where 1 <= it <= 1_000_000
-type BadFile { message: LogLine }
+type Refusal { message: LogLine }
 
 fn load<T: Owned>(file: cli.File, parse: fn(Str) -> T fails Mistake) -> T {
   text = io.read_text(file.path()) catch e {
     // Excel in Japan saves plain CSV as Shift JIS.
-    if e.reason is :not_utf8 { fail BadFile { message: "{file}: save it as CSV UTF-8" } }
-    fail BadFile { message: "{file}: {e.reason}" }
+    if e.reason is :not_utf8 { fail Refusal { message: "{file}: save it as CSV UTF-8" } }
+    fail Refusal { message: "{file}: {e.reason}" }
   }
 
   parse(text) catch e {
-    fail BadFile { message: "{file}: {system.unquoted_line(e.message)}" }
+    fail Refusal { message: "{file}: {system.unquoted_line(e.message)}" }
   }
 }
 
@@ -39,10 +39,13 @@ fn load_chain(file: cli.File) -> Chain { load(file, text => input.read_chain(tex
 
 // Designs mixes for these stores, and compares them with the current ones on the same stores.
 fn recommend(stores: [Store], packing: Packing, current: Mixes?, effort: Effort) -> Advice {
-  proved require effort.work >= usual_work
   proved require if current is some(mixes) { mixes.packing == packing }
-  claim result.chosen().is_for(stores) and result.chosen().mixes.packing == packing
-  claim match result {
+  claim if succeeds {
+    result.chosen().is_for(stores) and result.chosen().mixes.packing == packing
+  }
+
+  claim if current is none { succeeds }
+  claim fails or match result {
     :start(_) => current is none
     :keep(today) => current == today.mixes
     :switch(today, designed) =>
@@ -50,9 +53,14 @@ fn recommend(stores: [Store], packing: Packing, current: Mixes?, effort: Effort)
   }
 
   // No set of mixes is worked on for longer than --effort allows.
-  claim before Plan.attempt(_, _, limit) { limit <= effort.work }
+  claim before Plan.attempt(_, _, spare_work) { spare_work <= effort.work }
 
-  today = current.map(mixes => Plan.of(stores, mixes))
+  today = current.map(mixes => Plan.attempt(stores, mixes, effort.work)) catch hard {
+    fail Refusal {
+      message: "with the current mixes, finding the closest order for {system.unquoted_line(hard.name)} takes too long. Raise --effort, or leave out --current",
+    }
+  }
+
   advise(today, design.design(stores, packing, today, effort))
 }
 

@@ -350,12 +350,7 @@ pub data Solution { order: Order?, branches: Int }
 pub data TooHard { branches: Int }
 
 // Looking for trades is slow, so only a search that reaches `restart_at` branches does it.
-pub fn solve(
-  store: Store,
-  mixes: Mixes,
-  max_branches: Int = Int.max_value(),
-  restart_at: Int = 20_000,
-) -> Solution {
+pub fn solve(store: Store, mixes: Mixes, max_branches: Int, restart_at: Int = 20_000) -> Solution {
   require store.needs.size == mixes.packing.flavor_count
   claim if succeeds and result.order is some(order) { is_fit_to_send(order, store, mixes) }
   claim if succeeds { is_closest(result.order, store, mixes) }
@@ -389,7 +384,7 @@ pub fn solve(
     if branches == restart_at { stack = branches_without_trades(equations, mixes, most) }
 
     var branch = stack.pop() else break
-    if branches == max_branches { fail TooHard { branches } }
+    if branches >= max_branches { fail TooHard { branches } }
     branches += 1
     evidence = branch.solve()
     proof branch_keeps_costs(equations, branch.measures(), store, mixes, most)

@@ -6,28 +6,32 @@ import ./helpers {
   tidy_mixes, wanting,
 }
 
+const plenty = 1_000_000
+
 test "an exact fit is found" {
-  expect solve(wanting([14, 16]), mixes_of([[4, 2], [2, 4]])).order
+  expect solve(wanting([14, 16]), mixes_of([[4, 2], [2, 4]]), plenty).order
     == Order { cartons: [2, 3], delivered: [14, 16] }
 }
 
 test "limits outrank closeness" {
   mixes = mixes_of([[3, 3]])
   store = wanting([7, 7])
-  expect solve(store, mixes).order?.cartons == [2]
-  expect solve(Store { ..store, total: Limits { minimum: 13 } }, mixes).order?.cartons == [3]
-  expect solve(Store { ..store, total: Limits { shelf: 11 } }, mixes).order?.cartons == [1]
-  expect solve(Store { ..store, total: Limits { minimum: 7, shelf: 11 } }, mixes).order is none
+  expect solve(store, mixes, plenty).order?.cartons == [2]
+  expect solve(Store { ..store, total: Limits { minimum: 13 } }, mixes, plenty).order?.cartons
+    == [3]
+  expect solve(Store { ..store, total: Limits { shelf: 11 } }, mixes, plenty).order?.cartons == [1]
+  expect solve(Store { ..store, total: Limits { minimum: 7, shelf: 11 } }, mixes, plenty).order
+    is none
 }
 
 test "a minimum of a flavor that's in no mix can't be met" {
   store = Store { name: "a", needs: [Need { wanted: 6 }, Need { limits: Limits { minimum: 1 } }] }
-  expect solve(store, mixes_of([[6, 0]])).order is none
+  expect solve(store, mixes_of([[6, 0]]), plenty).order is none
 }
 
 test "the largest quantities are solved exactly" {
   mixes = mixes_of([[7, 3, 2], [1, 9, 2], [2, 2, 8]])
-  expect solve(wanting([880_010, 960_014, 800_012]), mixes).order?.cartons
+  expect solve(wanting([880_010, 960_014, 800_012]), mixes, plenty).order?.cartons
     == [100_001, 60_001, 60_001]
 }
 
@@ -39,7 +43,7 @@ test "the order is as close as any that trying them all finds" {
     store = random_store(edit rng, flavors, 12)
     fewest = fewest_units_off(store, mixes.recipes, 13)
     expect least_misfit(store, mixes.recipes) == fewest
-    for solution in [solve(store, mixes), solve(store, mixes, restart_at: 0)] {
+    for solution in [solve(store, mixes, plenty), solve(store, mixes, plenty, restart_at: 0)] {
       expect solution.order.map(order => store.units_off(order.delivered)) == fewest
     }
   }
@@ -49,7 +53,7 @@ test "the order is as close as any that trying them all finds" {
 fn expect_closest(store: Store, mixes: Mixes) -> Int? {
   fewest = least_misfit(store, mixes.recipes)
   for restart_at in [0, 3, 20_000] {
-    order = solve(store, mixes, restart_at: restart_at).order
+    order = solve(store, mixes, plenty, restart_at: restart_at).order
     expect order.map(found => store.units_off(found.delivered)) == fewest
   }
 

@@ -3,7 +3,7 @@
 import parallel
 import ./demand { Store }
 import ./mixes { Mixes }
-import ./orders { Order, TooHard, is_closest, is_fit_to_send, solve }
+import ./orders { Order, is_closest, is_fit_to_send, solve }
 
 // A store with no order is unserved.
 pub data Outcome { store: Store, order: Order? }
@@ -48,29 +48,43 @@ pub spec fn Plan.is_for(self, stores: [Store]) -> Bool {
   @outcomes.size == stores.size and every at, store in stores { @outcomes[at].store == store }
 }
 
-// Fails if a store takes more than `max_branches` to solve, so that no plan holds a guess.
-pub fn Plan.attempt(stores: [Store], take mixes: Mixes, max_branches: Int) -> Plan {
+// Nearly every store takes far fewer branches than this. The rest mostly want huge quantities, so
+// that countless orders tie.
+pub const usual_branches = 10_000
+
+// Work is counted and not timed, so that every machine gives the same report.
+pub fn work_per_branch(mixes: Mixes) -> Int { mixes.recipes.size + mixes.packing.flavor_count }
+
+pub data HardStore { name: Text, branches: Int }
+
+// The stores that need more than the usual branches share `spare_work`. If that runs out it fails,
+// so that no plan holds a guess.
+pub fn Plan.attempt(stores: [Store], take mixes: Mixes, spare_work: Int) -> Plan {
   claim if succeeds { result.is_for(stores) and result.mixes == mixes }
 
-  solutions =
-    parallel.map(stores, store => some(solve(store, mixes, max_branches)) catch _ { none })
-  branches = solutions.sum(solution => solution?.branches else max_branches)
-  if solutions.any(solution => solution is none) { fail TooHard { branches } }
+  quick = parallel.map(stores, store => some(solve(store, mixes, usual_branches)) catch _ { none })
+  var branches = quick.sum(solution => solution?.branches else usual_branches)
+  max_branches = branches + spare_work / work_per_branch(mixes)
+  var outcomes = List<Outcome>()
+  for at, store in stores {
+    if quick[at] is some(solution) {
+      outcomes.push(Outcome { store, order: solution.order })
+    } else {
+      solution = solve(store, mixes, max_branches - branches) catch _ {
+        fail HardStore { name: store.name, branches: max_branches }
+      }
 
-  outcomes =
-    List.filled_by(stores.size, at => Outcome { store: stores[at], order: solutions[at]?.order })
+      branches += solution.branches
+      outcomes.push(Outcome { store, order: solution.order })
+    }
+  }
+
   score = Score {
     unserved: outcomes.count(outcome => outcome.order is none),
     units_off: outcomes.sum(outcome => outcome.units_off()),
   }
 
   Plan { mixes, outcomes, score, branches }
-}
-
-pub fn Plan.of(stores: [Store], take mixes: Mixes) -> Plan {
-  claim result.is_for(stores) and result.mixes == mixes
-
-  Plan.attempt(stores, mixes, Int.max_value()) catch _ { panic("no run lasts for 2^63 branches") }
 }
 
 // Returns how many cartons of a mix the whole chain orders.

@@ -1,12 +1,12 @@
 import ./demand { Limits, Need }
-import ./helpers { mixes_of, wanting }
+import ./helpers { hard_case, mixes_of, plan_of, wanting }
 
 test "a closer set is recommended, and an equal or worse one isn't" {
   stores = [wanting([3, 3])]
   (exact, low, high) = (
-    Plan.of(stores, mixes_of([[3, 3]])),
-    Plan.of(stores, mixes_of([[2, 4]])),
-    Plan.of(stores, mixes_of([[4, 2]])),
+    plan_of(stores, mixes_of([[3, 3]])),
+    plan_of(stores, mixes_of([[2, 4]])),
+    plan_of(stores, mixes_of([[4, 2]])),
   )
   expect advise(low, exact) == :switch(low, exact)
   expect advise(low, high) == :keep(low)
@@ -17,7 +17,7 @@ test "a closer set is recommended, and an equal or worse one isn't" {
 test "serving one more store outranks any number of units" {
   strict = Store { name: "a", needs: [Need {}, Need { wanted: 3, limits: Limits { minimum: 3 } }] }
   stores = [wanting([60, 0]), strict]
-  (close, serving) = (Plan.of(stores, mixes_of([[6, 0]])), Plan.of(stores, mixes_of([[3, 3]])))
+  (close, serving) = (plan_of(stores, mixes_of([[6, 0]])), plan_of(stores, mixes_of([[3, 3]])))
   expect close.score == Score { unserved: 1, units_off: 3 }
   expect serving.score == Score { unserved: 0, units_off: 63 }
   expect advise(close, serving) == :switch(close, serving)
@@ -25,6 +25,21 @@ test "serving one more store outranks any number of units" {
 }
 
 test "a store that's too hard to solve isn't passed off as unserved" {
-  stores = [wanting([4, 2]), wanting([15, 16])]
-  expect Plan.attempt(stores, mixes_of([[4, 2], [2, 4]]), 1) fails TooHard { branches: 2 }
+  (hard, mixes) = hard_case()
+  stores = [wanting([0, 0, 0, 0, 0]), Store { ..hard, name: "Depot" }]
+  expect Plan.attempt(stores, mixes, 500 * work_per_branch(mixes)) fails HardStore {
+    name: "Depot",
+    branches: 10_501,
+  }
+}
+
+test "hard stores share the spare work, however many there are" {
+  mixes = mixes_of([[24, 0], [0, 24], [24, 0], [12, 12], [24, 0], [16, 8], [0, 24]])
+  var store = wanting([4041, 9852])
+  store.needs[1].limits.shelf = 3293
+  alone = solve(store, mixes, 30_000)
+  work = 3 * alone.branches * work_per_branch(mixes)
+  plan = Plan.attempt(List.filled(3, store), mixes, work)
+  expect plan.outcomes.all(outcome => outcome.order == alone.order)
+  expect Plan.attempt(List.filled(4, store), mixes, work) fails HardStore { .. }
 }

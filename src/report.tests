@@ -1,7 +1,7 @@
 import random
 import /test/audit { Request, audit }
 import ./demand { Chain, Store }
-import ./helpers { random_mixes, random_store, realistic_mixes, realistic_store }
+import ./helpers { plan_of, random_mixes, random_store, realistic_mixes, realistic_store }
 import ./mixes { Mixes }
 import ./plans { advise }
 
@@ -25,7 +25,7 @@ fn Case.request(self) -> Request {
 fn Case.printed(self) -> Text {
   request = @request()
   stores = request.chain.stores
-  advice = advise(@current.map(mixes => Plan.of(stores, mixes)), Plan.of(stores, @designed))
+  advice = advise(@current.map(mixes => plan_of(stores, mixes)), plan_of(stores, @designed))
   report(advice, Names { flavors: request.chain.flavors, current_mixes: request.current_names })
 }
 
