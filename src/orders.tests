@@ -155,3 +155,14 @@ test "rounding errors don't hide that every carton is too much for a shelf" {
   store.needs[0].limits = Limits { minimum: 29, shelf: 32 }
   expect solve(store, mixes, max_branches: 10_000).order is none
 }
+
+test "looking for trades ends in time, however many mixes there are" {
+  var rng = random.new(1)
+  (count, flavors) = (each(12, 20, 30), each(3, 6, 12))
+  mixes = random_mixes(edit rng, count, flavors, 24)
+  var caps = Caps {}
+  caps.cover(List.filled(count, 30_000), mixes, 30_000)
+
+  // Each becomes a branch, and they're all held at once.
+  expect caps.found.size <= 10_000
+}
