@@ -271,6 +271,10 @@ fn find_trade(mixes: Mixes, among: [Size], most: Int) -> Trade? {
 // is within any of `covered`.
 type Caps { found: List<List<Int>> = [], covered: Set<List<Int>> = Set() }
 
+// Many mixes have countless trades, and finding one takes about the cube of their number. Those
+// that are left unfound only cost the search more branches.
+const max_trade_work = 1_000_000
+
 // An order that can't make a trade has too few cartons of some mix that the trade gives up.
 fn Caps.cover(edit self, caps: List<Int>, mixes: Mixes, most: Int) {
   proved require caps.size == mixes.recipes.size and @are_sound(mixes)
@@ -279,7 +283,8 @@ fn Caps.cover(edit self, caps: List<Int>, mixes: Mixes, most: Int) {
 
   if @covered.has(caps) { return }
   uncapped = List.filled_by(caps.size, mix => Size(mix)).filter(mix => caps[mix] == most)
-  if find_trade(mixes, uncapped, most) is some(trade) {
+  has_time = @covered.size * caps.size.pow(3) < max_trade_work
+  if has_time and find_trade(mixes, uncapped, most) is some(trade) {
     for mix, count in reverse trade.given {
       invariant every rival: Cartons {
         if is_under(rival.counts, caps)
