@@ -1,3 +1,4 @@
+import ./demand { Limits, Need }
 import ./helpers {
   fewest_units_off, hard_case, mixes_of, plan_of, random_mixes, random_store, wanting,
 }
@@ -89,4 +90,20 @@ test "mixes are found that are more lopsided than any store's demand" {
 
   found = design(stores, hidden.packing, none, Effort { work: usual_work, seed: 1 })
   expect found.score == Score { unserved: 0, units_off: 0 }
+}
+
+// Returns a store that takes no more than `slack` units over or under what it wants of a flavor.
+fn insisting(wanted: [Int], slack: Int) -> Store {
+  needs = wanted.map(units => Need {
+    wanted: units,
+    limits: Limits { minimum: max(units - slack, 0), shelf: units + slack },
+  })
+
+  Store { name: "store", needs }
+}
+
+test "a lone store that takes only what it wants is served" {
+  store = insisting([66, 26, 94, 104, 125, 41], 0)
+  packing = Packing { carton_size: 24, max_mixes: 3, flavor_count: 6 }
+  expect design([store], packing, none, Effort { work: usual_work, seed: 1 }).score.unserved == 0
 }
