@@ -107,3 +107,15 @@ test "a lone store that takes only what it wants is served" {
   packing = Packing { carton_size: 24, max_mixes: 3, flavor_count: 6 }
   expect design([store], packing, none, Effort { work: usual_work, seed: 1 }).score.unserved == 0
 }
+
+test "limits that an exact fit meets don't keep it from being found" {
+  var rng = random.new(each(0..4))
+  slack = each(0, 2)
+  hidden = random_mixes(edit rng, 4, 8, 48)
+  stores = List.filled_by(
+    20,
+    _ => insisting(hidden.contents(List.filled_by(4, _ => Size(rng.between(0, 4)))), slack),
+  )
+  found = design(stores, hidden.packing, none, Effort { work: 20_000_000, seed: 1 })
+  expect found.score == Score { unserved: 0, units_off: 0 }
+}
