@@ -5,7 +5,7 @@ import random
 import ./demand { Store, Units }
 import ./mixes { Mixes, Packing, Swap }
 import ./plans { Plan, work_per_branch }
-import ./swapping { swap_units }
+import ./swapping { lenient, swap_units }
 
 // The search starts afresh after this many shakes in a row that don't help.
 const patience = 60
@@ -222,6 +222,20 @@ fn redraft(
   if drafted.score.beats(plan.score) { drafted } else { plan }
 }
 
+// Under tight limits nearly every set serves nobody, so the search can't tell which are close. This
+// tries again from mixes that are designed without the flavors' limits.
+fn serve_more(stores: [Store], take plan: Plan, work: Int, edit rng: random.Rng) -> Plan {
+  proved require plan.is_for(stores)
+  claim result.is_for(stores) and result.mixes.packing == plan.mixes.packing
+
+  stand_ins = stores.filter_map(store => lenient(store, plan.mixes.packing.carton_size))
+  if stores.size - plan.score.unserved >= stand_ins.size { return plan }
+
+  sample = rng.sample(stand_ins, min(stand_ins.size, sample_size))
+  drafted = redraft(stores, plan, sample, work, edit rng)
+  if drafted.score.beats(plan.score) { search(stores, drafted, work, edit rng) } else { plan }
+}
+
 pub data Effort { work: Size, seed: Int }
 
 pub fn design(stores: [Store], packing: Packing, current: Plan?, effort: Effort) -> Plan {
@@ -238,5 +252,6 @@ pub fn design(stores: [Store], packing: Packing, current: Plan?, effort: Effort)
     start = redraft(stores, start, rng.sample(stores, sample_size), effort.work, edit rng)
   }
 
-  without_spare_mixes(stores, search(stores, start, effort.work, edit rng), effort.work)
+  best = search(stores, start, effort.work, edit rng)
+  without_spare_mixes(stores, serve_more(stores, best, effort.work, edit rng), effort.work)
 }

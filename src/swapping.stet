@@ -17,15 +17,11 @@ fn strain(need: Need, units: Int) -> Int {
 
 type HeldOrder { needs: List<Need>, order: Order }
 
-// An unserved store is given the order that it would get without its flavors' limits, so that it
-// pulls the mixes toward serving it.
-fn hold(outcome: Outcome, mixes: Mixes) -> HeldOrder? {
-  store = outcome.store
-  if outcome.order is some(order) { return HeldOrder { needs: store.needs, order } }
-
+// Returns the store without its flavors' limits, or none if no mixes could serve it.
+pub fn lenient(store: Store, carton_size: Int) -> Store? {
   room = store.room()
-  if not room.fits_cartons_of(mixes.packing.carton_size) { return none }
-  lenient = Store {
+  if not room.fits_cartons_of(carton_size) { return none }
+  Store {
     name: store.name,
     needs: store.needs.map(need => Need {
       wanted: max(need.limits.minimum, min(need.wanted, need.limits.shelf else max_units)),
@@ -35,9 +31,17 @@ fn hold(outcome: Outcome, mixes: Mixes) -> HeldOrder? {
       shelf: room.most.map(most => Units(min(most, max_units))),
     },
   }
+}
+
+// An unserved store is given the order that it would get without its flavors' limits, so that it
+// pulls the mixes toward serving it.
+fn hold(outcome: Outcome, mixes: Mixes) -> HeldOrder? {
+  store = outcome.store
+  if outcome.order is some(order) { return HeldOrder { needs: store.needs, order } }
 
   // This order only guides the swaps, so it isn't worth a long search.
-  solution = solve(lenient, mixes, max_branches: 1000) catch _ { return none }
+  stand_in = try lenient(store, mixes.packing.carton_size)
+  solution = solve(stand_in, mixes, max_branches: 1000) catch _ { return none }
   HeldOrder { needs: store.needs, order: try solution.order }
 }
 
