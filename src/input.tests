@@ -38,6 +38,7 @@ test "a mistake in a store's row is reported with its line" {
     ("a,yuzu,,,", "wanted is blank"),
     ("a,yuzu,-1,,", "wanted must be a whole number from 0 to 1,000,000"),
     ("a,yuzu,1,1.5,", "minimum must be a whole number from 0 to 1,000,000"),
+    ("a,yuzu,1,,12①", "shelf must be a whole number from 0 to 1,000,000"),
     ("a,yuzu,1,,1000001", "shelf must be a whole number from 0 to 1,000,000"),
     ("a,yuzu,1,3,2", "the minimum is above the shelf limit"),
     ("a,total,9,,", "a total row only has limits, so leave wanted blank"),
