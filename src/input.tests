@@ -67,3 +67,16 @@ test "current mixes that the packer wouldn't take are refused" {
   expect mixes_mistake("A,ume,3\nA,ume,3") == "line 3: A already has a row for ume"
   expect mixes_mistake("A,nori,6") == "line 2: no store lists nori, even as 0 wanted"
 }
+
+test "only plain and full-width digits count in a quantity" {
+  var digits = ""
+  for code in 0..0x20000 {
+    c = Char.of(u32(code)) else continue
+    row = Row { line: 2, cells: Map.of_pairs([("shelf", "1{c}")]) }
+    units = row.units("shelf") catch _ { continue }
+    expect units == 10 + digits.char_count() % 10
+    digits.push_char(c)
+  }
+
+  expect digits == "0123456789０１２３４５６７８９"
+}
