@@ -24,11 +24,17 @@ fn Row.name(self, column: Str) -> Str {
   name
 }
 
+// NFKC turns the full-width digits of a Japanese keyboard into plain ones. It would do the same to
+// a footnote mark, such as ① or ².
+fn number_in(cell: Str) -> Int? {
+  if not cell.chars.all(c => c is '!'..='~' | '！'..='～') { return none }
+  unicode.nfkc(cell).to_int()
+}
+
 fn Row.optional_units(self, column: Str) -> Units? {
-  // NFKC turns the full-width digits of a Japanese keyboard into plain ones.
-  digits = unicode.nfkc(@cell(column))
-  if digits.is_empty() { return none }
-  if digits.to_int() is some(number) and Units.of(number) is some(units) { return units }
+  cell = @cell(column)
+  if cell.is_empty() { return none }
+  if number_in(cell) is some(number) and Units.of(number) is some(units) { return units }
   fail mistake_at(@line, "{column} must be a whole number from 0 to {max_units.with_commas()}")
 }
 
