@@ -37,6 +37,10 @@ fn load<T: Owned>(file: cli.File, parse: fn(Str) -> T fails Mistake) -> T {
 
 fn load_chain(file: cli.File) -> Chain { load(file, text => input.read_chain(text)) }
 
+fn load_mixes(file: cli.File, flavors: [Text], packing: Packing) -> NamedMixes {
+  load(file, text => input.read_mixes(text, flavors, packing))
+}
+
 // Designs mixes for these stores, and compares them with the current ones on the same stores.
 fn recommend(stores: [Store], packing: Packing, current: Mixes?, effort: Effort) -> Advice {
   proved require if current is some(mixes) { mixes.packing == packing }
@@ -70,6 +74,9 @@ fn run(options: Options) -> Text {
       and packing.max_mixes == options.mixes
       and (current is none) == (options.current is none)
       and any load_chain(_) returned chain { stores == chain.stores }
+      and if current is some(mixes) {
+        any load_mixes returned today { mixes == today.mixes }
+      }
   }
 
   claim before report.report(advice, _) {
@@ -83,12 +90,7 @@ fn run(options: Options) -> Text {
     flavor_count: chain.flavors.size,
   }
 
-  current: NamedMixes? = if options.current is some(file) {
-    load(file, text => input.read_mixes(text, chain.flavors, packing))
-  } else {
-    none
-  }
-
+  current = options.current.map(file => load_mixes(file, chain.flavors, packing))
   effort = Effort { work: options.effort * usual_work, seed: options.seed }
 
   advice = recommend(chain.stores, packing, current?.mixes, effort)

@@ -90,6 +90,7 @@ fn store_orders(plan: Plan, mix_names: [Text], flavors: [Text]) -> Text {
 }
 
 pub fn report(advice: Advice, names: Names) -> Text {
+  claim before summary(given) { given == advice }
   claim before recipes(shown, _, _) { shown == advice.chosen() }
   claim before store_orders(shown, _, _) { shown == advice.chosen() }
   claim before explanations.unserved_stores(shown, _) { shown == advice.chosen() }
