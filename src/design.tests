@@ -119,3 +119,26 @@ test "limits that an exact fit meets don't keep it from being found" {
   found = design(stores, hidden.packing, none, Effort { work: 20_000_000, seed: 1 })
   expect found.score == Score { unserved: 0, units_off: 0 }
 }
+
+test "a plan stands if there's no time to solve the stand-ins, or the draft" {
+  var rng = random.new(1)
+  (depot, hard) = hard_case()
+  kiosks = hard.recipes.map(recipe => wanting(recipe))
+  exact = plan_of(kiosks, hard)
+  expect redraft(kiosks, exact, [depot], 100_000, edit rng) == exact
+
+  // The kiosks lead to the hard mixes, which would beat a single one.
+  poor = plan_of([depot], pack(hard.packing, [hard.recipes[0]]))
+  expect redraft([depot], poor, kiosks, 2_000_000, edit rng) == poor
+}
+
+test "a spare mix is kept if there's no time to solve the stores without it" {
+  (depot, hard) = hard_case()
+  var stores = hard.recipes.map(recipe => wanting(recipe))
+
+  // A tenth of the depot is still hard, but can be solved.
+  stores.push(wanting(depot.wanted().map(units => Units(units / 480 * 48 + units % 48))))
+  plan = plan_of(stores, mixes_of(hard.recipes + [hard.recipes[0]]))
+  expect without_spare_mixes(stores, plan, 0) == plan
+  expect without_spare_mixes(stores, plan, usual_work).mixes.recipes == hard.recipes
+}
