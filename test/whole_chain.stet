@@ -2,62 +2,16 @@
 
 import error
 import exec
-import io
 import random
 import /src/demand { Chain, Limits, Need, Store, Units }
 import ./audit { Findings, Request }
-
-fn limit_cells(limits: Limits) -> Text {
-  if limits.shelf is some(shelf) { "{limits.minimum},{shelf}" } else { "{limits.minimum}," }
-}
-
-fn stores_file(chain: Chain) -> Text {
-  var text = "store,flavor,wanted,minimum,shelf\n"
-  for store in chain.stores {
-    for flavor, need in store.needs {
-      text.add("{store.name},{chain.flavors[flavor]},{need.wanted},{limit_cells(need.limits)}\n")
-    }
-
-    text.add("{store.name},total,,{limit_cells(store.total)}\n")
-  }
-
-  text
-}
-
-// The flavors are in the opposite order to the stores', which mustn't matter.
-fn current_file(request: Request) -> Text {
-  var text = "mix,flavor,units\n"
-  for mix, name in request.current_names {
-    for flavor, units in reverse request.current[mix] {
-      text.add("{name},{request.chain.flavors[flavor]},{units}\n")
-    }
-  }
-
-  text
-}
-
-// Saves the files, and returns the command that reads them.
-fn prepare(request: Request) -> Command {
-  program = Env.get("PROGRAM") else fail error.other("PROGRAM isn't set")
-  io.save("stores.csv", stores_file(request.chain))
-  io.save("current.csv", current_file(request))
-  (size, mixes) = (request.size, request.max_mixes)
-  if request.current.is_empty() {
-    "{program} stores.csv --size {size} --mixes {mixes}"
-  } else {
-    "{program} stores.csv --size {size} --mixes {mixes} --current current.csv"
-  }
-}
+import ./scripts { insist, prepare }
 
 // Returns the report, once it has passed the audit.
 fn run(request: Request) -> (Text, Findings) {
   report = exec.output(prepare(request), timeout: 5m)
   findings = audit.audit(request, report) catch e { fail error.other("{e.message}") }
   (report, findings)
-}
-
-fn insist(holds: Bool, rule: Str) {
-  if not holds { fail error.other("expected {rule}") }
 }
 
 fn chain_of(store_count: Int, flavor_count: Int, edit rng: random.Rng) -> Chain {
@@ -110,46 +64,9 @@ fn unbeatable_mixes_are_kept(edit rng: random.Rng) {
   insist(report.starts_with("Keep"), "the current mixes to be kept")
 }
 
-// So many orders of today's mixes nearly tie for this depot that they can't all be ruled out.
-fn hopeless_store_is_named() {
-  current: List<List<Units>> = [
-    [0, 0, 0, 0, 0, 0, 24, 0, 0],
-    [6, 0, 0, 6, 0, 0, 0, 0, 12],
-    [8, 0, 0, 0, 0, 0, 0, 8, 8],
-    [0, 6, 0, 0, 12, 0, 0, 6, 0],
-    [0, 0, 0, 0, 4, 8, 4, 4, 4],
-    [0, 0, 0, 12, 12, 0, 0, 0, 0],
-    [0, 0, 12, 0, 0, 6, 6, 0, 0],
-    [6, 0, 12, 0, 0, 6, 0, 0, 0],
-  ]
-  wanted: List<Units> = [
-    832_525, 669_999, 824_545, 876_565, 978_383, 992_727, 376_767, 507_070, 485_050,
-  ]
-  stores: List<Store> = [
-    Store { name: "Kiosk", needs: wanted.map(_ => Need { wanted: 8 }) },
-    Store { name: "Depot", needs: wanted.map(units => Need { wanted: units }) },
-  ]
-  request = Request {
-    chain: Chain { flavors: List.filled_by(wanted.size, at => "味{at}"), stores },
-    size: 24,
-    max_mixes: current.size,
-    current,
-    current_names: List.filled_by(current.size, at => "old{at}"),
-  }
-
-  ended = exec.run(prepare(request), timeout: 2m)
-  message = "cartons: with the current mixes, finding the closest order for Depot takes too long. Raise --effort, or leave out --current\n"
-  insist(
-    ended.status == :exited(1) and ended.unchecked_output.is_empty(),
-    "exit code 1, and no report",
-  )
-  insist(ended.error.utf8_lossy() == message, message)
-}
-
 fn main() {
   var rng = random.new(1)
   nationwide_chain_switches(edit rng)
   many_flavors_start_afresh(edit rng)
   unbeatable_mixes_are_kept(edit rng)
-  hopeless_store_is_named()
 }
