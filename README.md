@@ -46,10 +46,12 @@ Why an exact fit is impossible
 | `--size N` | The units in a carton. |
 | `--mixes N` | How many different mixes the packer allows. |
 | `--current FILE` | Today's mixes, which are kept unless they're beaten. Optional. |
-| `--effort N` | Search N times as long. At 1, 50 stores take a few seconds, and 20,000 take 15 to 35. |
+| `--effort N` | Search N times as long. At 1, 50 stores take a few seconds, and 20,000 take 10 to 45. |
 | `--seed N` | Search differently. The same input and seed give the same report. |
 
 It exits with 0 after a report, even one with unserved stores, with 1 for a bad file, 2 for a bad option and 3 if output was lost.
+
+It also exits with 1, and names a store, if the closest orders of the current mixes take too long to find. A higher `--effort` allows longer. In trials of 20,000 stores and up to 8 mixes, that never happened at 300 units of a flavor, and did for 1 set in 50 at 1,000.
 
 ## The files
 Both are CSV in UTF-8, and names can be Japanese. Quantities are whole numbers up to 1,000,000.
@@ -62,7 +64,7 @@ Both are CSV in UTF-8, and names can be Japanese. Quantities are whole numbers u
 - Every recipe totals exactly `--size`, and no set has more mixes than `--mixes`.
 - A plan has every store that was read. Each is either marked unserved, or gets cartons whose contents are within all of its minimums and shelf limits.
 - A store is unserved only if no order of the plan's mixes fits its limits. Otherwise no order that fits them comes closer than the one it gets.
-- A plan's score is its true count of unserved stores and units off. Given the current plan and a new one, the advice is to switch exactly when the new score is better. The report's recipes, orders and reasons are made from the plan that's advised.
+- A plan's score is its true count of unserved stores and units off. The current plan is for the mixes that were read, and the advice is to switch exactly when the new score is better. The report's summary is made from that advice, and its recipes, orders and reasons from the plan that's advised.
 - The reason found for an unserved store is true of that store, and rules out every order by itself.
 - No divisibility reason is found against a demand that some order meets exactly. Each rule has one weight for each flavor, and one about the carton size or a single flavor is about just that.
 
@@ -75,5 +77,6 @@ The proofs begin once the files are read, and stop where numbers are put into wo
 - That a reason is found whenever there is one, and so that "it would take a negative number of cartons" is true. Divisibility is compared with Cramer's rule for 3 flavors, and with plain elimination for 6 to 12.
 - Reading the files and the options.
 - That the search finishes at real sizes, where its orders are also compared with a plain search's: 6 to 12 flavors, up to 6 mixes, and cartons of 24 or 48.
+- That drawn stores of ordinary size are solved in a moment, with up to 8 mixes, and that the program gives up on one that can't be.
 
-**Not promised:** that the mixes are the best possible. The search finds the best in small tests, but with many mixes or tight limits, more effort or another seed may do better. Apart from those about the carton size or a store's own limits, the reasons are about the printed mixes, and other mixes might fit that store.
+**Not promised:** that the mixes are the best possible. The search finds the best in small tests, but with many mixes or tight limits, more effort or another seed may do better. With a dozen mixes and thousands of units of each flavor, it can end far from the best. Hundreds of flavors make it slow. Apart from those about the carton size or a store's own limits, the reasons are about the printed mixes, and other mixes might fit that store.
