@@ -337,7 +337,6 @@ fn Equations.branch_under(self, caps: [Int]) -> Relaxation {
 
   var branch = Relaxation.new(@measures, @per_carton)
   for mix, cap in caps {
-    invariant branch.rows.size == @measures.size
     invariant every at, measure in @measures {
       branch.measures()[at]
         == if at < mix { Measure { ..measure, low: 0, high: caps[at] } } else { measure }

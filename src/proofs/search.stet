@@ -71,18 +71,7 @@ proof fn halves_hold_all(whole: [Measure], fewer: [Measure], more: [Measure], at
         equations.is_in(fewer, rival.counts) or equations.is_in(more, rival.counts)
       }
     }
-  } by {
-    multiples_are_apart(
-      equations.value_of(at, rival.counts, equations.mix_count()),
-      cut,
-      whole[at].step,
-    )
   }
-}
-
-proof fn multiples_are_apart(a: Int, b: Int, step: Int) {
-  require step > 0 and a % step == 0 and b % step == 0
-  claim a <= b or a >= b + step
 }
 
 proof fn branch_has_one_order(
