@@ -79,4 +79,4 @@ The proofs begin once the files are read, and stop where numbers are put into wo
 - That the search finishes at real sizes, where its orders are also compared with a plain search's: 6 to 12 flavors, up to 6 mixes, and cartons of 24 or 48.
 - That drawn stores of ordinary size are solved in a moment, with up to 8 mixes, and that the program gives up on one that can't be.
 
-**Not promised:** that the mixes are the best possible. The search finds the best in small tests, but with many mixes or tight limits, more effort or another seed may do better. With a dozen mixes and thousands of units of each flavor, it can end far from the best. Hundreds of flavors make it slow. Apart from those about the carton size or a store's own limits, the reasons are about the printed mixes, and other mixes might fit that store.
+**Not promised:** that the mixes are the best possible. The search finds the best in small tests, but with many mixes or tight limits, more effort or another seed may do better. With six or more mixes and thousands of units of each flavor, it can end far from the best. Hundreds of flavors make it slow. Apart from those about the carton size or a store's own limits, the reasons are about the printed mixes, and other mixes might fit that store.

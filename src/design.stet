@@ -229,7 +229,8 @@ fn serve_more(stores: [Store], take plan: Plan, work: Int, edit rng: random.Rng)
   claim result.is_for(stores) and result.mixes.packing == plan.mixes.packing
 
   stand_ins = stores.filter_map(store => lenient(store, plan.mixes.packing.carton_size))
-  if stores.size - plan.score.unserved >= stand_ins.size { return plan }
+  served = stores.size - plan.score.unserved
+  if served == stand_ins.size { return plan }
 
   sample = rng.sample(stand_ins, min(stand_ins.size, sample_size))
   drafted = redraft(stores, plan, sample, work, edit rng)
