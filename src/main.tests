@@ -1,4 +1,4 @@
-import server/scenarios { CommandResult, run_command }
+import server/scenarios { CommandResult, read_file, run_command }
 
 const stores = """
   store,flavor,wanted,minimum,shelf
@@ -89,4 +89,18 @@ test "a bad option exits with 2" with scenarios {
   options =
     each("--size 0 --mixes 1", "--size 6 --mixes 0", "--size 6", "--size 6 --mixes 1 --effort 0")
   with_tool(() => { expect run_command("stores {options}").exit_code == 2 })
+}
+
+const cases = embed "cases/"
+
+// Expects the stores in cases/NAME.csv to get the report in cases/NAME.txt.
+fn expect_report(name: Str, mix_count: Int) {
+  scenarios.run(main, autostart: false, files: cases, () => {
+    expect run_command("{name}.csv --size 24 --mixes {mix_count}")
+      == CommandResult { stdout: read_file("{name}.txt") else panic("the case has a report") }
+  })
+}
+
+test "a shelf limit applies though its row has U+200B after the store's name" with scenarios {
+  expect_report("invisible_character", mix_count: 1)
 }
