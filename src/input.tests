@@ -80,3 +80,95 @@ test "only plain and full-width digits count in a quantity" {
 
   expect digits == "0123456789０１２３４５６７８９"
 }
+
+// Default_Ignorable_Code_Point, from Unicode's DerivedCoreProperties.txt.
+const invisible_ranges: List<(Int, Int)> = [
+  (0xad, 0xad),
+  (0x34f, 0x34f),
+  (0x61c, 0x61c),
+  (0x115f, 0x1160),
+  (0x17b4, 0x17b5),
+  (0x180b, 0x180f),
+  (0x200b, 0x200f),
+  (0x202a, 0x202e),
+  (0x2060, 0x206f),
+  (0x3164, 0x3164),
+  (0xfe00, 0xfe0f),
+  (0xfeff, 0xfeff),
+  (0xffa0, 0xffa0),
+  (0xfff0, 0xfff8),
+  (0x1bca0, 0x1bca3),
+  (0x1d173, 0x1d17a),
+  (0xe0000, 0xe0fff),
+]
+
+const direction_marks =
+  "\u{61c}\u{200e}\u{200f}\u{202a}\u{202b}\u{202c}\u{202d}\u{202e}\u{2066}\u{2067}\u{2068}\u{2069}"
+
+// Every invisible character that a name may hold.
+fn invisible_characters() -> List<Char> {
+  var found = List<Char>()
+  for (first, last) in invisible_ranges {
+    for code in first..=last {
+      found.push(Char.of(u32(code)) else panic("none is a surrogate"))
+    }
+  }
+
+  found.filter(c => not direction_marks.chars.has(c))
+}
+
+// The name with `c` at each place in it, and then beyond spaces at its ends.
+fn spellings_with(c: Char, name: Str) -> List<Text> {
+  unicode.char_indices(name).map(((at, _)) => "{name[..at]}{c}{name[at..]}")
+    + ["{name}{c}", "{c} {name}\u{3000}{c}{c}"]
+}
+
+test "a store's limits apply to it, whatever invisible character its rows hold" {
+  plain = read_chain("{header}渋谷,ゆず,1,,\n銀座,ゆず,5,2,8\n渋谷,total,,4,12")
+  for c in invisible_characters() {
+    // The voicing mark is a character of its own here, so `c` also comes between it and す.
+    (stores, flavors) = (spellings_with(c, "渋谷"), spellings_with(c, "ゆす\u{3099}"))
+    for at, total in spellings_with(c, "total") {
+      (store, flavor) = (stores[at % stores.size], flavors[at % flavors.size])
+      expect read_chain("{header}渋谷,ゆず,1,,\n銀座,{flavor},5,2,8\n{store},{total},,4,12")
+        == plain
+    }
+  }
+}
+
+test "the current mixes' names match, whatever invisible character they hold" {
+  for c in invisible_characters() {
+    current =
+      read_mixes("mix{c},flavor,units\nA{c},u{c}me,2\n{c}A,yuzu,4", ["ume", "yuzu{c}"], packing)
+    expect current.names == ["A{c}"] and current.mixes.recipes == [[2, 4]]
+  }
+}
+
+test "an invisible character doesn't hide a blank name, an empty row or a repeated one" {
+  for c in invisible_characters() {
+    expect chain_mistake("{header}{c},ume,1,,") == "line 2: store is blank"
+    expect chain_mistake("{header}a,{c} {c},1,,") == "line 2: flavor is blank"
+    expect mixes_mistake("{c},ume,6") == "line 2: mix is blank"
+    expect mixes_mistake("{c},,\nA,ume,6") == "accepted"
+    expect chain_mistake("{header}a{c},{c}ume,1,,\na,ume,1,,")
+      == "line 3: a already has a row for ume"
+  }
+}
+
+test "a name keeps its first spelling, with any variation selector" {
+  chain = read_chain("{header}葛\u{e0100}飾,ume\u{200b},1,,\n葛飾,total,,,9\n上野,ume,1,,")
+  expect chain.flavors == ["ume\u{200b}"]
+  expect chain.stores.map(store => store.name) == ["葛\u{e0100}飾", "上野"]
+}
+
+test "a mark that changes the text's direction is refused, though it's invisible" {
+  for c in direction_marks.chars {
+    expect chain_mistake("{header}a,ume,1,,\na{c},total,,,9")
+      == "line 3: store has a control character"
+    expect chain_mistake("{header}a,ume,1,,\na,total{c},,,9")
+      == "line 3: flavor has a control character"
+    expect mixes_mistake("{c},ume,6") == "line 2: mix has a control character"
+    expect chain_mistake("store,flavor,wanted,shelf{c}")
+      == "the header has an unknown column, 'shelf{c}'"
+  }
+}
