@@ -16,7 +16,7 @@ fn Row.cell(self, column: Str) -> Str { @cells.get(column) else "" }
 
 fn Row.name(self, column: Str) -> Str {
   name = @cell(column)
-  if name.is_empty() { fail mistake_at(@line, "{column} is blank") }
+  if is_blank(name) { fail mistake_at(@line, "{column} is blank") }
   if name.chars.any(c => c.is_unsafe_to_print()) {
     fail mistake_at(@line, "{column} has a control character")
   }
@@ -75,7 +75,7 @@ fn read_rows(text: Str, required: [Str], optional: [Str]) -> List<Row> {
     while reader.next() {
       var cells = Map<Text, Text>()
       for at, column in reader.names { cells[column] = unicode.trim(reader.row[at]) }
-      if cells.any((_, cell) => not cell.is_empty()) { rows.push(Row { line: reader.line, cells }) }
+      if cells.any((_, cell) => not is_blank(cell)) { rows.push(Row { line: reader.line, cells }) }
     }
   } catch csv.ParseError(e) {
     fail Mistake { message: "{e}" }
@@ -84,7 +84,22 @@ fn read_rows(text: Str, required: [Str], optional: [Str]) -> List<Row> {
   rows
 }
 
-fn key_of(name: Str) -> Text { unicode.name_key(unicode.nfkc(name)) }
+// Marks that change the direction of text are invisible too, but they're refused.
+fn is_ignored(c: Char) -> Bool {
+  unicode.is_default_ignorable(c) and not c.is_unsafe_to_print()
+}
+
+fn is_blank(cell: Str) -> Bool { cell.chars.all(c => c.is_space() or is_ignored(c)) }
+
+// Ignored characters go first, since one could keep a letter from joining its accent.
+fn key_of(name: Str) -> Text {
+  var visible = ""
+  for c in name.chars {
+    if not is_ignored(c) { visible.push_char(c) }
+  }
+
+  unicode.name_key(unicode.nfkc(visible))
+}
 
 // Numbers names in the order that they first appear, and keeps each one's first spelling.
 type Names { spellings: List<Text> = [], numbers: Map<Text, Size> = Map() }
