@@ -104,3 +104,16 @@ fn expect_report(name: Str, mix_count: Int) {
 test "a shelf limit applies though its row has U+200B after the store's name" with scenarios {
   expect_report("invisible_character", mix_count: 1)
 }
+
+test "a 合計 row with a wanted quantity is refused" with scenarios {
+  scenarios.run(main, autostart: false, files: cases, () => {
+    expect run_command("goukei_wanted.csv --size 24 --mixes 1") == CommandResult {
+      exit_code: 1,
+      stderr: "cartons: goukei_wanted.csv: line 6: a total row only has limits, so leave wanted blank\n",
+    }
+  })
+}
+
+test "a 合計 row limits the whole store" with scenarios {
+  expect_report("goukei_limit", mix_count: 1)
+}
