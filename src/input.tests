@@ -172,3 +172,18 @@ test "a mark that changes the text's direction is refused, though it's invisible
       == "the header has an unknown column, 'shelf{c}'"
   }
 }
+
+test "every spelling of a total row is read as `total` is, whatever else the file holds" {
+  spelling = each("合計", " 合計\u{3000}", "合\u{200b}計\u{fe00}", "ＴＯＴＡＬ")
+  cells = "{each("", "0", "9")},{each("", "4", "20")},{each("", "12", "x")}"
+  other = each("", "a,ume,1,,", "b,ume,1,,", "a,ume,1,,\na,total,,,7", "b,ume,1,,\nb,合計,,,7")
+  rows = each("a,@,{cells}\n{other}", "{other}\na,@,{cells}")
+  (typed, plain) = (header + rows.replace("@", spelling), header + rows.replace("@", "total"))
+  expect chain_mistake(typed).replace(unicode.trim(spelling), "total") == chain_mistake(plain)
+  if chain_mistake(plain) == "accepted" { expect read_chain(typed) == read_chain(plain) }
+}
+
+test "合計 only means total as the whole of a flavor's name" {
+  chain = read_chain("{header}合計,合計味,1,,\ntotal,合計味,2,,")
+  expect chain.flavors == ["合計味"] and chain.stores.map(store => store.name) == ["合計", "total"]
+}
