@@ -4,7 +4,7 @@
 - **Are a store's minimum and shelf limit for each flavor, or for all flavors together?** SPEC.md doesn't say, so both can be given. A limit that's left out doesn't apply, so a store with no minimum may get less than it wants, or nothing.
 - **When does one set of mixes beat another?** Here, when it leaves fewer stores unserved, or as many and is fewer units off. A unit of surplus counts the same as a unit short, and an unserved store is short of all that it wants. So a winning set can drop a store that's served today, and the report then names that store.
 - **What should happen if a store's closest order takes too long to find with the current mixes?** Here, the command names the store and prints no report, so that rules 4 and 5 never rest on a guess. It could instead use the closest order found so far, and say so.
-- **Should a row that looks like a slip be refused?** Here, it's taken as written. Only `total` names all flavors together, so a `合計` row with a wanted quantity is packed as a flavor. A misspelled name is another store or flavor, and takes that row's limits with it.
+- **Should a row that looks like a slip be refused?** Here, it's taken as written. A misspelled name is another store or flavor, and takes that row's limits with it.
 
 ## Rules that must always hold
 1. Every carton recipe totals exactly the carton size.

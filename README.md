@@ -54,9 +54,9 @@ It exits with 0 after a report, even one with unserved stores, with 1 for a bad 
 It also exits with 1, and names a store, if the closest orders of the current mixes take too long to find. A higher `--effort` allows longer. In trials of 20,000 stores and up to 8 mixes, that never happened at 300 units of a flavor, and did for 1 set in 50 at 1,000.
 
 ## The files
-Both are CSV in UTF-8, and names can be Japanese. Quantities are whole numbers up to 1,000,000.
+Both are CSV in UTF-8, and names can be Japanese. Names match whatever their case, character width or invisible characters. Quantities are whole numbers up to 1,000,000.
 
-- [The stores](example/stores.csv) have a row for each store and flavor: `store,flavor,wanted,minimum,shelf`. The two limits may be blank or left out. A row whose flavor is `total` limits all of a store's flavors together.
+- [The stores](example/stores.csv) have a row for each store and flavor: `store,flavor,wanted,minimum,shelf`. The two limits may be blank or left out. A row whose flavor is `total` or `合計` limits all of a store's flavors together. A store may have one such row, with `wanted` left blank.
 - [The current mixes](example/current.csv) have a row for each mix and flavor: `mix,flavor,units`.
 
 ## What's proved and what isn't

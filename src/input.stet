@@ -112,8 +112,14 @@ fn Names.number(edit self, name: Str) -> Size {
   @spellings.size - 1
 }
 
+// 合計 is Japanese for "total".
+fn Row.flavor_key(self) -> Text {
+  key = key_of(@cell("flavor"))
+  if key == "合計" { "total" } else { key }
+}
+
 // Such a row limits all of a store's flavors together.
-fn Row.is_total(self) -> Bool { key_of(@cell("flavor")) == "total" }
+fn Row.is_total(self) -> Bool { @flavor_key() == "total" }
 
 pub fn read_chain(text: Str) -> Chain {
   rows = read_rows(text, ["store", "flavor", "wanted"], ["minimum", "shelf"])
@@ -129,7 +135,7 @@ pub fn read_chain(text: Str) -> Chain {
   for row in rows {
     name = row.name("store")
     flavor = row.name("flavor")
-    if not seen.add((key_of(name), key_of(flavor))) {
+    if not seen.add((key_of(name), row.flavor_key())) {
       fail mistake_at(row.line, "{name} already has a row for {flavor}")
     }
 
