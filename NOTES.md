@@ -1,10 +1,7 @@
 # Notes
 
 ## Open questions
-- **Are a store's minimum and shelf limit for each flavor, or for all flavors together?** SPEC.md doesn't say, so both can be given. A limit that's left out doesn't apply, so a store with no minimum may get less than it wants, or nothing.
-- **When does one set of mixes beat another?** Here, when it leaves fewer stores unserved, or as many and is fewer units off. A unit of surplus counts the same as a unit short, and an unserved store is short of all that it wants. So a winning set can drop a store that's served today, and the report then names that store.
-- **What should happen if a store's closest order takes too long to find with the current mixes?** Here, the command names the store and prints no report, so that rules 4 and 5 never rest on a guess. It could instead use the closest order found so far, and say so.
-- **Should a row that looks like a slip be refused?** Here, it's taken as written. A misspelled name is another store or flavor, and takes that row's limits with it.
+None.
 
 ## Rules that must always hold
 1. Every carton recipe totals exactly the carton size.
@@ -17,6 +14,9 @@
 8. A store's limits apply to it, whatever invisible characters its rows hold.
 
 ## Other rules
+- A limit that's left out doesn't apply, so a store with no minimum may get less than it wants, or nothing.
+- An unserved store is short of all that it wants. A winning set can drop a store that's served today, and the report then names that store.
+- Rows are taken as written. A misspelled name is another store or flavor, and takes that row's limits with it.
 - A flavor that a store has no row for is wanted 0 times, with no limit. A shelf limit of 0 keeps it out.
 - A store may want more or less than its limits allow, and the limits win. A row whose minimum is above its own shelf limit is refused, and a store whose rows contradict each other is unserved.
 - Names, including the columns', match whatever their case, character width or invisible (default-ignorable) characters, and the first spelling is printed. A name with nothing visible is blank, and a row with nothing visible is skipped.
