@@ -41,6 +41,8 @@ Why an exact fit is impossible
 
 "Units off" is surplus plus shortage. One set beats another if it leaves fewer stores unserved, or as many and is fewer units off.
 
+New mixes are numbered by their units of the first flavor, most first, and ties go by the next flavor. Current mixes keep their names and order.
+
 | Option | Meaning |
 |-|-|
 | `--size N` | The units in a carton. |

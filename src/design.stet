@@ -246,6 +246,7 @@ pub fn design(stores: [Store], packing: Packing, current: Plan?, effort: Effort)
   }
 
   claim result.is_for(stores) and result.mixes.packing == packing
+  claim result.mixes.are_sorted()
 
   var rng = random.new(effort.seed)
   var start = current else single_mix(stores, packing, edit rng)
@@ -253,6 +254,9 @@ pub fn design(stores: [Store], packing: Packing, current: Plan?, effort: Effort)
     start = redraft(stores, start, rng.sample(stores, sample_size), effort.work, edit rng)
   }
 
-  best = search(stores, start, effort.work, edit rng)
-  without_spare_mixes(stores, serve_more(stores, best, effort.work, edit rng), effort.work)
+  var best = search(stores, start, effort.work, edit rng)
+  best = serve_more(stores, best, effort.work, edit rng)
+  best = without_spare_mixes(stores, best, effort.work)
+  best.sort_mixes()
+  best
 }

@@ -56,6 +56,8 @@ fn recommend(stores: [Store], packing: Packing, current: Mixes?, effort: Effort)
       current == today.mixes and today.is_for(stores) and designed.score.beats(today.score)
   }
 
+  claim fails or result is :keep(_) or result.chosen().mixes.are_sorted()
+
   // No set of mixes is worked on for longer than --effort allows.
   claim before Plan.attempt(_, _, spare_work) { spare_work <= effort.work }
 

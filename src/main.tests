@@ -15,6 +15,7 @@ fn with_tool(scene: fn()) {
     ("stores", stores),
     ("even", "mix,flavor,units\nEven,ume,3\nEven,yuzu,3"),
     ("best", "mix,flavor,units\nSour,ume,4\nSour,yuzu,2"),
+    ("pair", "mix,flavor,units\nSour,ume,4\nSour,yuzu,2\nPlum,ume,5\nPlum,yuzu,1"),
     ("rivals", "store,flavor,wanted,minimum,shelf\nBig,ume,60,6,\nBig,yuzu,0,,0\nSmall,yuzu,3,3,"),
     ("shift-jis", [0x8f, 0x61, 0x92, 0x4a]),
   ]
@@ -62,6 +63,15 @@ test "current mixes that can't be beaten are kept, under their own names" with s
     printed = run_command("stores --size 6 --mixes 1 --current best").stdout
     expect printed.starts_with("Keep the current mixes") and printed.contains("Sour    4     2")
     expect run_command("stores --size 6 --mixes 1").stdout.starts_with("These are the best")
+  })
+}
+
+test "new mixes are sorted, and the same ones keep their order if they're current" with scenarios {
+  with_tool(() => {
+    expect run_command("stores --size 6 --mixes 2 --current even --seed {each(1..=4)}").stdout
+      .contains("Mix 1    5     1                1\nMix 2    4     2                2\n")
+    expect run_command("stores --size 6 --mixes 2 --current pair").stdout
+      .contains("Sour    4     2                2\nPlum    5     1                1\n")
   })
 }
 

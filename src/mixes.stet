@@ -43,6 +43,18 @@ pub fn Mixes.apply(edit self, change: Swap) {
   recipe[change.to] += change.units
 }
 
+// Has a mix change places with the one before it.
+pub fn Mixes.move_up(edit self, mix: Size) {
+  require 0 < mix < @recipes.size
+
+  @recipes.swap(mix - 1, mix)
+}
+
+// The mix with most of the first flavor comes first, and ties go by the next flavor.
+pub spec fn Mixes.are_sorted(self) -> Bool {
+  every mix in 1..@recipes.size { not @recipes[mix - 1] < @recipes[mix] }
+}
+
 // Any number of cartons of each mix, however large.
 pub spec data Cartons { counts: List<Int> }
 

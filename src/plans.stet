@@ -87,6 +87,29 @@ pub fn Plan.attempt(stores: [Store], take mixes: Mixes, spare_work: Int) -> Plan
   Plan { mixes, outcomes, score, branches }
 }
 
+// Has a mix change places with the one before it, in the set and in every order.
+fn Plan.move_up(edit self, mix: Size) {
+  @mixes.move_up(mix)
+  for edit outcome in @outcomes {
+    if edit outcome.order is some(order) { order.cartons.swap(mix - 1, mix) }
+  }
+}
+
+// The stores aren't solved again, since that could be too hard with the mixes in another order.
+pub fn Plan.sort_mixes(edit self) {
+  claim @mixes.are_sorted()
+
+  var mix = 1
+  while mix < @mixes.recipes.size {
+    if mix > 0 and @mixes.recipes[mix - 1] < @mixes.recipes[mix] {
+      @move_up(mix)
+      mix -= 1
+    } else {
+      mix += 1
+    }
+  }
+}
+
 // Returns how many cartons of a mix the whole chain orders.
 pub fn Plan.cartons_of(self, mix: Size) -> Int {
   @outcomes.sum(outcome => if outcome.order is some(order) { order.cartons[mix] } else { 0 })

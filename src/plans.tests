@@ -1,4 +1,4 @@
-import ./demand { Limits, Need }
+import ./demand { Limits, Need, Units }
 import ./helpers { hard_case, mixes_of, plan_of, wanting }
 
 test "a closer set is recommended, and an equal or worse one isn't" {
@@ -42,4 +42,20 @@ test "hard stores share the spare work, however many there are" {
   plan = Plan.attempt(List.filled(3, store), mixes, work)
   expect plan.outcomes.all(outcome => outcome.order == alone.order)
   expect Plan.attempt(List.filled(4, store), mixes, work) fails HardStore { .. }
+}
+
+test "mixes are sorted by each flavor in turn, and every store keeps its cartons" {
+  stores = [
+    wanting([9, 17, 10]),
+    Store { ..wanting([1, 1, 1]), total: Limits { minimum: 1, shelf: 5 } },
+  ]
+  sorted: List<List<Units>> = [[3, 2, 1], [3, 0, 3], [0, 5, 1]]
+  var recipes = copy sorted
+  recipes.swap(0, each(0..3))
+  recipes.swap(1, each(1..3))
+  var plan = plan_of(stores, mixes_of(recipes))
+  plan.sort_mixes()
+  expect plan.mixes.recipes == sorted
+  expect plan.outcomes[0].order == Order { cartons: [1, 2, 3], delivered: [9, 17, 10] }
+  expect plan.outcomes[1].order is none
 }
