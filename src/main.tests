@@ -127,3 +127,7 @@ test "a 合計 row with a wanted quantity is refused" with scenarios {
 test "a 合計 row limits the whole store" with scenarios {
   expect_report("goukei_limit", mix_count: 1)
 }
+
+test "unmixed cartons are advised where they fit every store" with scenarios {
+  expect_report("unmixed", mix_count: 6)
+}
