@@ -142,3 +142,19 @@ test "a spare mix is kept if there's no time to solve the stores without it" {
   expect without_spare_mixes(stores, plan, 0) == plan
   expect without_spare_mixes(stores, plan, usual_work).mixes.recipes == hard.recipes
 }
+
+test "unmixed cartons never beat the design, however short the search" {
+  var rng = random.new(each(0..40))
+  (flavors, size, most) = (rng.between(1, 7), rng.between(1, 24), each(100, 5000))
+  packing = Packing { carton_size: size, max_mixes: flavors + rng.below(2), flavor_count: flavors }
+  stores = List.filled_by(6, _ => random_store(edit rng, flavors, most))
+  var recipes = List.filled(flavors, List.filled(flavors, Units(0)))
+  for flavor in 0..flavors { recipes[flavor][flavor] = size }
+  rival = plan_of(stores, mixes_of(recipes))
+
+  today = plan_of(stores, pack(packing, random_mixes(edit rng, 1, flavors, size).recipes))
+  for current in [none, some(today)] {
+    found = design(stores, packing, current, Effort { work: 20_000, seed: 1 })
+    expect not rival.score.beats(found.score)
+  }
+}

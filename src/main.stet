@@ -5,7 +5,7 @@ import ./demand { Chain, Store }
 import ./design { Effort, usual_work }
 import ./input { Mistake, NamedMixes }
 import ./mixes { CartonSize, MixCount, Mixes, Packing }
-import ./plans { Advice, Plan, advise }
+import ./plans { Advice, Plan, advise, stands_against_unmixed }
 import ./report { Names }
 
 // Designs a few mixed-flavor cartons whose whole multiples come close to what each store wants.
@@ -57,6 +57,9 @@ fn recommend(stores: [Store], packing: Packing, current: Mixes?, effort: Effort)
   }
 
   claim fails or result is :keep(_) or result.chosen().mixes.are_sorted()
+  claim if succeeds and packing.max_mixes >= packing.flavor_count {
+    stands_against_unmixed(result.chosen().score, stores, packing, effort.work)
+  }
 
   // No set of mixes is worked on for longer than --effort allows.
   claim before Plan.attempt(_, _, spare_work) { spare_work <= effort.work }

@@ -55,6 +55,13 @@ pub spec fn Mixes.are_sorted(self) -> Bool {
   every mix in 1..@recipes.size { not @recipes[mix - 1] < @recipes[mix] }
 }
 
+// Each flavor has a carton to itself.
+pub spec fn Mixes.are_unmixed(self, packing: Packing) -> Bool {
+  @packing == packing
+    and @recipes.size == packing.flavor_count
+    and every flavor, recipe in @recipes { recipe.get(flavor) == packing.carton_size }
+}
+
 // Any number of cartons of each mix, however large.
 pub spec data Cartons { counts: List<Int> }
 

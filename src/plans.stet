@@ -2,7 +2,7 @@
 
 import parallel
 import ./demand { Store }
-import ./mixes { Mixes }
+import ./mixes { Mixes, Packing }
 import ./orders { Order, is_closest, is_fit_to_send, solve }
 
 // A store with no order is unserved.
@@ -85,6 +85,21 @@ pub fn Plan.attempt(stores: [Store], take mixes: Mixes, spare_work: Int) -> Plan
   }
 
   Plan { mixes, outcomes, score, branches }
+}
+
+// Unmixed cartons were solved for these stores and didn't beat `score`, or `work` wasn't enough.
+pub spec fn stands_against_unmixed(
+  score: Score,
+  stores: [Store],
+  packing: Packing,
+  work: Int,
+) -> Bool {
+  (any Plan.attempt returned rival {
+    rival.is_for(stores) and rival.mixes.are_unmixed(packing) and not rival.score.beats(score)
+  })
+    or any Plan.attempt(tried, mixes, spare_work) failed _ {
+      tried == stores and mixes.are_unmixed(packing) and spare_work == work
+    }
 }
 
 // Has a mix change places with the one before it, in the set and in every order.
