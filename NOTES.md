@@ -12,6 +12,7 @@ None.
 6. When a divisibility reason says that an exact fit is impossible, it is.
 7. The reason given for an unserved store is true of that store.
 8. A store's limits apply to it, whatever invisible characters its rows hold.
+9. Where a mix for every flavor is allowed, unmixed cartons never beat the advised set, unless their orders can't be found within the limit on work.
 
 ## Other rules
 - A limit that's left out doesn't apply, so a store with no minimum may get less than it wants, or nothing.

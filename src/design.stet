@@ -205,6 +205,23 @@ fn single_mix(stores: [Store], packing: Packing, edit rng: random.Rng) -> Plan {
   Plan.attempt(stores, mixes, spare_work: 0) catch _ { panic("one mix only takes a few branches") }
 }
 
+fn unmixed(packing: Packing) -> Mixes {
+  claim result.are_unmixed(packing)
+
+  count = packing.flavor_count
+  pack(packing, List.filled_by(count, only => {
+    List.filled_by(count, flavor => Units(if flavor == only { packing.carton_size } else { 0 }))
+  }))
+}
+
+// Takes the rival mixes if they beat `plan`, and aren't too hard to solve.
+fn challenge(stores: [Store], take plan: Plan, rival: Mixes, work: Int) -> Plan {
+  proved require plan.is_for(stores)
+
+  next = Plan.attempt(stores, rival, work) catch _ { return plan }
+  if next.score.beats(plan.score) { next } else { plan }
+}
+
 // Designs mixes for `stand_ins`, and takes them if they beat `plan` for the real stores.
 fn redraft(
   stores: [Store],
@@ -218,8 +235,7 @@ fn redraft(
 
   start = Plan.attempt(stand_ins, plan.mixes, work) catch _ { return plan }
   draft = search(stand_ins, start, work, edit rng)
-  drafted = Plan.attempt(stores, draft.mixes, work) catch _ { return plan }
-  if drafted.score.beats(plan.score) { drafted } else { plan }
+  challenge(stores, plan, draft.mixes, work)
 }
 
 // Under tight limits nearly every set serves nobody, so the search can't tell which are close. This
@@ -256,6 +272,10 @@ pub fn design(stores: [Store], packing: Packing, current: Plan?, effort: Effort)
 
   var best = search(stores, start, effort.work, edit rng)
   best = serve_more(stores, best, effort.work, edit rng)
+  if packing.max_mixes >= packing.flavor_count {
+    best = challenge(stores, best, unmixed(packing), effort.work)
+  }
+
   best = without_spare_mixes(stores, best, effort.work)
   best.sort_mixes()
   best

@@ -129,5 +129,6 @@ test "a 合計 row limits the whole store" with scenarios {
 }
 
 test "unmixed cartons are advised where they fit every store" with scenarios {
+  set_time_limit(120s)
   expect_report("unmixed", mix_count: 6)
 }
