@@ -132,3 +132,8 @@ test "unmixed cartons are advised where they fit every store" with scenarios {
   set_time_limit(120s)
   expect_report("unmixed", mix_count: 6)
 }
+
+test "four stores that take one unit over or under are all fitted" with scenarios {
+  set_time_limit(120s)
+  expect_report("tight_limits", mix_count: 3)
+}
