@@ -158,3 +158,20 @@ test "unmixed cartons never beat the design, however short the search" {
     expect not rival.score.beats(found.score)
   }
 }
+
+// Stores that take one unit over or under, and want 1 to 6 cartons of each mix, give or take
+// `noise` units of each flavor.
+fn tight_chain(hidden: Mixes, store_count: Size, noise: Int, edit rng: random.Rng) -> List<Store> {
+  List.filled_by(store_count, _ => {
+    units = hidden.contents(hidden.recipes.map(_ => Size(rng.between(1, 6))))
+    insisting(units.map(exact => max(exact + rng.between(-noise, noise), 0)), 1)
+  })
+}
+
+test "a tight chain that some mixes fit exactly is fitted, even with few stores" {
+  var rng = random.new(each(0..5))
+  (store_count, flavors, mix_count) = each((4, 5, 3), (8, 5, 3), (6, 6, 4), (12, 8, 5))
+  hidden = random_mixes(edit rng, mix_count, flavors, 24)
+  stores = tight_chain(hidden, store_count, noise: 0, edit rng)
+  expect design(stores, hidden.packing, none, effort).score == Score { unserved: 0, units_off: 0 }
+}
