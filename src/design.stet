@@ -2,6 +2,7 @@
 // starts afresh when that stops helping. The same seed always gives the same design.
 
 import random
+import ./deduction { deduce_recipes }
 import ./demand { Store, Units }
 import ./mixes { Mixes, Packing, Swap }
 import ./plans { Plan, work_per_branch }
@@ -12,6 +13,9 @@ const patience = 60
 
 // A larger chain's mixes are drafted on this many of its stores, which allows far more sets.
 const sample_size = 300
+
+// Mixes are deduced from at most this many stores, and each guess is judged on the same ones.
+const panel_size = 40
 
 // Returns a carton in these proportions, leaving out any flavor whose share is negative.
 fn recipe_like(proportions: [Int], packing: Packing, edit rng: random.Rng) -> List<Units> {
@@ -173,7 +177,7 @@ fn search(stores: [Store], take start: Plan, work: Int, edit rng: random.Rng) ->
 
   // Starting afresh is the quickest way to fill a set that has room for more mixes.
   if latest.mixes.recipes.size < packing.max_mixes { setbacks = patience }
-  while work_left > 0 and (best.score.unserved > 0 or best.score.units_off > 0) {
+  while work_left > 0 and not best.score.is_perfect() {
     invariant latest.is_for(stores) and latest.mixes.packing == packing
 
     is_restart = setbacks >= patience
@@ -253,6 +257,53 @@ fn serve_more(stores: [Store], take plan: Plan, work: Int, edit rng: random.Rng)
   if drafted.score.beats(plan.score) { search(stores, drafted, work, edit rng) } else { plan }
 }
 
+// Says whether each flavor that the store wants is limited to a range of a quarter of a carton.
+fn is_tight(store: Store, carton_size: Int) -> Bool {
+  store.needs.all(need => {
+    need.wanted == 0
+      or (need.limits.shelf is some(shelf) and shelf - need.limits.minimum <= carton_size / 4)
+  })
+}
+
+// Returns the best of many guesses at the mixes that these stores' demands are made of.
+fn deduce_plan(stores: [Store], packing: Packing, work: Int, edit rng: random.Rng) -> Plan? {
+  claim if result is some(plan) { plan.mixes.packing == packing }
+
+  demands = stores.filter_map(store => lenient(store, packing.carton_size)?.wanted())
+  var best: Plan? = none, work_left = work
+  while work_left > 0 {
+    work_left -= work_per_set
+    guess = deduce_recipes(demands, packing, edit rng, edit work_left) else continue
+    mixes = pack(packing, guess.map(units => recipe_like(units, packing, edit rng)))
+    solved = evaluate(stores, mixes, edit work_left) else continue
+    next = settle(stores, solved, edit work_left)
+    if next.score.is_perfect() { return next }
+    if best is not some(plan) or next.score.beats(plan.score) { best = next }
+  }
+
+  best
+}
+
+// Tries mixes that are worked out from what the tight stores and the unserved ones want.
+fn fit_tight_stores(stores: [Store], take plan: Plan, work: Int, edit rng: random.Rng) -> Plan {
+  proved require plan.is_for(stores)
+  claim result.is_for(stores) and result.mixes.packing == plan.mixes.packing
+
+  size = plan.mixes.packing.carton_size
+  demanding = plan.outcomes.filter(outcome => {
+    (outcome.order is none or is_tight(outcome.store, size))
+      and outcome.store.room().fits_cartons_of(size)
+  })
+
+  // One demand says nothing about how it divides into mixes.
+  if demanding.size < 2 or demanding.all(outcome => outcome.is_exact()) { return plan }
+
+  panel = rng.sample(demanding, min(demanding.size, panel_size)).map(outcome => outcome.store)
+  draft = deduce_plan(panel, plan.mixes.packing, work, edit rng) else return plan
+  drafted = challenge(stores, plan, draft.mixes, work)
+  if drafted.score.beats(plan.score) { search(stores, drafted, work, edit rng) } else { plan }
+}
+
 pub data Effort { work: Size, seed: Int }
 
 pub fn design(stores: [Store], packing: Packing, current: Plan?, effort: Effort) -> Plan {
@@ -272,6 +323,7 @@ pub fn design(stores: [Store], packing: Packing, current: Plan?, effort: Effort)
 
   var best = search(stores, start, effort.work, edit rng)
   best = serve_more(stores, best, effort.work, edit rng)
+  best = fit_tight_stores(stores, best, effort.work, edit rng)
   if packing.max_mixes >= packing.flavor_count {
     best = challenge(stores, best, unmixed(packing), effort.work)
   }

@@ -175,3 +175,19 @@ test "a tight chain that some mixes fit exactly is fitted, even with few stores"
   stores = tight_chain(hidden, store_count, noise: 0, edit rng)
   expect design(stores, hidden.packing, none, effort).score == Score { unserved: 0, units_off: 0 }
 }
+
+test "a tight chain is served though its demands are a unit off whole cartons" {
+  var rng = random.new(each(0..4))
+  hidden = random_mixes(edit rng, 3, 6, 24)
+  stores = tight_chain(hidden, 30, noise: 1, edit rng)
+  expect design(stores, hidden.packing, none, effort).score.unserved == 0
+}
+
+test "a few tight stores are served among many loose ones, with a mix to spare" {
+  var rng = random.new(each(0..4))
+  hidden = random_mixes(edit rng, 3, 6, 24)
+  loose = List.filled_by(50, _ => wanting(List.filled_by(6, _ => Units(rng.below(40)))))
+  stores = loose + tight_chain(hidden, 6, noise: 0, edit rng)
+  expect design(stores, Packing { ..hidden.packing, max_mixes: 4 }, none, effort).score.unserved
+    == 0
+}

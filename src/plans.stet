@@ -30,6 +30,8 @@ pub fn Score.beats(self, other: Score) -> Bool {
   (@unserved, @units_off) < (other.unserved, other.units_off)
 }
 
+pub fn Score.is_perfect(self) -> Bool { @unserved == 0 and @units_off == 0 }
+
 pub type Plan {
   pub readonly mixes: Mixes,
   pub readonly outcomes: List<Outcome>,
