@@ -13,6 +13,7 @@ None.
 7. The reason given for an unserved store is true of that store.
 8. A store's limits apply to it, whatever invisible characters its rows hold.
 9. Where a mix for every flavor is allowed, unmixed cartons never beat the advised set, unless their orders can't be found within the limit on work.
+10. Something too hard for the search never costs the merchandiser the report.
 
 ## Other rules
 - A limit that's left out doesn't apply, so a store with no minimum may get less than it wants, or nothing.

@@ -191,3 +191,45 @@ test "a few tight stores are served among many loose ones, with a mix to spare" 
   expect design(stores, Packing { ..hidden.packing, max_mixes: 4 }, none, effort).score.unserved
     == 0
 }
+
+test "a plan stands if its swaps lead to a set that's too hard" {
+  (depot, hard) = hard_case()
+  var near = copy hard
+  near.apply(Swap { mix: 0, from: 4, to: 1, units: 1 })
+
+  // Each of these can only take 20,000 cartons of one mix, so between them they outweigh the depot.
+  warehouses = hard.recipes.map(recipe => Store {
+    name: "warehouse",
+    needs: recipe.map(units => if units == 0 {
+      Need { limits: Limits { shelf: 0 } }
+    } else {
+      Need { wanted: units * 20_000 }
+    }),
+    total: Limits { minimum: 960_000, shelf: 960_000 },
+  })
+
+  stores = warehouses + warehouses + [depot]
+  plan = plan_of(stores, near)
+  expect swap_units(plan) == hard
+
+  var work_left = usual_work
+  expect settle(stores, plan, edit work_left) == plan
+}
+
+test "the search goes on past sets that are too hard, to one that isn't" {
+  var rng = random.new(1)
+  (depot, hard) = hard_case()
+  stores = hard.recipes.map(recipe => wanting(recipe)) + [depot]
+  poor = plan_of(stores, pack(hard.packing, [hard.recipes[0]]))
+  expect search(stores, poor, effort.work, edit rng).score.beats(poor.score)
+}
+
+test "a deduced set that's too hard is passed over" {
+  var rng = random.new(1), work_left = 0
+  hard =
+    mixes_of([[4, 0, 0, 4, 8, 8], [0, 0, 0, 0, 8, 16], [24, 0, 0, 0, 0, 0], [0, 0, 0, 24, 0, 0]])
+  depot = wanting([806_808, 0, 893_424, 0, 277_992, 277_992])
+  stores = List.filled_by(32, at => wanting(hard.recipes[at % 4])) + [depot]
+  expect evaluate(stores, hard, edit work_left) is none
+  expect deduce_plan(stores, hard.packing, effort.work, edit rng) is not none
+}

@@ -137,3 +137,8 @@ test "four stores that take one unit over or under are all fitted" with scenario
   set_time_limit(120s)
   expect_report("tight_limits", mix_count: 3)
 }
+
+test "a set or a store that's too hard for the search doesn't cost the report" with scenarios {
+  (name, mix_count) = each(("hard_swap", 5), ("hard_shake", 6), ("hard_stand_in", 7))
+  expect_report(name, mix_count)
+}

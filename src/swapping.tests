@@ -1,4 +1,4 @@
-import ./helpers { mixes_of, plan_of, wanting }
+import ./helpers { hard_case, mixes_of, plan_of, wanting }
 
 test "swaps bring a mix to the stores' proportions, however large the carton" {
   scale = each(1, 10_001)
@@ -13,4 +13,14 @@ test "an unserved store pulls a mix toward its minimum, unless no mix could serv
   tiny = Store { name: "tiny", needs, total: Limits { shelf: 5 } }
   expect swap_units(plan_of([wanting([12, 0]), strict], mixes_of([[6, 0]]))).recipes == [[4, 2]]
   expect swap_units(plan_of([wanting([12, 0]), tiny], mixes_of([[6, 0]]))).recipes == [[6, 0]]
+}
+
+test "an unserved store that's too hard without its limits is left out of the swaps" {
+  (depot, mixes) = hard_case()
+  var store = depot
+  store.needs[0].limits = Limits { minimum: 496_277, shelf: 496_277 }
+  plan = plan_of([store], mixes)
+  expect plan.score.unserved == 1 and lenient(store, 48) is not none
+  expect hold(plan.outcomes[0], mixes) is none
+  expect swap_units(plan) == mixes
 }
