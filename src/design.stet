@@ -158,11 +158,14 @@ fn settle(stores: [Store], take plan: Plan, edit work_left: Int) -> Plan {
 fn without_spare_mixes(stores: [Store], take plan: Plan, work: Int) -> Plan {
   proved require plan.is_for(stores)
   claim result.is_for(stores) and result.mixes.packing == old plan.mixes.packing
+  claim not (old plan).score.beats(result.score)
 
   loop {
     needed = ordered_mixes(plan)
     if needed == plan.mixes { return plan }
-    plan = Plan.attempt(stores, needed, work) catch _ { return plan }
+    fewer = Plan.attempt(stores, needed, work) catch _ { return plan }
+    if fewer.score != plan.score { panic("a spare mix makes no order closer") }
+    plan = fewer
   }
 }
 

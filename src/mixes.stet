@@ -43,9 +43,15 @@ pub fn Mixes.apply(edit self, change: Swap) {
   recipe[change.to] += change.units
 }
 
+pub spec fn moved_up<T: Exact>(items: [T], at: Int) -> [T] {
+  if not 0 < at < items.size { return items }
+  items.with_item_at(at - 1, items[at]).with_item_at(at, items[at - 1])
+}
+
 // Has a mix change places with the one before it.
 pub fn Mixes.move_up(edit self, mix: Size) {
   require 0 < mix < @recipes.size
+  claim @packing == old @packing and @recipes == moved_up(old @recipes, mix)
 
   @recipes.swap(mix - 1, mix)
 }

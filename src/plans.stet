@@ -1,9 +1,11 @@
 // What one set of mixes means for the whole chain, and which of two sets to recommend.
 
+part proofs/moving
+
 import parallel
-import ./demand { Store }
-import ./mixes { Mixes, Packing }
-import ./orders { Order, is_closest, is_fit_to_send, solve }
+import ./demand { Store, Units }
+import ./mixes { Cartons, Mixes, Packing, moved_up, units_in }
+import ./orders { Order, can_serve, is_closest, is_fit_to_send, solve }
 
 // A store with no order is unserved.
 pub data Outcome { store: Store, order: Order? }
@@ -48,6 +50,11 @@ pub type Plan {
 
 pub spec fn Plan.is_for(self, stores: [Store]) -> Bool {
   @outcomes.size == stores.size and every at, store in stores { @outcomes[at].store == store }
+}
+
+pub spec fn Plan.has_stores_of(self, other: Plan) -> Bool {
+  @outcomes.size == other.outcomes.size
+    and every at, outcome in @outcomes { outcome.store == other.outcomes[at].store }
 }
 
 // Nearly every store takes far fewer branches than this. The rest mostly want huge quantities, so
@@ -106,18 +113,34 @@ pub spec fn stands_against_unmixed(
 
 // Has a mix change places with the one before it, in the set and in every order.
 fn Plan.move_up(edit self, mix: Size) {
+  claim @score == old @score and @mixes.packing == old @mixes.packing
+  claim @has_stores_of(old self)
+  claim @mixes.recipes == moved_up(old @mixes.recipes, mix)
+
+  spec before = self
   @mixes.move_up(mix)
-  for edit outcome in @outcomes {
-    if edit outcome.order is some(order) { order.cartons.swap(mix - 1, mix) }
+  for at in 0..@outcomes.size {
+    invariant @outcomes.size == before.outcomes.size
+    invariant every done in 0..at { is_moved(before.outcomes[done], @outcomes[done], mix) }
+    invariant every left in at..@outcomes.size { @outcomes[left] == before.outcomes[left] }
+
+    if edit @outcomes[at].order is some(order) { order.cartons.swap(mix - 1, mix) }
   }
+
+  proof moving_keeps_plan(before, @mixes, @outcomes, mix)
 }
 
 // The stores aren't solved again, since that could be too hard with the mixes in another order.
 pub fn Plan.sort_mixes(edit self) {
   claim @mixes.are_sorted()
+  claim @score == old @score and @mixes.packing == old @mixes.packing
+  claim @has_stores_of(old self)
 
   var mix = 1
   while mix < @mixes.recipes.size {
+    invariant 0 <= mix <= @mixes.recipes.size
+    invariant every done in 1..mix { not @mixes.recipes[done - 1] < @mixes.recipes[done] }
+
     if mix > 0 and @mixes.recipes[mix - 1] < @mixes.recipes[mix] {
       @move_up(mix)
       mix -= 1
