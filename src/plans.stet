@@ -120,10 +120,6 @@ fn Plan.move_up(edit self, mix: Size) {
   spec before = self
   @mixes.move_up(mix)
   for at in 0..@outcomes.size {
-    invariant @outcomes.size == before.outcomes.size
-    invariant every done in 0..at { is_moved(before.outcomes[done], @outcomes[done], mix) }
-    invariant every left in at..@outcomes.size { @outcomes[left] == before.outcomes[left] }
-
     if edit @outcomes[at].order is some(order) { order.cartons.swap(mix - 1, mix) }
   }
 
@@ -138,9 +134,6 @@ pub fn Plan.sort_mixes(edit self) {
 
   var mix = 1
   while mix < @mixes.recipes.size {
-    invariant 0 <= mix <= @mixes.recipes.size
-    invariant every done in 1..mix { not @mixes.recipes[done - 1] < @mixes.recipes[done] }
-
     if mix > 0 and @mixes.recipes[mix - 1] < @mixes.recipes[mix] {
       @move_up(mix)
       mix -= 1

@@ -44,7 +44,6 @@ proof fn moving_keeps_closest(before: Mixes, after: Mixes, mix: Int, outcome: Ou
   require is_move(before, after, mix) and is_closest(outcome.order, outcome.store, before)
   claim is_closest(outcome.order, outcome.store, after)
 
-  prove is_move(after, before, mix)
   prove every rival: Cartons {
     if can_serve(rival.counts, outcome.store, after) {
       outcome.order is some(sent)
@@ -53,8 +52,6 @@ proof fn moving_keeps_closest(before: Mixes, after: Mixes, mix: Int, outcome: Ou
     }
   } by {
     moving_keeps_contents(after, before, mix, rival.counts)
-    earlier = Cartons { counts: moved_up(rival.counts, mix) }
-    prove can_serve(earlier.counts, outcome.store, before)
   }
 }
 
