@@ -15,15 +15,15 @@ New                    1         17      2 of 5
 
 Recipes, for cartons of 24
 Mix    matcha  sakura  yuzu  Cartons to pack
-Mix 1       5       3    16                4
-Mix 2      13       9     2                6
+Mix 1      13       9     2                6
+Mix 2       5       3    16                4
 
 Orders: cartons of each mix, then units of each flavor (over or under what's wanted)
 Store       Mix 1  Mix 2   matcha   sakura     yuzu  Surplus  Short
-Shibuya         1      2  (+1) 31  (-1) 21       20        1      1
+Shibuya         2      1  (+1) 31  (-1) 21       20        1      1
 Ueno            1      1       18       12       18        0      0
-Sapporo         2      1       23       15  (-1) 34        0      1
-Nara            0      2       26       18        4        0      0
+Sapporo         1      2       23       15  (-1) 34        0      1
+Nara            2      0       26       18        4        0      0
 Kiosk    unserved
 
 Unserved
@@ -67,12 +67,14 @@ Both are CSV in UTF-8, and names can be Japanese. Names match whatever their cas
 - A plan has every store that was read. Each is either marked unserved, or gets cartons whose contents are within all of its minimums and shelf limits.
 - A store is unserved only if no order of the plan's mixes fits its limits. Otherwise no order that fits them comes closer than the one it gets.
 - A plan's score is its true count of unserved stores and units off. The current plan is for the mixes that were read, and the advice is to switch exactly when the new score is better. The report's summary is made from that advice, and its recipes, orders and reasons from the plan that's advised.
+- If `--mixes` allows a mix for every flavor, cartons of one flavor each never beat the advised set, with or without `--current`. The exception is when they were tried, and their orders took more work than `--effort` allows.
+- New mixes are in the order that's given above.
 - The reason found for an unserved store is true of that store, and rules out every order by itself.
 - No divisibility reason is found against a demand that some order meets exactly. Each rule has one weight for each flavor, and one about the carton size or a single flavor is about just that.
 
 The proofs begin once the files are read, and stop where numbers are put into words and tables. They don't say how long a run takes, or that it can't panic.
 
-**Checked on every run,** with a panic if it fails: that each divisibility rule holds for every recipe, and that cartons which the search treats as interchangeable have the same contents. The proofs about divisibility and closest orders rest on these checks.
+**Checked on every run,** with a panic if it fails: that each divisibility rule holds for every recipe, that cartons which the search treats as interchangeable have the same contents, and that dropping a spare mix leaves the score as it was. The proofs about divisibility, closest orders and unmixed cartons rest on these checks.
 
 **Only tested:**
 - The printed text. An audit works out each number again from the input, including the units of each flavor, the cartons to pack and the warnings, and checks each sentence under "Unserved" and "Why an exact fit is impossible". It runs on drawn chains of up to 12 flavors in cartons of up to 48. It also runs on the built program, with and without `--current`, for up to 20,000 stores.
@@ -80,5 +82,24 @@ The proofs begin once the files are read, and stop where numbers are put into wo
 - Reading the files and the options.
 - That the search finishes at real sizes, where its orders are also compared with a plain search's: 6 to 12 flavors, up to 6 mixes, and cartons of 24 or 48.
 - That drawn stores of ordinary size are solved in a moment, with up to 8 mixes, and that the program gives up on one that can't be.
+- That the search passes over a set or a store that's too hard, and the report is still printed.
+- That drawn chains with tight limits are fitted exactly, with 3 to 5 mixes.
 
-**Not promised:** that the mixes are the best possible. The search finds the best in small tests, but with many mixes or tight limits, more effort or another seed may do better. With six or more mixes and thousands of units of each flavor, it can end far from the best. Hundreds of flavors make it slow. Apart from those about the carton size or a store's own limits, the reasons are about the printed mixes, and other mixes might fit that store.
+**Not promised:** that the mixes are the best possible. The search finds the best in small tests, but with many mixes or tight limits, more effort or another seed may do better. With six or more mixes and thousands of units of each flavor, it can end far from the best, though no worse than unmixed cartons where those are allowed. Hundreds of flavors make it slow. Apart from those about the carton size or a store's own limits, the reasons are about the printed mixes, and other mixes might fit that store.
+
+## Where tight limits still leave stores out
+Each chain here was drawn from hidden mixes that serve all of its stores, with 1 to 6 cartons of 24 of each mix for each store. Every store takes at most one unit over or under what it wants of a flavor. It wants either exactly what's in its cartons, or up to one unit more or less of each flavor. Each row is 20 chains of each sort, at the usual effort.
+
+| Flavors | Mixes | Stores | Exact: chains with a store left out | A unit off: chains with a store left out | A unit off: stores left out |
+|-:|-:|-:|-:|-:|-:|
+| 5 | 3 | 4 | 0 | 9 | 10 of 80 |
+| 5 | 3 | 8 | 0 | 5 | 11 of 160 |
+| 5 | 3 | 30 | 0 | 0 | 0 of 600 |
+| 6 | 4 | 4 | 0 | 16 | 20 of 80 |
+| 6 | 4 | 8 | 0 | 20 | 90 of 160 |
+| 6 | 4 | 30 | 0 | 4 | 69 of 600 |
+| 8 | 5 | 4 | 16 | 18 | 22 of 80 |
+| 8 | 5 | 8 | 0 | 20 | 117 of 160 |
+| 8 | 5 | 30 | 0 | 12 | 323 of 600 |
+
+So stores are still left out when no mixes fit them exactly, above all with few stores or many mixes, and when there are fewer stores than mixes. Exact chains with nearly a mix for every flavor can be missed too: 2 of 20 were, with 7 flavors, 6 mixes and 8 stores.
