@@ -48,7 +48,7 @@ New mixes are numbered by their units of the first flavor, most first, and ties 
 | `--size N` | The units in a carton. |
 | `--mixes N` | How many different mixes the packer allows. |
 | `--current FILE` | Today's mixes, which are kept unless they're beaten. Optional. |
-| `--effort N` | Search N times as long. At 1, 50 stores take a few seconds, and 20,000 take 10 to 45. |
+| `--effort N` | Search N times as long. At 1, 50 stores take a few seconds, and 20,000 take 10 to 45, or two minutes if tight limits leave most of them out. |
 | `--seed N` | Search differently. The same input and seed give the same report. |
 
 It exits with 0 after a report, even one with unserved stores, with 1 for a bad file, 2 for a bad option and 3 if output was lost.
@@ -67,7 +67,7 @@ Both are CSV in UTF-8, and names can be Japanese. Names match whatever their cas
 - A plan has every store that was read. Each is either marked unserved, or gets cartons whose contents are within all of its minimums and shelf limits.
 - A store is unserved only if no order of the plan's mixes fits its limits. Otherwise no order that fits them comes closer than the one it gets.
 - A plan's score is its true count of unserved stores and units off. The current plan is for the mixes that were read, and the advice is to switch exactly when the new score is better. The report's summary is made from that advice, and its recipes, orders and reasons from the plan that's advised.
-- If `--mixes` allows a mix for every flavor, cartons of one flavor each never beat the advised set, with or without `--current`. The exception is when they were tried, and their orders took more work than `--effort` allows.
+- If `--mixes` allows a mix for every flavor, cartons of one flavor each never beat the advised set, with or without `--current`. The exception is when they were tried, and their orders took more work than `--effort` allows. In a trial of 100 stores, that happened with 30 flavors and not with 20.
 - New mixes are in the order that's given above.
 - The reason found for an unserved store is true of that store, and rules out every order by itself.
 - No divisibility reason is found against a demand that some order meets exactly. Each rule has one weight for each flavor, and one about the carton size or a single flavor is about just that.
