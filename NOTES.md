@@ -21,7 +21,7 @@ None.
 - Rows are taken as written. A misspelled name is another store or flavor, and takes that row's limits with it.
 - A flavor that a store has no row for is wanted 0 times, with no limit. A shelf limit of 0 keeps it out.
 - A store may want more or less than its limits allow, and the limits win. A row whose minimum is above its own shelf limit is refused, and a store whose rows contradict each other is unserved.
-- Names, including the columns', match whatever their case, character width or invisible (default-ignorable) characters, and the first spelling is printed. A name with nothing visible is blank, and a row with nothing visible is skipped.
+- Names, including the columns', match whatever their case, character width or invisible (default-ignorable) characters, and the first spelling is printed. A name with nothing visible is blank, and a full row of blank cells is skipped.
 - Repeated rows and unknown columns are refused. So is a name with a control character or a mark that changes the text's direction, and a quantity with any invisible character.
 - The current mixes are refused if one isn't the carton size, there are more than the packer allows, or they have a flavor that no store lists.
 - Of two equally close orders, a store may get either.
