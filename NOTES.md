@@ -1,19 +1,23 @@
 # Notes
 
 ## Open questions
-None.
+- Should `--save` be able to replace the stores' file? That would lose the week's demand, so for now it's a bad option.
+- Should `--save` guard a name that Excel would run as a formula, such as `=A1`? A guard would change the name, so for now names are saved as they're printed.
 
 ## Rules that must always hold
 1. Every carton recipe totals exactly the carton size.
 2. There are never more mixes than the packer allows.
 3. No store gets less than its minimum or more than its shelf limit without being listed as unserved.
 4. A store is unserved only if no order of the printed mixes fits its limits, and otherwise no order comes closer than the one it gets.
-5. A new set of mixes is recommended only if it beats the current one.
+5. A switch is advised only if it serves more stores, or as many and saves more units than its retooling costs.
 6. When a divisibility reason says that an exact fit is impossible, it is.
 7. The reason given for an unserved store is true of that store.
 8. A store's limits apply to it, whatever invisible characters its rows hold.
-9. Where a mix for every flavor is allowed, unmixed cartons never beat the advised set, unless their orders can't be found within the limit on work.
+9. Where unmixed cartons, together with the pinned mixes, keep to `--mixes` and `--changes`, they never beat the advised set, unless their orders can't be found within the limit on work. Their retooling counts against them.
 10. Something too hard for the search never costs the merchandiser the report.
+11. The advised set has every pinned mix unchanged, and no more added mixes than `--changes` allows, even if that leaves a store unserved.
+12. A saved file, given as `--current` with the same stores, size and number of mixes, reads back as the same names and recipes.
+13. A run that's refused writes nothing, and an earlier file is replaced whole or left as it was.
 
 ## Other rules
 - A limit that's left out doesn't apply, so a store with no minimum may get less than it wants, or nothing.
@@ -25,5 +29,9 @@ None.
 - Repeated rows and unknown columns are refused. So is a name with a control character or a mark that changes the text's direction, and a quantity with any invisible character.
 - The current mixes are refused if one isn't the carton size, there are more than the packer allows, or they have a flavor that no store lists.
 - Of two equally close orders, a store may get either.
-- A new set leaves out mixes that nobody orders, so it may have fewer than are allowed. It always has one, and keeps a spare mix if a store would take too long to solve without it.
+- A new set leaves out mixes that nobody orders, unless they're pinned, so it may have fewer than are allowed. It always has one, and keeps a spare mix if a store would take too long to solve without it. A spare that repeats a kept recipe counts as kept, and is numbered as an added mix is.
+- If current mixes share a recipe, a switch keeps those that are pinned, or else the first. Each that's pinned counts toward `--mixes`, and pinning one mix twice is the same as once.
+- An added mix skips any name that matches a current mix's, kept or retired.
+- Of two new sets that tie, either may be advised, even if one adds more mixes.
+- `--save` writes before the report is printed, so the file is saved even if the report is then lost.
 - A store is given every reason about the carton size or a single flavor that applies to it. Only if there's none is it given one about several flavors.
