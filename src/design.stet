@@ -7,6 +7,7 @@ import ./demand { Store, Units }
 import ./mixes { Mixes, Packing, Swap }
 import ./plans { Plan, work_per_branch }
 import ./swapping { lenient, swap_units }
+import ./terms { Terms }
 
 // The search starts afresh after this many shakes in a row that don't help.
 const patience = 60
@@ -126,11 +127,13 @@ const work_per_set = 5000
 pub const usual_work = 150_000_000
 
 // The search passes over a set that's unusually hard for any store.
-fn evaluate(stores: [Store], mixes: Mixes, edit work_left: Int) -> Plan? {
-  claim if result is some(plan) { plan.is_for(stores) and plan.mixes == mixes }
+fn evaluate(stores: [Store], mixes: Mixes, terms: Terms, edit work_left: Int) -> Plan? {
+  claim if result is some(plan) {
+    plan.is_for(stores) and plan.mixes == mixes and plan.terms == terms
+  }
 
   work_left -= work_per_set
-  plan = Plan.attempt(stores, mixes, spare_work: 0) catch too_hard {
+  plan = Plan.attempt(stores, mixes, terms, spare_work: 0) catch too_hard {
     work_left -= too_hard.branches * work_per_branch(mixes)
     return none
   }
@@ -142,12 +145,12 @@ fn evaluate(stores: [Store], mixes: Mixes, edit work_left: Int) -> Plan? {
 // Takes turns at swapping units and solving the stores again, for as long as that helps.
 fn settle(stores: [Store], take plan: Plan, edit work_left: Int) -> Plan {
   proved require plan.is_for(stores)
-  claim result.is_for(stores) and result.mixes.packing == old plan.mixes.packing
+  claim result.is_for(stores) and result.has_rules_of(old plan)
 
   while work_left > 0 {
     swapped = swap_units(plan)
     if swapped == plan.mixes { break }
-    next = evaluate(stores, swapped, edit work_left) else break
+    next = evaluate(stores, swapped, plan.terms, edit work_left) else break
     if not next.score.beats(plan.score) { break }
     plan = next
   }
@@ -157,13 +160,13 @@ fn settle(stores: [Store], take plan: Plan, edit work_left: Int) -> Plan {
 
 fn without_spare_mixes(stores: [Store], take plan: Plan, work: Int) -> Plan {
   proved require plan.is_for(stores)
-  claim result.is_for(stores) and result.mixes.packing == old plan.mixes.packing
+  claim result.is_for(stores) and result.has_rules_of(old plan)
   claim not (old plan).score.beats(result.score)
 
   loop {
     needed = ordered_mixes(plan)
     if needed == plan.mixes { return plan }
-    fewer = Plan.attempt(stores, needed, work) catch _ { return plan }
+    fewer = Plan.attempt(stores, needed, plan.terms, work) catch _ { return plan }
     if fewer.score != plan.score { panic("a spare mix makes no order closer") }
     plan = fewer
   }
@@ -171,9 +174,9 @@ fn without_spare_mixes(stores: [Store], take plan: Plan, work: Int) -> Plan {
 
 fn search(stores: [Store], take start: Plan, work: Int, edit rng: random.Rng) -> Plan {
   proved require start.is_for(stores)
-  claim result.is_for(stores) and result.mixes.packing == start.mixes.packing
+  claim result.is_for(stores) and result.has_rules_of(start)
 
-  packing = start.mixes.packing
+  (packing, terms) = (start.mixes.packing, start.terms)
   var work_left = work, setbacks = 0
   var latest = settle(stores, start, edit work_left)
   var best = latest
@@ -181,7 +184,7 @@ fn search(stores: [Store], take start: Plan, work: Int, edit rng: random.Rng) ->
   // Starting afresh is the quickest way to fill a set that has room for more mixes.
   if latest.mixes.recipes.size < packing.max_mixes { setbacks = patience }
   while work_left > 0 and not best.score.is_perfect() {
-    invariant latest.is_for(stores) and latest.mixes.packing == packing
+    invariant latest.is_for(stores) and latest.mixes.packing == packing and latest.terms == terms
 
     is_restart = setbacks >= patience
     mixes = if is_restart {
@@ -190,7 +193,7 @@ fn search(stores: [Store], take start: Plan, work: Int, edit rng: random.Rng) ->
       shake(ordered_mixes(latest), stores, edit rng)
     }
 
-    solved = evaluate(stores, mixes, edit work_left) else {
+    solved = evaluate(stores, mixes, terms, edit work_left) else {
       // Fresh sets may all be too hard, so build on the latest one for a while.
       setbacks = if is_restart { 0 } else { setbacks + 1 }
       continue
@@ -206,10 +209,12 @@ fn search(stores: [Store], take start: Plan, work: Int, edit rng: random.Rng) ->
 }
 
 fn single_mix(stores: [Store], packing: Packing, edit rng: random.Rng) -> Plan {
-  claim result.is_for(stores) and result.mixes.packing == packing
+  claim result.is_for(stores) and result.mixes.packing == packing and result.terms == Terms {}
 
   mixes = pack(packing, [sample_recipe(stores, packing, edit rng)])
-  Plan.attempt(stores, mixes, spare_work: 0) catch _ { panic("one mix only takes a few branches") }
+  Plan.attempt(stores, mixes, Terms {}, spare_work: 0) catch _ {
+    panic("one mix only takes a few branches")
+  }
 }
 
 fn unmixed(packing: Packing) -> Mixes {
@@ -225,7 +230,7 @@ fn unmixed(packing: Packing) -> Mixes {
 fn challenge(stores: [Store], take plan: Plan, rival: Mixes, work: Int) -> Plan {
   proved require plan.is_for(stores)
 
-  next = Plan.attempt(stores, rival, work) catch _ { return plan }
+  next = Plan.attempt(stores, rival, plan.terms, work) catch _ { return plan }
   if next.score.beats(plan.score) { next } else { plan }
 }
 
@@ -238,9 +243,9 @@ fn redraft(
   edit rng: random.Rng,
 ) -> Plan {
   proved require plan.is_for(stores)
-  claim result.is_for(stores) and result.mixes.packing == plan.mixes.packing
+  claim result.is_for(stores) and result.has_rules_of(plan)
 
-  start = Plan.attempt(stand_ins, plan.mixes, work) catch _ { return plan }
+  start = Plan.attempt(stand_ins, plan.mixes, plan.terms, work) catch _ { return plan }
   draft = search(stand_ins, start, work, edit rng)
   challenge(stores, plan, draft.mixes, work)
 }
@@ -249,7 +254,7 @@ fn redraft(
 // tries again from mixes that are designed without the flavors' limits.
 fn serve_more(stores: [Store], take plan: Plan, work: Int, edit rng: random.Rng) -> Plan {
   proved require plan.is_for(stores)
-  claim result.is_for(stores) and result.mixes.packing == plan.mixes.packing
+  claim result.is_for(stores) and result.has_rules_of(plan)
 
   stand_ins = stores.filter_map(store => lenient(store, plan.mixes.packing.carton_size))
   served = stores.size - plan.score.unserved
@@ -269,8 +274,14 @@ fn is_tight(store: Store, carton_size: Int) -> Bool {
 }
 
 // Returns the best of many guesses at the mixes that these stores' demands are made of.
-fn deduce_plan(stores: [Store], packing: Packing, work: Int, edit rng: random.Rng) -> Plan? {
-  claim if result is some(plan) { plan.mixes.packing == packing }
+fn deduce_plan(
+  stores: [Store],
+  packing: Packing,
+  terms: Terms,
+  work: Int,
+  edit rng: random.Rng,
+) -> Plan? {
+  claim if result is some(plan) { plan.mixes.packing == packing and plan.terms == terms }
 
   demands = stores.filter_map(store => lenient(store, packing.carton_size)?.wanted())
   var best: Plan? = none, work_left = work
@@ -278,7 +289,7 @@ fn deduce_plan(stores: [Store], packing: Packing, work: Int, edit rng: random.Rn
     work_left -= work_per_set
     guess = deduce_recipes(demands, packing, edit rng, edit work_left) else continue
     mixes = pack(packing, guess.map(units => recipe_like(units, packing, edit rng)))
-    solved = evaluate(stores, mixes, edit work_left) else continue
+    solved = evaluate(stores, mixes, terms, edit work_left) else continue
     next = settle(stores, solved, edit work_left)
     if next.score.is_perfect() { return next }
     if best is not some(plan) or next.score.beats(plan.score) { best = next }
@@ -290,7 +301,7 @@ fn deduce_plan(stores: [Store], packing: Packing, work: Int, edit rng: random.Rn
 // Tries mixes that are worked out from what the tight stores and the unserved ones want.
 fn fit_tight_stores(stores: [Store], take plan: Plan, work: Int, edit rng: random.Rng) -> Plan {
   proved require plan.is_for(stores)
-  claim result.is_for(stores) and result.mixes.packing == plan.mixes.packing
+  claim result.is_for(stores) and result.has_rules_of(plan)
 
   size = plan.mixes.packing.carton_size
   demanding = plan.outcomes.filter(outcome => {
@@ -302,13 +313,14 @@ fn fit_tight_stores(stores: [Store], take plan: Plan, work: Int, edit rng: rando
   if demanding.size < 2 or demanding.all(outcome => outcome.is_exact()) { return plan }
 
   panel = rng.sample(demanding, min(demanding.size, panel_size)).map(outcome => outcome.store)
-  draft = deduce_plan(panel, plan.mixes.packing, work, edit rng) else return plan
+  draft = deduce_plan(panel, plan.mixes.packing, plan.terms, work, edit rng) else return plan
   drafted = challenge(stores, plan, draft.mixes, work)
   if drafted.score.beats(plan.score) { search(stores, drafted, work, edit rng) } else { plan }
 }
 
 pub data Effort { work: Size, seed: Int }
 
+// The new set is designed on the current plan's terms.
 pub fn design(stores: [Store], packing: Packing, current: Plan?, effort: Effort) -> Plan {
   require not stores.is_empty()
   proved require if current is some(today) {
@@ -316,7 +328,8 @@ pub fn design(stores: [Store], packing: Packing, current: Plan?, effort: Effort)
   }
 
   claim result.is_for(stores) and result.mixes.packing == packing
-  claim result.mixes.are_sorted()
+  claim result.terms == (current?.terms else Terms {})
+  claim result.terms.are_sorted(result.mixes.recipes)
 
   var rng = random.new(effort.seed)
   var start = current else single_mix(stores, packing, edit rng)

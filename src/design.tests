@@ -68,7 +68,7 @@ test "a drawn chain's new set has no mix that nobody orders" (seed: Int) {
 test "a set that's too hard is passed over, and still uses up work" {
   (store, mixes) = hard_case()
   var work_left = 0
-  expect evaluate([store], mixes, edit work_left) is none
+  expect evaluate([store], mixes, Terms {}, edit work_left) is none
   expect work_left < -usual_branches
 }
 
@@ -230,6 +230,6 @@ test "a deduced set that's too hard is passed over" {
     mixes_of([[4, 0, 0, 4, 8, 8], [0, 0, 0, 0, 8, 16], [24, 0, 0, 0, 0, 0], [0, 0, 0, 24, 0, 0]])
   depot = wanting([806_808, 0, 893_424, 0, 277_992, 277_992])
   stores = List.filled_by(32, at => wanting(hard.recipes[at % 4])) + [depot]
-  expect evaluate(stores, hard, edit work_left) is none
-  expect deduce_plan(stores, hard.packing, effort.work, edit rng) is not none
+  expect evaluate(stores, hard, Terms {}, edit work_left) is none
+  expect deduce_plan(stores, hard.packing, Terms {}, effort.work, edit rng) is not none
 }

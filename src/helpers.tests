@@ -2,6 +2,7 @@ import random
 import ./demand { Limits, Need, Store, Units }
 import ./mixes { Mixes, Packing }
 import ./plans { Plan }
+import ./terms { CurrentMix, Terms }
 
 // Returns a store with no limits.
 pub fn wanting(wanted: [Units]) -> Store {
@@ -119,6 +120,10 @@ pub fn hard_case() -> (Store, Mixes) {
   (wanting([496_277, 550_111, 302_090, 374_558, 527_620]), mixes)
 }
 
-pub fn plan_of(stores: [Store], mixes: Mixes) -> Plan {
-  Plan.attempt(stores, mixes, 10_000_000) catch _ { panic("a test's stores are easy") }
+pub fn plan_of(stores: [Store], mixes: Mixes, terms: Terms = Terms {}) -> Plan {
+  Plan.attempt(stores, mixes, terms, 10_000_000) catch _ { panic("a test's stores are easy") }
+}
+
+pub fn terms_of(current: [List<Units>]) -> Terms {
+  Terms { current: current.map(recipe => CurrentMix { recipe }) }
 }

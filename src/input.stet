@@ -92,7 +92,7 @@ fn is_ignored(c: Char) -> Bool {
 fn is_blank(cell: Str) -> Bool { cell.chars.all(c => c.is_space() or is_ignored(c)) }
 
 // Ignored characters go first, since one could keep a letter from joining its accent.
-fn key_of(name: Str) -> Text {
+pub fn key_of(name: Str) -> Text {
   var visible = ""
   for c in name.chars {
     if not is_ignored(c) { visible.push_char(c) }

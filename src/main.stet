@@ -7,6 +7,7 @@ import ./input { Mistake, NamedMixes }
 import ./mixes { CartonSize, MixCount, Mixes, Packing }
 import ./plans { Advice, Plan, advise, stands_against_unmixed }
 import ./report { Names }
+import ./terms { CurrentMix, Terms }
 
 // Designs a few mixed-flavor cartons whose whole multiples come close to what each store wants.
 data Options {
@@ -42,8 +43,19 @@ fn load_mixes(file: cli.File, flavors: [Text], packing: Packing) -> NamedMixes {
 }
 
 // Designs mixes for these stores, and compares them with the current ones on the same stores.
-fn recommend(stores: [Store], packing: Packing, current: Mixes?, effort: Effort) -> Advice {
-  proved require if current is some(mixes) { mixes.packing == packing }
+fn recommend(
+  stores: [Store],
+  packing: Packing,
+  current: Mixes?,
+  terms: Terms,
+  effort: Effort,
+) -> Advice {
+  proved require if current is some(mixes) {
+    mixes.packing == packing and mixes.recipes == terms.current.map(mix => mix.recipe)
+  } else {
+    terms == Terms {}
+  }
+
   claim if succeeds {
     result.chosen().is_for(stores) and result.chosen().mixes.packing == packing
   }
@@ -56,15 +68,15 @@ fn recommend(stores: [Store], packing: Packing, current: Mixes?, effort: Effort)
       current == today.mixes and today.is_for(stores) and designed.score.beats(today.score)
   }
 
-  claim fails or result is :keep(_) or result.chosen().mixes.are_sorted()
+  claim fails or result is :keep(_) or terms.are_sorted(result.chosen().mixes.recipes)
   claim if succeeds and packing.max_mixes >= packing.flavor_count {
     stands_against_unmixed(result.chosen().score, stores, packing, effort.work)
   }
 
   // No set of mixes is worked on for longer than --effort allows.
-  claim before Plan.attempt(_, _, spare_work) { spare_work <= effort.work }
+  claim before Plan.attempt(_, _, _, spare_work) { spare_work <= effort.work }
 
-  today = current.map(mixes => Plan.attempt(stores, mixes, effort.work)) catch hard {
+  today = current.map(mixes => Plan.attempt(stores, mixes, terms, effort.work)) catch hard {
     fail Refusal {
       message: "with the current mixes, finding the closest order for {system.unquoted_line(hard.name)} takes too long. Raise --effort, or leave out --current",
     }
@@ -74,7 +86,7 @@ fn recommend(stores: [Store], packing: Packing, current: Mixes?, effort: Effort)
 }
 
 fn run(options: Options) -> Text {
-  claim before recommend(stores, packing, current, _) {
+  claim before recommend(stores, packing, current, _, _) {
     packing.carton_size == options.size
       and packing.max_mixes == options.mixes
       and (current is none) == (options.current is none)
@@ -96,9 +108,10 @@ fn run(options: Options) -> Text {
   }
 
   current = options.current.map(file => load_mixes(file, chain.flavors, packing))
+  terms = Terms { current: (current?.mixes.recipes else []).map(recipe => CurrentMix { recipe }) }
   effort = Effort { work: options.effort * usual_work, seed: options.seed }
 
-  advice = recommend(chain.stores, packing, current?.mixes, effort)
+  advice = recommend(chain.stores, packing, current?.mixes, terms, effort)
   report.report(advice, Names { flavors: chain.flavors, current_mixes: current?.names else [] })
 }
 

@@ -1,4 +1,4 @@
-import server/scenarios { CommandResult, read_file, run_command }
+import server/scenarios { CommandResult, read_file, run_command, write_file }
 
 const stores = """
   store,flavor,wanted,minimum,shelf
@@ -30,6 +30,8 @@ test "a better set is recommended, with its recipes, orders and reasons" with sc
         Mixes    Unserved stores  Units off  Exact fits
         Current                1         11      0 of 3
         New                    1          5      1 of 3
+        Added: Mix 1
+        Retired: Even
 
         Recipes, for cartons of 6
         Mix    ume  yuzu  Cartons to pack
@@ -72,6 +74,17 @@ test "new mixes are sorted, and the same ones keep their order if they're curren
       .contains("Mix 1    5     1                1\nMix 2    4     2                2\n")
     expect run_command("stores --size 6 --mixes 2 --current pair").stdout
       .contains("Sour    4     2                2\nPlum    5     1                1\n")
+  })
+}
+
+test "a kept mix has its first name, and an added one skips the current names" with scenarios {
+  with_tool(() => {
+    write_file(
+      "taken",
+      "mix,flavor,units\nＭＩＸ　１,yuzu,6\nmix\u{200b} 2,ume,4\nmix 2,yuzu,2\nB,ume,4\nB,yuzu,2",
+    )
+    printed = run_command("stores --size 6 --mixes 3 --current taken").stdout
+    expect printed.contains("\nKept: mix\u{200b} 2\nAdded: Mix 3\nRetired: ＭＩＸ　１, B\n\n")
   })
 }
 
@@ -141,4 +154,16 @@ test "four stores that take one unit over or under are all fitted" with scenario
 test "a set or a store that's too hard for the search doesn't cost the report" with scenarios {
   (name, mix_count) = each(("hard_swap", 5), ("hard_shake", 6), ("hard_stand_in", 7))
   expect_report(name, mix_count)
+}
+
+// Expects the stores in cases/NAME.csv, with cartons of 12, to get the report in cases/REPORT.txt.
+fn expect_advice(name: Str, options: Str, report_name: Str) {
+  expect run_command("{name}.csv --size 12 --current {name}_current.csv {options}")
+    == CommandResult { stdout: read_file("{report_name}.txt") else panic("the case has a report") }
+}
+
+fn with_cases(scene: fn()) { scenarios.run(main, autostart: false, files: cases, scene) }
+
+test "with nothing limited or charged, both mixes are replaced" with scenarios {
+  with_cases(() => expect_advice("weekly", "--mixes 2", "weekly_free"))
 }

@@ -56,11 +56,6 @@ pub fn Mixes.move_up(edit self, mix: Size) {
   @recipes.swap(mix - 1, mix)
 }
 
-// The mix with most of the first flavor comes first, and ties go by the next flavor.
-pub spec fn Mixes.are_sorted(self) -> Bool {
-  every mix in 1..@recipes.size { not @recipes[mix - 1] < @recipes[mix] }
-}
-
 // Each flavor has a carton to itself.
 pub spec fn Mixes.are_unmixed(self, packing: Packing) -> Bool {
   @packing == packing

@@ -6,6 +6,7 @@ import parallel
 import ./demand { Store, Units }
 import ./mixes { Cartons, Mixes, Packing, moved_up, units_in }
 import ./orders { Order, can_serve, is_closest, is_fit_to_send, solve }
+import ./terms { Terms }
 
 // A store with no order is unserved.
 pub data Outcome { store: Store, order: Order? }
@@ -36,6 +37,7 @@ pub fn Score.is_perfect(self) -> Bool { @unserved == 0 and @units_off == 0 }
 
 pub type Plan {
   pub readonly mixes: Mixes,
+  pub readonly terms: Terms,
   pub readonly outcomes: List<Outcome>,
   pub readonly score: Score,
   pub readonly branches: Int,
@@ -50,6 +52,11 @@ pub type Plan {
 
 pub spec fn Plan.is_for(self, stores: [Store]) -> Bool {
   @outcomes.size == stores.size and every at, store in stores { @outcomes[at].store == store }
+}
+
+// Both are for the same packer, and on the same terms.
+pub spec fn Plan.has_rules_of(self, other: Plan) -> Bool {
+  @mixes.packing == other.mixes.packing and @terms == other.terms
 }
 
 pub spec fn Plan.has_stores_of(self, other: Plan) -> Bool {
@@ -68,8 +75,10 @@ pub data HardStore { name: Text, branches: Int }
 
 // The stores that need more than the usual branches share `spare_work`. If that runs out it fails,
 // so that no plan holds a guess.
-pub fn Plan.attempt(stores: [Store], take mixes: Mixes, spare_work: Int) -> Plan {
-  claim if succeeds { result.is_for(stores) and result.mixes == mixes }
+pub fn Plan.attempt(stores: [Store], take mixes: Mixes, terms: Terms, spare_work: Int) -> Plan {
+  claim if succeeds {
+    result.is_for(stores) and result.mixes == mixes and result.terms == terms
+  }
 
   quick = parallel.map(stores, store => some(solve(store, mixes, usual_branches)) catch _ { none })
   var branches = quick.sum(solution => solution?.branches else usual_branches)
@@ -93,7 +102,7 @@ pub fn Plan.attempt(stores: [Store], take mixes: Mixes, spare_work: Int) -> Plan
     units_off: outcomes.sum(outcome => outcome.units_off()),
   }
 
-  Plan { mixes, outcomes, score, branches }
+  Plan { mixes, terms, outcomes, score, branches }
 }
 
 // Unmixed cartons were solved for these stores and didn't beat `score`, or `work` wasn't enough.
@@ -106,14 +115,14 @@ pub spec fn stands_against_unmixed(
   (any Plan.attempt returned rival {
     rival.is_for(stores) and rival.mixes.are_unmixed(packing) and not rival.score.beats(score)
   })
-    or any Plan.attempt(tried, mixes, spare_work) failed _ {
+    or any Plan.attempt(tried, mixes, _, spare_work) failed _ {
       tried == stores and mixes.are_unmixed(packing) and spare_work == work
     }
 }
 
 // Has a mix change places with the one before it, in the set and in every order.
 fn Plan.move_up(edit self, mix: Size) {
-  claim @score == old @score and @mixes.packing == old @mixes.packing
+  claim @score == old @score and @has_rules_of(old self)
   claim @has_stores_of(old self)
   claim @mixes.recipes == moved_up(old @mixes.recipes, mix)
 
@@ -128,13 +137,13 @@ fn Plan.move_up(edit self, mix: Size) {
 
 // The stores aren't solved again, since that could be too hard with the mixes in another order.
 pub fn Plan.sort_mixes(edit self) {
-  claim @mixes.are_sorted()
-  claim @score == old @score and @mixes.packing == old @mixes.packing
+  claim @terms.are_sorted(@mixes.recipes)
+  claim @score == old @score and @has_rules_of(old self)
   claim @has_stores_of(old self)
 
   var mix = 1
   while mix < @mixes.recipes.size {
-    if mix > 0 and @mixes.recipes[mix - 1] < @mixes.recipes[mix] {
+    if mix > 0 and @terms.is_misplaced(@mixes.recipes, mix) {
       @move_up(mix)
       mix -= 1
     } else {

@@ -1,5 +1,5 @@
 import ./demand { Limits, Need, Units }
-import ./helpers { hard_case, mixes_of, plan_of, wanting }
+import ./helpers { hard_case, mixes_of, plan_of, terms_of, wanting }
 
 test "a closer set is recommended, and an equal or worse one isn't" {
   stores = [wanting([3, 3])]
@@ -27,7 +27,7 @@ test "serving one more store outranks any number of units" {
 test "a store that's too hard to solve isn't passed off as unserved" {
   (hard, mixes) = hard_case()
   stores = [wanting([0, 0, 0, 0, 0]), Store { ..hard, name: "Depot" }]
-  expect Plan.attempt(stores, mixes, 500 * work_per_branch(mixes)) fails HardStore {
+  expect Plan.attempt(stores, mixes, Terms {}, 500 * work_per_branch(mixes)) fails HardStore {
     name: "Depot",
     branches: 10_501,
   }
@@ -39,9 +39,9 @@ test "hard stores share the spare work, however many there are" {
   store.needs[1].limits.shelf = 3293
   alone = solve(store, mixes, 30_000)
   work = 3 * alone.branches * work_per_branch(mixes)
-  plan = Plan.attempt(List.filled(3, store), mixes, work)
+  plan = Plan.attempt(List.filled(3, store), mixes, Terms {}, work)
   expect plan.outcomes.all(outcome => outcome.order == alone.order)
-  expect Plan.attempt(List.filled(4, store), mixes, work) fails HardStore { .. }
+  expect Plan.attempt(List.filled(4, store), mixes, Terms {}, work) fails HardStore { .. }
 }
 
 test "mixes are sorted by each flavor in turn, and every store keeps its cartons" {
@@ -58,4 +58,13 @@ test "mixes are sorted by each flavor in turn, and every store keeps its cartons
   expect plan.mixes.recipes == sorted
   expect plan.outcomes[0].order == Order { cartons: [1, 2, 3], delivered: [9, 17, 10] }
   expect plan.outcomes[1].order is none
+}
+
+test "kept mixes are sorted first, in the file's order, and then a spare that repeats one" {
+  sorted: List<List<Units>> = [[1, 5], [3, 3], [1, 5], [6, 0], [2, 4]]
+  var recipes = copy sorted
+  for at in 0..4 { recipes.swap(at, each(at..5)) }
+  var plan = plan_of([wanting([4, 8])], mixes_of(recipes), terms_of([[1, 5], [0, 6], [3, 3]]))
+  plan.sort_mixes()
+  expect plan.mixes.recipes == sorted
 }

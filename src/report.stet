@@ -2,10 +2,28 @@
 
 import unicode { Align }
 import ./explanations
+import ./input { key_of }
 import ./orders { Order }
 import ./plans { Advice, Plan }
 
 pub data Names { flavors: List<Text>, current_mixes: List<Text> }
+
+// Kept mixes have their current names, and the rest get numbers that no current mix has.
+fn names_in_new_set(designed: Plan, current_names: [Text]) -> List<Text> {
+  taken = Set.of(current_names.map(name => key_of(name)))
+  var names = List<Text>(), number = 1
+  for mix in 0..designed.mixes.recipes.size {
+    if designed.terms.source_of(designed.mixes.recipes, mix) is some(source) {
+      names.push(current_names[source])
+    } else {
+      while taken.has(key_of("Mix {number}")) { number += 1 }
+      names.push("Mix {number}")
+      number += 1
+    }
+  }
+
+  names
+}
 
 // The first column holds names, and the rest hold numbers.
 fn tabulate(rows: [List<Text>]) -> Text {
@@ -24,7 +42,7 @@ fn score_row(name: Str, plan: Plan) -> List<Text> {
   [name, "{plan.score.unserved}", "{plan.score.units_off}", "{exact_fits} of {plan.outcomes.size}"]
 }
 
-fn summary(advice: Advice) -> Text {
+fn summary(advice: Advice, mix_names: [Text], current_names: [Text]) -> Text {
   header: List<Text> = ["Mixes", "Unserved stores", "Units off", "Exact fits"]
   match advice {
     :start(designed) =>
@@ -34,8 +52,20 @@ fn summary(advice: Advice) -> Text {
       + tabulate([header, score_row("Current", current)])
     :switch(current, designed) => "Switch to the new mixes: they beat the current ones.\n"
       + tabulate([header, score_row("Current", current), score_row("New", designed)])
+      + changes(designed, mix_names, current_names)
       + dropped_stores(current, designed)
   }
+}
+
+fn name_line(label: Str, names: [Text]) -> Text {
+  if names.is_empty() { "" } else { "{label}: {names.join(", ")}\n" }
+}
+
+fn changes(designed: Plan, mix_names: [Text], current_names: [Text]) -> Text {
+  kept_count = designed.mixes.recipes.count(recipe => designed.terms.is_current(recipe))
+  name_line("Kept", mix_names[..kept_count])
+    + name_line("Added", mix_names[kept_count..])
+    + name_line("Retired", current_names.filter(name => not mix_names.has(name)))
 }
 
 fn dropped_stores(current: Plan, designed: Plan) -> Text {
@@ -90,7 +120,7 @@ fn store_orders(plan: Plan, mix_names: [Text], flavors: [Text]) -> Text {
 }
 
 pub fn report(advice: Advice, names: Names) -> Text {
-  claim before summary(given) { given == advice }
+  claim before summary(given, _, _) { given == advice }
   claim before recipes(shown, _, _) { shown == advice.chosen() }
   claim before store_orders(shown, _, _) { shown == advice.chosen() }
   claim before explanations.unserved_stores(shown, _) { shown == advice.chosen() }
@@ -99,11 +129,11 @@ pub fn report(advice: Advice, names: Names) -> Text {
   (plan, mix_names) = match advice {
     :keep(current) => (current, copy names.current_mixes)
     :start(designed) | :switch(_, designed) =>
-      (designed, List.filled_by(designed.mixes.recipes.size, mix => "Mix {mix + 1}"))
+      (designed, names_in_new_set(designed, names.current_mixes))
   }
 
   sections = [
-    summary(advice),
+    summary(advice, mix_names, names.current_mixes),
     recipes(plan, mix_names, names.flavors),
     store_orders(plan, mix_names, names.flavors),
     explanations.unserved_stores(plan, names.flavors),

@@ -1,7 +1,7 @@
 import random
 import /test/audit { Request, audit }
 import ./demand { Chain, Store }
-import ./helpers { plan_of, random_mixes, random_store, realistic_mixes, realistic_store }
+import ./helpers { plan_of, random_mixes, random_store, realistic_mixes, realistic_store, terms_of }
 import ./mixes { Mixes }
 import ./plans { advise }
 
@@ -18,14 +18,21 @@ fn Case.request(self) -> Request {
     size: packing.carton_size,
     max_mixes: max(packing.max_mixes, current.size),
     current,
-    current_names: List.filled_by(current.size, at => "old{at}"),
+    current_names: List.filled_by(current.size, at => if at % 2 == 0 {
+      "old{at}"
+    } else {
+      "MIX {at}"
+    }),
   }
 }
 
 fn Case.printed(self) -> Text {
   request = @request()
   stores = request.chain.stores
-  advice = advise(@current.map(mixes => plan_of(stores, mixes)), plan_of(stores, @designed))
+  terms = terms_of(request.current)
+  var designed = plan_of(stores, @designed, terms)
+  designed.sort_mixes()
+  advice = advise(@current.map(mixes => plan_of(stores, mixes, terms)), designed)
   report(advice, Names { flavors: request.chain.flavors, current_mixes: request.current_names })
 }
 
@@ -59,6 +66,9 @@ const phrases: List<Text> = [
   "These are the best",
   "Keep the",
   "Switch to",
+  "Kept:",
+  "Added:",
+  "Retired:",
   "Warning:",
   "(+",
   "(-",

@@ -1,7 +1,7 @@
 // Audits a printed report against the input, as a merchandiser with a calculator would. It shares
-// only data types with the program, and takes names to have no spaces.
+// only data types with the program, and takes names to be plain, with no two spaces in a row.
 
-part audit_inexact, audit_unserved
+part audit_changes, audit_inexact, audit_unserved
 
 import /src/demand { Chain, Limits, Store, Units }
 import ./model { fits, is_whole_combination, least_misfit, surplus_and_shortage }
@@ -120,6 +120,7 @@ fn audit_advice(request: Request, recipes: Recipes, misfits: [Int?], section: St
   if request.current.is_empty() {
     insist(lines[0].starts_with("These are the best mixes found."), "no comparison", lines[0])
     rows.push(score_row("New", stores, misfits))
+    _ = audit_changes(request, recipes)
   } else if lines[0].starts_with("Keep the current mixes:") {
     are_current = recipes.units == request.current and recipes.names == request.current_names
     insist(are_current, "the current recipes", "{recipes.names} {recipes.units}")
@@ -130,6 +131,7 @@ fn audit_advice(request: Request, recipes: Recipes, misfits: [Int?], section: St
     insist(score_of(stores, misfits) < score_of(stores, today), "the new mixes to win", section)
     rows.push(score_row("Current", stores, today))
     rows.push(score_row("New", stores, misfits))
+    rows.extend(audit_changes(request, recipes).map(line => [line]))
     for at, store in stores {
       if today[at] is not none and misfits[at] is none {
         rows.push(["Warning: {store.name} is served today, but not by the new mixes."])
