@@ -74,11 +74,27 @@ fn fresh_mixes(stores: [Store], packing: Packing, edit rng: random.Rng) -> Mixes
   pack(packing, List.filled_by(count, _ => sample_recipe(stores, packing, edit rng)))
 }
 
-// Drops repeated mixes and those that nobody orders, but always leaves one.
+// Makes a proposed set into one that the terms allow. Current mixes fill any room that's left,
+// since they can only bring orders closer.
+fn conform(take proposed: Mixes, terms: Terms, edit rng: random.Rng) -> Mixes {
+  claim result.packing == proposed.packing
+
+  if not terms.are_binding() { return proposed }
+
+  var candidates = copy proposed.recipes, current = terms.current.map(mix => mix.recipe)
+  rng.shuffle(edit candidates)
+  rng.shuffle(edit current)
+  var recipes = terms.with_pins(candidates + current)
+  recipes.truncate(proposed.packing.max_mixes)
+  pack(proposed.packing, recipes)
+}
+
+// Drops repeated mixes and those that nobody orders, unless they're pinned, but always leaves one.
 fn ordered_mixes(plan: Plan) -> Mixes {
   var recipes = List<List<Units>>()
   for mix, recipe in plan.mixes.recipes {
-    if plan.cartons_of(mix) > 0 { recipes.push_unique(recipe) }
+    copies = max(plan.terms.pins_on(recipe), min(plan.cartons_of(mix), 1))
+    if recipes.count(other => other == recipe) < copies { recipes.push(recipe) }
   }
 
   if recipes.is_empty() { recipes.push(plan.mixes.recipes[0]) }
@@ -187,13 +203,13 @@ fn search(stores: [Store], take start: Plan, work: Int, edit rng: random.Rng) ->
     invariant latest.is_for(stores) and latest.mixes.packing == packing and latest.terms == terms
 
     is_restart = setbacks >= patience
-    mixes = if is_restart {
+    proposed = if is_restart {
       fresh_mixes(stores, packing, edit rng)
     } else {
       shake(ordered_mixes(latest), stores, edit rng)
     }
 
-    solved = evaluate(stores, mixes, terms, edit work_left) else {
+    solved = evaluate(stores, conform(proposed, terms, edit rng), terms, edit work_left) else {
       // Fresh sets may all be too hard, so build on the latest one for a while.
       setbacks = if is_restart { 0 } else { setbacks + 1 }
       continue
@@ -215,15 +231,6 @@ fn single_mix(stores: [Store], packing: Packing, edit rng: random.Rng) -> Plan {
   Plan.attempt(stores, mixes, Terms {}, spare_work: 0) catch _ {
     panic("one mix only takes a few branches")
   }
-}
-
-fn unmixed(packing: Packing) -> Mixes {
-  claim result.are_unmixed(packing)
-
-  count = packing.flavor_count
-  pack(packing, List.filled_by(count, only => {
-    List.filled_by(count, flavor => Units(if flavor == only { packing.carton_size } else { 0 }))
-  }))
 }
 
 // Takes the rival mixes if they beat `plan`, and aren't too hard to solve.
@@ -289,7 +296,7 @@ fn deduce_plan(
     work_left -= work_per_set
     guess = deduce_recipes(demands, packing, edit rng, edit work_left) else continue
     mixes = pack(packing, guess.map(units => recipe_like(units, packing, edit rng)))
-    solved = evaluate(stores, mixes, terms, edit work_left) else continue
+    solved = evaluate(stores, conform(mixes, terms, edit rng), terms, edit work_left) else continue
     next = settle(stores, solved, edit work_left)
     if next.score.is_perfect() { return next }
     if best is not some(plan) or next.score.beats(plan.score) { best = next }
@@ -340,8 +347,8 @@ pub fn design(stores: [Store], packing: Packing, current: Plan?, effort: Effort)
   var best = search(stores, start, effort.work, edit rng)
   best = serve_more(stores, best, effort.work, edit rng)
   best = fit_tight_stores(stores, best, effort.work, edit rng)
-  if packing.max_mixes >= packing.flavor_count {
-    best = challenge(stores, best, unmixed(packing), effort.work)
+  if best.terms.unmixed_set(packing) is some(unmixed) {
+    best = challenge(stores, best, unmixed, effort.work)
   }
 
   best = without_spare_mixes(stores, best, effort.work)

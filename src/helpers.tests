@@ -124,6 +124,11 @@ pub fn plan_of(stores: [Store], mixes: Mixes, terms: Terms = Terms {}) -> Plan {
   Plan.attempt(stores, mixes, terms, 10_000_000) catch _ { panic("a test's stores are easy") }
 }
 
-pub fn terms_of(current: [List<Units>]) -> Terms {
-  Terms { current: current.map(recipe => CurrentMix { recipe }) }
+pub fn terms_of(current: [List<Units>], pinned: [Int] = []) -> Terms {
+  Terms {
+    current: List.filled_by(current.size, at => CurrentMix {
+      recipe: current[at],
+      is_pinned: pinned.has(at),
+    }),
+  }
 }

@@ -157,6 +157,10 @@ pub fn read_chain(text: Str) -> Chain {
 
 pub data NamedMixes { names: List<Text>, mixes: Mixes }
 
+pub fn NamedMixes.find(self, name: Str) -> Size? {
+  @names.find_where(other => key_of(other) == key_of(name))
+}
+
 pub fn read_mixes(text: Str, flavors: [Text], packing: Packing) -> NamedMixes {
   require flavors.size == packing.flavor_count
   claim if succeeds { result.mixes.packing == packing }

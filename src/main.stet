@@ -15,11 +15,12 @@ data Options {
   size: CartonSize,        // the units in a carton
   mixes: MixCount,         // how many different mixes the packer allows
   current: cli.File?,      // today's mixes, as a CSV file of mix,flavor,units
+  pin: List<Text>,         // keep this current mix in the set
   effort: Multiplier = 1,  // search this many times as long
   seed: Int = 1,           // another seed searches differently
-}
+} where current is not none or pin.is_empty(), "--pin needs --current"
 
-Options is cli.Cli { stores as "STORES" }
+Options is cli.Cli { stores as "STORES", pin as "--pin NAME" }
 
 type Multiplier = Int where 1 <= it <= 1_000_000
 type Refusal { message: LogLine }
@@ -40,6 +41,16 @@ fn load_chain(file: cli.File) -> Chain { load(file, text => input.read_chain(tex
 
 fn load_mixes(file: cli.File, flavors: [Text], packing: Packing) -> NamedMixes {
   load(file, text => input.read_mixes(text, flavors, packing))
+}
+
+fn terms_for(today: NamedMixes, options: Options) -> Terms {
+  var current = today.mixes.recipes.map(recipe => CurrentMix { recipe })
+  for name in options.pin {
+    mix = today.find(name) else fail cli.invalid("cartons", "--pin: no current mix is named {name}")
+    current[mix].is_pinned = true
+  }
+
+  Terms { current }
 }
 
 // Designs mixes for these stores, and compares them with the current ones on the same stores.
@@ -69,8 +80,8 @@ fn recommend(
   }
 
   claim fails or result is :keep(_) or terms.are_sorted(result.chosen().mixes.recipes)
-  claim if succeeds and packing.max_mixes >= packing.flavor_count {
-    stands_against_unmixed(result.chosen().score, stores, packing, effort.work)
+  claim if succeeds and terms.unmixed_set(packing) is not none {
+    stands_against_unmixed(result.chosen().score, stores, packing, terms, effort.work)
   }
 
   // No set of mixes is worked on for longer than --effort allows.
@@ -108,7 +119,7 @@ fn run(options: Options) -> Text {
   }
 
   current = options.current.map(file => load_mixes(file, chain.flavors, packing))
-  terms = Terms { current: (current?.mixes.recipes else []).map(recipe => CurrentMix { recipe }) }
+  terms = if current is some(today) { terms_for(today, options) } else { Terms {} }
   effort = Effort { work: options.effort * usual_work, seed: options.seed }
 
   advice = recommend(chain.stores, packing, current?.mixes, terms, effort)
@@ -117,7 +128,13 @@ fn run(options: Options) -> Text {
 
 fn main() -> u8 {
   options = cli.read<Options>("cartons") catch e { return cli.report(e) }
-  text = run(options) catch e { return io.report(1, "cartons: {e.message}") }
+  text = run(options) catch e {
+    return match e {
+      Refusal(refusal) => io.report(1, "cartons: {refusal.message}")
+      cli.Error(bad_option) => cli.report(bad_option)
+    }
+  }
+
   io.with_stdout(add => add(text)) catch e { return io.report(3, "cartons: output was lost: {e}") }
 
   0

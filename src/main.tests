@@ -167,3 +167,40 @@ fn with_cases(scene: fn()) { scenarios.run(main, autostart: false, files: cases,
 test "with nothing limited or charged, both mixes are replaced" with scenarios {
   with_cases(() => expect_advice("weekly", "--mixes 2", "weekly_free"))
 }
+
+test "pinned mixes stay though nobody orders one, and a store is left unserved" with scenarios {
+  with_cases(() => expect_advice("strict", "--mixes 3 --pin Green --pin Even", "strict_pinned"))
+}
+
+test "of mixes that share a recipe, the pinned ones are kept, each in its own place"
+    with scenarios {
+  (pins, lines) = each(
+    ("--pin c", "Kept: C\nAdded: Mix 1\nRetired: A, B\n"),
+    ("--pin c --pin Ｃ\u{200b} --pin B", "Kept: B, C\nAdded: Mix 1\nRetired: A\n"),
+    ("--pin C --pin A", "Kept: A, C\nAdded: Mix 1\nRetired: B\n"),
+    ("--pin C --pin B --pin A --mixes 4", "Kept: A, B, C\nAdded: Mix 1\n\n"),
+  )
+  with_tool(() => {
+    write_file("twins", "mix,flavor,units\nA,yuzu,6\nB,ume,1\nB,yuzu,5\nC,yuzu,6")
+    write_file("plums", "store,flavor,wanted\nUeno,ume,6\nUeno,yuzu,0")
+    expect run_command("plums --size 6 --mixes 3 --current twins {pins}").stdout.contains(lines)
+  })
+}
+
+test "a pin that names no current mix is a bad option" with scenarios {
+  with_cases(() => {
+    expect run_command("weekly.csv --size 12 --mixes 2 --current weekly_current.csv --pin Gift")
+      == CommandResult {
+        exit_code: 2,
+        stderr: "cartons: --pin: no current mix is named Gift (see --help)\n",
+      }
+  })
+}
+
+test "an option that goes with --current is refused without it" with scenarios {
+  (option, value) = ("--pin", "Even")
+  with_tool(() => {
+    expect run_command("stores --size 6 --mixes 1 {option} {value}")
+      == CommandResult { exit_code: 2, stderr: "cartons: {option} needs --current (see --help)\n" }
+  })
+}

@@ -57,10 +57,13 @@ pub fn Mixes.move_up(edit self, mix: Size) {
 }
 
 // Each flavor has a carton to itself.
-pub spec fn Mixes.are_unmixed(self, packing: Packing) -> Bool {
-  @packing == packing
-    and @recipes.size == packing.flavor_count
-    and every flavor, recipe in @recipes { recipe.get(flavor) == packing.carton_size }
+pub fn Packing.unmixed(self) -> List<List<Units>> {
+  claim result.size == @flavor_count
+  claim every flavor, recipe in result { recipe.get(flavor) == @carton_size }
+
+  List.filled_by(@flavor_count, only => {
+    List.filled_by(@flavor_count, flavor => Units(if flavor == only { @carton_size } else { 0 }))
+  })
 }
 
 // Any number of cartons of each mix, however large.

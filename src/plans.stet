@@ -42,6 +42,7 @@ pub type Plan {
   pub readonly score: Score,
   pub readonly branches: Int,
 }
+  claim @terms.allow(@mixes.recipes)
   claim every outcome in @outcomes { outcome.store.needs.size == @mixes.packing.flavor_count }
   claim every outcome in @outcomes {
     if outcome.order is some(order) { is_fit_to_send(order, outcome.store, @mixes) }
@@ -76,6 +77,7 @@ pub data HardStore { name: Text, branches: Int }
 // The stores that need more than the usual branches share `spare_work`. If that runs out it fails,
 // so that no plan holds a guess.
 pub fn Plan.attempt(stores: [Store], take mixes: Mixes, terms: Terms, spare_work: Int) -> Plan {
+  require terms.allow(mixes.recipes)
   claim if succeeds {
     result.is_for(stores) and result.mixes == mixes and result.terms == terms
   }
@@ -105,18 +107,23 @@ pub fn Plan.attempt(stores: [Store], take mixes: Mixes, terms: Terms, spare_work
   Plan { mixes, terms, outcomes, score, branches }
 }
 
-// Unmixed cartons were solved for these stores and didn't beat `score`, or `work` wasn't enough.
+// Unmixed cartons and the pinned mixes were solved for these stores and didn't beat `score`, or
+// `work` wasn't enough.
 pub spec fn stands_against_unmixed(
   score: Score,
   stores: [Store],
   packing: Packing,
+  terms: Terms,
   work: Int,
 ) -> Bool {
   (any Plan.attempt returned rival {
-    rival.is_for(stores) and rival.mixes.are_unmixed(packing) and not rival.score.beats(score)
+    rival.is_for(stores)
+      and terms.unmixed_set(packing) == rival.mixes
+      and rival.terms == terms
+      and not rival.score.beats(score)
   })
     or any Plan.attempt(tried, mixes, _, spare_work) failed _ {
-      tried == stores and mixes.are_unmixed(packing) and spare_work == work
+      tried == stores and terms.unmixed_set(packing) == mixes and spare_work == work
     }
 }
 

@@ -1,12 +1,14 @@
 import random
 import /test/audit { Request, audit }
 import ./demand { Chain, Store }
-import ./helpers { plan_of, random_mixes, random_store, realistic_mixes, realistic_store, terms_of }
+import ./helpers {
+  mixes_of, plan_of, random_mixes, random_store, realistic_mixes, realistic_store, terms_of,
+}
 import ./mixes { Mixes }
 import ./plans { advise }
 
 // Two sets that are drawn at random stand in for today's mixes and the search's.
-type Case { stores: List<Store>, current: Mixes?, designed: Mixes }
+type Case { stores: List<Store>, current: Mixes?, designed: Mixes, pinned: List<Int> = [] }
 
 fn Case.request(self) -> Request {
   var stores = copy @stores
@@ -18,6 +20,7 @@ fn Case.request(self) -> Request {
     size: packing.carton_size,
     max_mixes: max(packing.max_mixes, current.size),
     current,
+    pinned: @pinned,
     current_names: List.filled_by(current.size, at => if at % 2 == 0 {
       "old{at}"
     } else {
@@ -29,7 +32,7 @@ fn Case.request(self) -> Request {
 fn Case.printed(self) -> Text {
   request = @request()
   stores = request.chain.stores
-  terms = terms_of(request.current)
+  terms = terms_of(request.current, @pinned)
   var designed = plan_of(stores, @designed, terms)
   designed.sort_mixes()
   advice = advise(@current.map(mixes => plan_of(stores, mixes, terms)), designed)
@@ -55,9 +58,25 @@ fn realistic_case(edit rng: random.Rng) -> Case {
   Case { stores, current: rival_of(designed, edit rng), designed }
 }
 
+// The new set keeps some current mixes, of which some are pinned. Small cartons often repeat.
+fn gradual_case(edit rng: random.Rng) -> Case {
+  (flavors, size) = (rng.between(2, 3), rng.between(2, 5))
+  current = random_mixes(edit rng, rng.between(1, 4), flavors, size)
+  var recipes = copy random_mixes(edit rng, rng.between(1, 2), flavors, size).recipes
+  var pinned = List<Int>()
+  for at, recipe in current.recipes {
+    if rng.chance(0.5) { continue }
+    recipes.push(recipe)
+    if rng.chance(0.5) { pinned.push(at) }
+  }
+
+  stores = List.filled_by(8, _ => random_store(edit rng, flavors, 12))
+  Case { stores, current, designed: mixes_of(recipes), pinned }
+}
+
 test "a drawn chain's report passes the audit" (seed: Int) {
   var rng = random.new(seed)
-  for case in [small_case(edit rng), realistic_case(edit rng)] {
+  for case in [small_case(edit rng), realistic_case(edit rng), gradual_case(edit rng)] {
     expect audit(case.request(), case.printed()) succeeds
   }
 }

@@ -6,6 +6,7 @@ import ./demand { Limits, Need, Store, Units, max_units }
 import ./mixes { Mixes, Swap }
 import ./orders { Order, solve }
 import ./plans { Outcome, Plan }
+import ./terms { Terms }
 
 // How many units off it's worth to bring a flavor one unit nearer to its limits.
 const limit_weight = 20
@@ -75,12 +76,14 @@ fn best_swap(held: [HeldOrder], mixes: Mixes, mix: Size, units: Units) -> Swap? 
   best
 }
 
-// Makes the best swap of this many units in each mix, and says whether there was any.
-fn swap_in_each_mix(edit mixes: Mixes, edit held: [HeldOrder], units: Units) -> Bool {
+// Makes the best swap of this many units in each mix that isn't pinned, and says whether there was
+// any.
+fn swap_in_each_mix(edit mixes: Mixes, edit held: [HeldOrder], terms: Terms, units: Units) -> Bool {
   claim mixes.packing == old mixes.packing
 
   var has_swapped = false
   for mix in 0..mixes.recipes.size {
+    if terms.pins_on(mixes.recipes[mix]) > 0 { continue }
     change = best_swap(held, mixes, mix, units) else continue
     mixes.apply(change)
     has_swapped = true
@@ -100,7 +103,7 @@ pub fn swap_units(plan: Plan) -> Mixes {
   var mixes = plan.mixes, held = plan.outcomes.filter_map(outcome => hold(outcome, plan.mixes))
   var units = mixes.packing.carton_size.ceil_div(8)
   while units > 0 {
-    if not swap_in_each_mix(edit mixes, edit held, units) { units /= 2 }
+    if not swap_in_each_mix(edit mixes, edit held, plan.terms, units) { units /= 2 }
   }
 
   mixes

@@ -1,20 +1,54 @@
-// How a new set of mixes relates to the current one. A mix is kept if its recipe is a current one,
+// The terms on which the current mixes may change. A mix is kept if its recipe is a current one,
 // and otherwise added.
 
 import ./demand { Units }
+import ./mixes { Mixes, Packing }
 
-pub data CurrentMix { recipe: List<Units> }
+pub data CurrentMix { recipe: List<Units>, is_pinned: Bool = false }
 
 // `current` is in the file's order, and is empty if there's no file.
 pub data Terms { current: List<CurrentMix> = [] }
 
 pub fn Terms.is_current(self, recipe: [Units]) -> Bool { @current.any(mix => mix.recipe == recipe) }
 
+pub fn Terms.pinned(self) -> List<List<Units>> {
+  @current.filter(mix => mix.is_pinned).map(mix => mix.recipe)
+}
+
+pub fn Terms.pins_on(self, recipe: [Units]) -> Int {
+  @current.count(mix => mix.is_pinned and mix.recipe == recipe)
+}
+
+// Two pinned mixes with one recipe each need a place in the set.
+pub fn Terms.allow(self, recipes: [List<Units>]) -> Bool {
+  @current.all(mix => recipes.count(recipe => recipe == mix.recipe) >= @pins_on(mix.recipe))
+}
+
+// Returns the pinned mixes, and then the others among these recipes, with none of those repeated.
+pub fn Terms.with_pins(self, recipes: [List<Units>]) -> List<List<Units>> {
+  var all = @pinned()
+  for recipe in recipes { all.push_unique(recipe) }
+  all
+}
+
+// Returns unmixed cartons and the pinned mixes, if the packer and the terms allow that set.
+pub fn Terms.unmixed_set(self, packing: Packing) -> Mixes? {
+  if packing.max_mixes < packing.flavor_count { return none }
+  recipes = @with_pins(packing.unmixed())
+  if @allow(recipes) { Mixes.of(packing, recipes) } else { none }
+}
+
+// If this is false, every set is allowed.
+pub fn Terms.are_binding(self) -> Bool { @current.any(mix => mix.is_pinned) }
+
 // Returns the current mix that a mix of a new set takes its name and place from. An added mix has
 // none, and nor has a spare that repeats a kept one.
 pub fn Terms.source_of(self, recipes: [List<Units>], mix: Size) -> Size? {
-  if recipes[..mix].has(recipes[mix]) { return none }
-  @current.find_where(today => today.recipe == recipes[mix])
+  same =
+    List.filled_by(@current.size, at => Size(at)).filter(at => @current[at].recipe == recipes[mix])
+  pinned = same.filter(at => @current[at].is_pinned)
+  repeats = recipes[..mix].count(recipe => recipe == recipes[mix])
+  if pinned.is_empty() { same.first_items(1).get(repeats) } else { pinned.get(repeats) }
 }
 
 // Kept mixes come first. Then comes the added mix with most of the first flavor, and ties go by the

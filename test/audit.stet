@@ -13,6 +13,7 @@ pub data Request {
   max_mixes: Int,
   current: List<List<Units>> = [],
   current_names: List<Text> = [],
+  pinned: List<Int> = [],  // positions in `current`
 }
 
 pub data Fault { message: Text }

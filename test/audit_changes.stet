@@ -10,15 +10,23 @@ fn free_names(request: Request, count: Int) -> List<Text> {
     .filter(name => not taken.has(name.lower_ascii()))
 }
 
+// Of current mixes that share a recipe, those that are pinned are kept, or else the first.
+fn may_be_kept(request: Request, at: Int) -> Bool {
+  recipe = request.current[at]
+  if request.pinned.any(pin => request.current[pin] == recipe) { return request.pinned.has(at) }
+  request.current.find(recipe) == at
+}
+
 // Returns the lines that say which mixes are kept, added and retired.
 fn audit_changes(request: Request, recipes: Recipes) -> List<Text> {
   var names = List<Text>(), units = List<List<Units>>(), retired = List<Text>()
   var rest = copy recipes.units
   for at, recipe in request.current {
-    if request.current.find(recipe) == at and rest.find(recipe) is some(mix) {
+    if may_be_kept(request, at) and rest.find(recipe) is some(mix) {
       names.push(request.current_names[at])
       units.push(rest.remove(mix))
     } else {
+      insist(not request.pinned.has(at), "a pinned mix to be kept", request.current_names[at])
       retired.push(request.current_names[at])
     }
   }
