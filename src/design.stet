@@ -84,8 +84,14 @@ fn conform(take proposed: Mixes, terms: Terms, edit rng: random.Rng) -> Mixes {
   var candidates = copy proposed.recipes, current = terms.current.map(mix => mix.recipe)
   rng.shuffle(edit candidates)
   rng.shuffle(edit current)
-  var recipes = terms.with_pins(candidates + current)
-  recipes.truncate(proposed.packing.max_mixes)
+  var recipes = List<List<Units>>()
+  for recipe in terms.with_pins(candidates + current) {
+    if recipes.size == proposed.packing.max_mixes { break }
+    if terms.is_current(recipe) or terms.may_add(terms.added_count(recipes) + 1) {
+      recipes.push(recipe)
+    }
+  }
+
   pack(proposed.packing, recipes)
 }
 

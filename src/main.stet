@@ -1,7 +1,7 @@
 import cli
 import io
 import system
-import ./demand { Chain, Store }
+import ./demand { Chain, Store, Units }
 import ./design { Effort, usual_work }
 import ./input { Mistake, NamedMixes }
 import ./mixes { CartonSize, MixCount, Mixes, Packing }
@@ -16,9 +16,12 @@ data Options {
   mixes: MixCount,         // how many different mixes the packer allows
   current: cli.File?,      // today's mixes, as a CSV file of mix,flavor,units
   pin: List<Text>,         // keep this current mix in the set
+  changes: Units?,         // add at most this many mixes
   effort: Multiplier = 1,  // search this many times as long
   seed: Int = 1,           // another seed searches differently
-} where current is not none or pin.is_empty(), "--pin needs --current"
+}
+  where current is not none or pin.is_empty(), "--pin needs --current",
+    current is not none or changes is none, "--changes needs --current"
 
 Options is cli.Cli { stores as "STORES", pin as "--pin NAME" }
 
@@ -50,7 +53,7 @@ fn terms_for(today: NamedMixes, options: Options) -> Terms {
     current[mix].is_pinned = true
   }
 
-  Terms { current }
+  Terms { current, max_added: options.changes }
 }
 
 // Designs mixes for these stores, and compares them with the current ones on the same stores.

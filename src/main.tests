@@ -198,9 +198,31 @@ test "a pin that names no current mix is a bad option" with scenarios {
 }
 
 test "an option that goes with --current is refused without it" with scenarios {
-  (option, value) = ("--pin", "Even")
+  (option, value) = each(("--pin", "Even"), ("--changes", "0"), ("--changes", "1"))
   with_tool(() => {
     expect run_command("stores --size 6 --mixes 1 {option} {value}")
       == CommandResult { exit_code: 2, stderr: "cartons: {option} needs --current (see --help)\n" }
+  })
+}
+
+test "with one change allowed, the best one is made" with scenarios {
+  with_cases(() => expect_advice("weekly", "--mixes 2 --changes 1", "weekly_one_change"))
+}
+
+test "with no changes allowed, the current mixes are kept though a store is unserved"
+    with scenarios {
+  with_tool(() => {
+    printed = run_command("rivals --size 6 --mixes 2 --current even --changes 0").stdout
+    expect printed.starts_with("Keep the current mixes") and printed.contains("\nUnserved\n  Big:")
+  })
+}
+
+test "N is from 0 to 1,000,000" with scenarios {
+  option = "--changes"
+  (number, exit_code) = each(("-1", 2), ("0", 0), ("1000000", 0), ("1000001", 2), ("1.5", 2))
+  with_tool(() => {
+    write_file("one", "store,flavor,wanted\nUeno,ume,3\nUeno,yuzu,3")
+    ended = run_command("one --size 6 --mixes 1 --current even {option} {number}")
+    expect ended.exit_code == exit_code and ended.stderr.contains(option) == (exit_code == 2)
   })
 }

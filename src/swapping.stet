@@ -76,14 +76,14 @@ fn best_swap(held: [HeldOrder], mixes: Mixes, mix: Size, units: Units) -> Swap? 
   best
 }
 
-// Makes the best swap of this many units in each mix that isn't pinned, and says whether there was
+// Makes the best swap of this many units in each mix that may change, and says whether there was
 // any.
 fn swap_in_each_mix(edit mixes: Mixes, edit held: [HeldOrder], terms: Terms, units: Units) -> Bool {
   claim mixes.packing == old mixes.packing
 
   var has_swapped = false
   for mix in 0..mixes.recipes.size {
-    if terms.pins_on(mixes.recipes[mix]) > 0 { continue }
+    if not terms.may_change(mixes.recipes, mix) { continue }
     change = best_swap(held, mixes, mix, units) else continue
     mixes.apply(change)
     has_swapped = true

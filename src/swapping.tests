@@ -1,4 +1,4 @@
-import ./helpers { hard_case, mixes_of, plan_of, wanting }
+import ./helpers { hard_case, mixes_of, plan_of, terms_of, wanting }
 
 test "swaps bring a mix to the stores' proportions, however large the carton" {
   scale = each(1, 10_001)
@@ -23,4 +23,14 @@ test "an unserved store that's too hard without its limits is left out of the sw
   expect plan.score.unserved == 1 and lenient(store, 48) is not none
   expect hold(plan.outcomes[0], mixes) is none
   expect swap_units(plan) == mixes
+}
+
+test "swaps leave a pinned mix alone, and change no more mixes than are allowed" {
+  (stores, current) = ([wanting([5, 1]), wanting([1, 5])], mixes_of([[6, 0], [0, 6]]))
+  (terms, swapped): (Terms, List<List<Units>>) = each(
+    (terms_of(current.recipes), [[5, 1], [1, 5]]),
+    (terms_of(current.recipes, pinned: [0]), [[6, 0], [1, 5]]),
+    (Terms { ..terms_of(current.recipes), max_added: 1 }, [[5, 1], [0, 6]]),
+  )
+  expect swap_units(plan_of(stores, current, terms)).recipes == swapped
 }

@@ -7,9 +7,15 @@ import ./mixes { Mixes, Packing }
 pub data CurrentMix { recipe: List<Units>, is_pinned: Bool = false }
 
 // `current` is in the file's order, and is empty if there's no file.
-pub data Terms { current: List<CurrentMix> = [] }
+pub data Terms { current: List<CurrentMix> = [], max_added: Units? = none }
 
 pub fn Terms.is_current(self, recipe: [Units]) -> Bool { @current.any(mix => mix.recipe == recipe) }
+
+pub fn Terms.added_count(self, recipes: [List<Units>]) -> Int {
+  recipes.count(recipe => not @is_current(recipe))
+}
+
+pub fn Terms.may_add(self, count: Int) -> Bool { @max_added is not some(most) or count <= most }
 
 pub fn Terms.pinned(self) -> List<List<Units>> {
   @current.filter(mix => mix.is_pinned).map(mix => mix.recipe)
@@ -21,7 +27,14 @@ pub fn Terms.pins_on(self, recipe: [Units]) -> Int {
 
 // Two pinned mixes with one recipe each need a place in the set.
 pub fn Terms.allow(self, recipes: [List<Units>]) -> Bool {
-  @current.all(mix => recipes.count(recipe => recipe == mix.recipe) >= @pins_on(mix.recipe))
+  @may_add(@added_count(recipes))
+    and @current.all(mix => recipes.count(recipe => recipe == mix.recipe) >= @pins_on(mix.recipe))
+}
+
+// Says whether a set that's allowed still is, however one of its mixes is changed.
+pub fn Terms.may_change(self, recipes: [List<Units>], mix: Size) -> Bool {
+  not @is_current(recipes[mix])
+    or (@pins_on(recipes[mix]) == 0 and @may_add(@added_count(recipes) + 1))
 }
 
 // Returns the pinned mixes, and then the others among these recipes, with none of those repeated.
@@ -39,7 +52,9 @@ pub fn Terms.unmixed_set(self, packing: Packing) -> Mixes? {
 }
 
 // If this is false, every set is allowed.
-pub fn Terms.are_binding(self) -> Bool { @current.any(mix => mix.is_pinned) }
+pub fn Terms.are_binding(self) -> Bool {
+  @max_added is not none or @current.any(mix => mix.is_pinned)
+}
 
 // Returns the current mix that a mix of a new set takes its name and place from. An added mix has
 // none, and nor has a spare that repeats a kept one.

@@ -14,3 +14,13 @@ test "unmixed cartons need room beside the pinned mixes, and may be among them" 
   expect terms_of(current, pinned: [0, 1]).unmixed_set(packing)?.recipes == [[0, 6], [3, 3], [6, 0]]
   expect terms_of(current, pinned: [1, 2]).unmixed_set(packing) is none
 }
+
+test "only recipes that aren't current count as changes, among unmixed cartons too" {
+  terms = Terms { ..terms_of([[6, 0], [3, 3]]), max_added: 1 }
+  expect terms.allow([[3, 3], [1, 5], [6, 0]])
+  expect not terms.allow([[2, 4], [1, 5]])
+
+  packing = Packing { carton_size: 6, max_mixes: 2, flavor_count: 2 }
+  expect terms.unmixed_set(packing) is not none
+  expect Terms { ..terms, max_added: 0 }.unmixed_set(packing) is none
+}

@@ -14,6 +14,7 @@ pub data Request {
   current: List<List<Units>> = [],
   current_names: List<Text> = [],
   pinned: List<Int> = [],  // positions in `current`
+  changes: Int? = none,
 }
 
 pub data Fault { message: Text }

@@ -38,6 +38,9 @@ fn audit_changes(request: Request, recipes: Recipes) -> List<Text> {
   insist(recipes.names == names, "the names {names}", "{recipes.names}")
   insist(recipes.units == units, "the order {units}", "{recipes.units}")
 
+  added = names.size - kept_count
+  insist(added <= (request.changes else added), "no more changes than are allowed", "{added}")
+
   var lines = List<Text>()
   if kept_count > 0 { lines.push("Kept: {names[..kept_count].join(", ")}") }
   if kept_count < names.size { lines.push("Added: {names[kept_count..].join(", ")}") }
