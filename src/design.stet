@@ -5,7 +5,7 @@ import random
 import ./deduction { deduce_recipes }
 import ./demand { Store, Units }
 import ./mixes { Mixes, Packing, Swap }
-import ./plans { Plan, work_per_branch }
+import ./plans { Plan, Score, work_per_branch }
 import ./swapping { lenient, swap_units }
 import ./terms { Terms }
 
@@ -84,6 +84,14 @@ fn conform(take proposed: Mixes, terms: Terms, edit rng: random.Rng) -> Mixes {
   var candidates = copy proposed.recipes, current = terms.current.map(mix => mix.recipe)
   rng.shuffle(edit candidates)
   rng.shuffle(edit current)
+
+  // Where each change is charged, a set may do better with fewer of them.
+  if terms.retool > 0 and rng.chance(0.3) {
+    to_add = candidates.filter(recipe => not terms.is_current(recipe))
+    undone = to_add.first_items(rng.between(0, max(to_add.size - 1, 0)))
+    candidates.retain(recipe => not undone.has(recipe))
+  }
+
   var recipes = List<List<Units>>()
   for recipe in terms.with_pins(candidates + current) {
     if recipes.size == proposed.packing.max_mixes { break }
@@ -189,7 +197,10 @@ fn without_spare_mixes(stores: [Store], take plan: Plan, work: Int) -> Plan {
     needed = ordered_mixes(plan)
     if needed == plan.mixes { return plan }
     fewer = Plan.attempt(stores, needed, plan.terms, work) catch _ { return plan }
-    if fewer.score != plan.score { panic("a spare mix makes no order closer") }
+    if fewer.score != Score { ..plan.score, retooling: fewer.score.retooling } {
+      panic("a spare mix makes no order closer")
+    }
+
     plan = fewer
   }
 }
@@ -205,7 +216,7 @@ fn search(stores: [Store], take start: Plan, work: Int, edit rng: random.Rng) ->
 
   // Starting afresh is the quickest way to fill a set that has room for more mixes.
   if latest.mixes.recipes.size < packing.max_mixes { setbacks = patience }
-  while work_left > 0 and not best.score.is_perfect() {
+  while work_left > 0 and not best.is_unbeatable() {
     invariant latest.is_for(stores) and latest.mixes.packing == packing and latest.terms == terms
 
     is_restart = setbacks >= patience
@@ -243,22 +254,26 @@ fn single_mix(stores: [Store], packing: Packing, edit rng: random.Rng) -> Plan {
 fn challenge(stores: [Store], take plan: Plan, rival: Mixes, work: Int) -> Plan {
   proved require plan.is_for(stores)
 
-  next = Plan.attempt(stores, rival, plan.terms, work) catch _ { return plan }
+  var next = Plan.attempt(stores, rival, plan.terms, work) catch _ { return plan }
+
+  // A mix that nobody orders mustn't be charged against the rival.
+  if next.score.retooling > 0 { next = without_spare_mixes(stores, next, work) }
   if next.score.beats(plan.score) { next } else { plan }
 }
 
-// Designs mixes for `stand_ins`, and takes them if they beat `plan` for the real stores.
+// Designs mixes for `stand_ins` on `terms`, and takes them if they beat `plan` for the real stores.
 fn redraft(
   stores: [Store],
   take plan: Plan,
   stand_ins: [Store],
+  terms: Terms,
   work: Int,
   edit rng: random.Rng,
 ) -> Plan {
   proved require plan.is_for(stores)
   claim result.is_for(stores) and result.has_rules_of(plan)
 
-  start = Plan.attempt(stand_ins, plan.mixes, plan.terms, work) catch _ { return plan }
+  start = Plan.attempt(stand_ins, plan.mixes, terms, work) catch _ { return plan }
   draft = search(stand_ins, start, work, edit rng)
   challenge(stores, plan, draft.mixes, work)
 }
@@ -274,7 +289,9 @@ fn serve_more(stores: [Store], take plan: Plan, work: Int, edit rng: random.Rng)
   if served == stand_ins.size { return plan }
 
   sample = rng.sample(stand_ins, min(stand_ins.size, sample_size))
-  drafted = redraft(stores, plan, sample, work, edit rng)
+
+  // Serving another store is worth any retooling.
+  drafted = redraft(stores, plan, sample, Terms { ..plan.terms, retool: 0 }, work, edit rng)
   if drafted.score.beats(plan.score) { search(stores, drafted, work, edit rng) } else { plan }
 }
 
@@ -304,7 +321,7 @@ fn deduce_plan(
     mixes = pack(packing, guess.map(units => recipe_like(units, packing, edit rng)))
     solved = evaluate(stores, conform(mixes, terms, edit rng), terms, edit work_left) else continue
     next = settle(stores, solved, edit work_left)
-    if next.score.is_perfect() { return next }
+    if next.is_unbeatable() { return next }
     if best is not some(plan) or next.score.beats(plan.score) { best = next }
   }
 
@@ -326,7 +343,8 @@ fn fit_tight_stores(stores: [Store], take plan: Plan, work: Int, edit rng: rando
   if demanding.size < 2 or demanding.all(outcome => outcome.is_exact()) { return plan }
 
   panel = rng.sample(demanding, min(demanding.size, panel_size)).map(outcome => outcome.store)
-  draft = deduce_plan(panel, plan.mixes.packing, plan.terms, work, edit rng) else return plan
+  terms = plan.terms.for_sample(panel.size, demanding.size)
+  draft = deduce_plan(panel, plan.mixes.packing, terms, work, edit rng) else return plan
   drafted = challenge(stores, plan, draft.mixes, work)
   if drafted.score.beats(plan.score) { search(stores, drafted, work, edit rng) } else { plan }
 }
@@ -347,7 +365,8 @@ pub fn design(stores: [Store], packing: Packing, current: Plan?, effort: Effort)
   var rng = random.new(effort.seed)
   var start = current else single_mix(stores, packing, edit rng)
   if stores.size > sample_size {
-    start = redraft(stores, start, rng.sample(stores, sample_size), effort.work, edit rng)
+    terms = start.terms.for_sample(sample_size, stores.size)
+    start = redraft(stores, start, rng.sample(stores, sample_size), terms, effort.work, edit rng)
   }
 
   var best = search(stores, start, effort.work, edit rng)

@@ -125,11 +125,11 @@ test "a plan stands if there's no time to solve the stand-ins, or the draft" {
   (depot, hard) = hard_case()
   kiosks = hard.recipes.map(recipe => wanting(recipe))
   exact = plan_of(kiosks, hard)
-  expect redraft(kiosks, exact, [depot], 100_000, edit rng) == exact
+  expect redraft(kiosks, exact, [depot], Terms {}, 100_000, edit rng) == exact
 
   // The kiosks lead to the hard mixes, which would beat a single one.
   poor = plan_of([depot], pack(hard.packing, [hard.recipes[0]]))
-  expect redraft([depot], poor, kiosks, 2_000_000, edit rng) == poor
+  expect redraft([depot], poor, kiosks, Terms {}, 2_000_000, edit rng) == poor
 }
 
 test "a spare mix is kept if there's no time to solve the stores without it" {

@@ -17,11 +17,13 @@ data Options {
   current: cli.File?,      // today's mixes, as a CSV file of mix,flavor,units
   pin: List<Text>,         // keep this current mix in the set
   changes: Units?,         // add at most this many mixes
+  retool: Units?,          // charge this many units for each added mix
   effort: Multiplier = 1,  // search this many times as long
   seed: Int = 1,           // another seed searches differently
 }
   where current is not none or pin.is_empty(), "--pin needs --current",
-    current is not none or changes is none, "--changes needs --current"
+    current is not none or changes is none, "--changes needs --current",
+    current is not none or retool is none, "--retool needs --current"
 
 Options is cli.Cli { stores as "STORES", pin as "--pin NAME" }
 
@@ -53,7 +55,7 @@ fn terms_for(today: NamedMixes, options: Options) -> Terms {
     current[mix].is_pinned = true
   }
 
-  Terms { current, max_added: options.changes }
+  Terms { current, max_added: options.changes, retool: options.retool else 0 }
 }
 
 // Designs mixes for these stores, and compares them with the current ones on the same stores.

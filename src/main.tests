@@ -198,7 +198,8 @@ test "a pin that names no current mix is a bad option" with scenarios {
 }
 
 test "an option that goes with --current is refused without it" with scenarios {
-  (option, value) = each(("--pin", "Even"), ("--changes", "0"), ("--changes", "1"))
+  (option, value) =
+    each(("--pin", "Even"), ("--changes", "0"), ("--changes", "1"), ("--retool", "0"))
   with_tool(() => {
     expect run_command("stores --size 6 --mixes 1 {option} {value}")
       == CommandResult { exit_code: 2, stderr: "cartons: {option} needs --current (see --help)\n" }
@@ -218,11 +219,23 @@ test "with no changes allowed, the current mixes are kept though a store is unse
 }
 
 test "N is from 0 to 1,000,000" with scenarios {
-  option = "--changes"
+  option = each("--changes", "--retool")
   (number, exit_code) = each(("-1", 2), ("0", 0), ("1000000", 0), ("1000001", 2), ("1.5", 2))
   with_tool(() => {
     write_file("one", "store,flavor,wanted\nUeno,ume,3\nUeno,yuzu,3")
     ended = run_command("one --size 6 --mixes 1 --current even {option} {number}")
     expect ended.exit_code == exit_code and ended.stderr.contains(option) == (exit_code == 2)
   })
+}
+
+test "where one change pays and two don't, that one is made" with scenarios {
+  with_cases(() => expect_advice("weekly", "--mixes 2 --retool 7", "weekly_retooled"))
+}
+
+test "a change that saves just what it costs isn't made" with scenarios {
+  with_cases(() => expect_advice("weekly", "--mixes 2 --retool 10", "weekly_tie"))
+}
+
+test "a store is served whatever the retooling, and a pin matches in any width" with scenarios {
+  with_cases(() => expect_advice("kiosk", "--mixes 3 --pin ＧＩＦＴ --retool 1000", "kiosk_served"))
 }

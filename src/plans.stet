@@ -27,13 +27,11 @@ pub fn Outcome.units_off(self) -> Int {
 
 pub fn Outcome.is_exact(self) -> Bool { @order is not none and @units_off() == 0 }
 
-pub data Score { unserved: Int, units_off: Int }
+pub data Score { unserved: Int, units_off: Int, retooling: Int = 0 }
 
 pub fn Score.beats(self, other: Score) -> Bool {
-  (@unserved, @units_off) < (other.unserved, other.units_off)
+  (@unserved, @units_off + @retooling) < (other.unserved, other.units_off + other.retooling)
 }
-
-pub fn Score.is_perfect(self) -> Bool { @unserved == 0 and @units_off == 0 }
 
 pub type Plan {
   pub readonly mixes: Mixes,
@@ -50,6 +48,12 @@ pub type Plan {
   claim every outcome in @outcomes { is_closest(outcome.order, outcome.store, @mixes) }
   claim @score.unserved == @outcomes.count(outcome => outcome.order is none)
   claim @score.units_off == @outcomes.sum(outcome => outcome.misfit())
+  claim @score.retooling == @terms.retool * @terms.added_count(@mixes.recipes)
+
+// Says whether a set with an added mix would lose or tie, even if it fitted every store exactly.
+pub fn Plan.is_unbeatable(self) -> Bool {
+  not Score { unserved: 0, units_off: 0, retooling: @terms.retool }.beats(@score)
+}
 
 pub spec fn Plan.is_for(self, stores: [Store]) -> Bool {
   @outcomes.size == stores.size and every at, store in stores { @outcomes[at].store == store }
@@ -102,6 +106,7 @@ pub fn Plan.attempt(stores: [Store], take mixes: Mixes, terms: Terms, spare_work
   score = Score {
     unserved: outcomes.count(outcome => outcome.order is none),
     units_off: outcomes.sum(outcome => outcome.units_off()),
+    retooling: terms.retooling(mixes.recipes),
   }
 
   Plan { mixes, terms, outcomes, score, branches }
@@ -177,11 +182,12 @@ pub spec fn Advice.chosen(self) -> Plan {
 }
 
 pub fn advise(take current: Plan?, take designed: Plan) -> Advice {
+  proved require if current is some(today) { today.score.retooling == 0 }
   claim if current is none { result == :start(designed) }
   claim if current is some(today) {
     if designed.score.unserved < today.score.unserved
         or (designed.score.unserved == today.score.unserved
-          and designed.score.units_off < today.score.units_off) {
+          and today.score.units_off - designed.score.units_off > designed.score.retooling) {
       result == :switch(today, designed)
     } else {
       result == :keep(today)

@@ -68,3 +68,14 @@ test "kept mixes are sorted first, in the file's order, and then a spare that re
   plan.sort_mixes()
   expect plan.mixes.recipes == sorted
 }
+
+test "a switch has to save more than its added mixes cost" {
+  (retool, pays) = each((0, true), (3, true), (4, false), (5, false))
+  (stores, terms) =
+    ([wanting([4, 2]), wanting([0, 6])], Terms { ..terms_of([[6, 0], [0, 6]]), retool })
+  today = plan_of(stores, mixes_of([[6, 0], [0, 6]]), terms)
+  designed = plan_of(stores, mixes_of([[4, 2], [0, 6]]), terms)
+  expect today.score == Score { unserved: 0, units_off: 4, retooling: 0 }
+  expect designed.score == Score { unserved: 0, units_off: 0, retooling: retool }
+  expect (advise(today, designed) is :switch(_, _)) == pays
+}

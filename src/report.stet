@@ -37,21 +37,28 @@ fn row_of(name: Str, cells: [Text]) -> List<Text> {
   row
 }
 
+fn score_header(plan: Plan) -> List<Text> {
+  var header: List<Text> = ["Mixes", "Unserved stores", "Units off"]
+  if plan.terms.retool > 0 { header.push("Retooling") }
+  header + ["Exact fits"]
+}
+
 fn score_row(name: Str, plan: Plan) -> List<Text> {
   exact_fits = plan.outcomes.count(outcome => outcome.is_exact())
-  [name, "{plan.score.unserved}", "{plan.score.units_off}", "{exact_fits} of {plan.outcomes.size}"]
+  var row: List<Text> = [name, "{plan.score.unserved}", "{plan.score.units_off}"]
+  if plan.terms.retool > 0 { row.push("{plan.score.retooling}") }
+  row + ["{exact_fits} of {plan.outcomes.size}"]
 }
 
 fn summary(advice: Advice, mix_names: [Text], current_names: [Text]) -> Text {
-  header: List<Text> = ["Mixes", "Unserved stores", "Units off", "Exact fits"]
   match advice {
     :start(designed) =>
       "These are the best mixes found. Give --current to compare them with today's.\n"
-        + tabulate([header, score_row("New", designed)])
+        + tabulate([score_header(designed), score_row("New", designed)])
     :keep(current) => "Keep the current mixes: no set that was tried beats them.\n"
-      + tabulate([header, score_row("Current", current)])
+      + tabulate([score_header(current), score_row("Current", current)])
     :switch(current, designed) => "Switch to the new mixes: they beat the current ones.\n"
-      + tabulate([header, score_row("Current", current), score_row("New", designed)])
+      + tabulate([score_header(current), score_row("Current", current), score_row("New", designed)])
       + changes(designed, mix_names, current_names)
       + dropped_stores(current, designed)
   }

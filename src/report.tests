@@ -1,14 +1,21 @@
 import random
 import /test/audit { Request, audit }
-import ./demand { Chain, Store }
+import ./demand { Chain, Store, Units }
 import ./helpers {
   mixes_of, plan_of, random_mixes, random_store, realistic_mixes, realistic_store, terms_of,
 }
 import ./mixes { Mixes }
 import ./plans { advise }
+import ./terms { Terms }
 
 // Two sets that are drawn at random stand in for today's mixes and the search's.
-type Case { stores: List<Store>, current: Mixes?, designed: Mixes, pinned: List<Int> = [] }
+type Case {
+  stores: List<Store>,
+  current: Mixes?,
+  designed: Mixes,
+  pinned: List<Int> = [],
+  retool: Units = 0,
+}
 
 fn Case.request(self) -> Request {
   var stores = copy @stores
@@ -21,6 +28,7 @@ fn Case.request(self) -> Request {
     max_mixes: max(packing.max_mixes, current.size),
     current,
     pinned: @pinned,
+    retool: @retool,
     current_names: List.filled_by(current.size, at => if at % 2 == 0 {
       "old{at}"
     } else {
@@ -32,7 +40,7 @@ fn Case.request(self) -> Request {
 fn Case.printed(self) -> Text {
   request = @request()
   stores = request.chain.stores
-  terms = terms_of(request.current, @pinned)
+  terms = Terms { ..terms_of(request.current, @pinned), retool: @retool }
   var designed = plan_of(stores, @designed, terms)
   designed.sort_mixes()
   advice = advise(@current.map(mixes => plan_of(stores, mixes, terms)), designed)
@@ -71,7 +79,7 @@ fn gradual_case(edit rng: random.Rng) -> Case {
   }
 
   stores = List.filled_by(8, _ => random_store(edit rng, flavors, 12))
-  Case { stores, current, designed: mixes_of(recipes), pinned }
+  Case { stores, current, designed: mixes_of(recipes), pinned, retool: rng.below(4) }
 }
 
 test "a drawn chain's report passes the audit" (seed: Int) {

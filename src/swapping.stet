@@ -60,10 +60,11 @@ fn changes_in_strain(held: [HeldOrder], mix: Size, units: Int, flavor_count: Siz
   changes
 }
 
-fn best_swap(held: [HeldOrder], mixes: Mixes, mix: Size, units: Units) -> Swap? {
+// Returns the swap that saves most, if that's more than its price.
+fn best_swap(held: [HeldOrder], mixes: Mixes, mix: Size, units: Units, price: Int) -> Swap? {
   adding = changes_in_strain(held, mix, units, mixes.packing.flavor_count)
   removing = changes_in_strain(held, mix, -units, mixes.packing.flavor_count)
-  var best: Swap? = none, lowest = 0
+  var best: Swap? = none, lowest = -price
   for from, available in mixes.recipes[mix] {
     for to, added in adding {
       if from != to and units <= available and removing[from] + added < lowest {
@@ -83,8 +84,8 @@ fn swap_in_each_mix(edit mixes: Mixes, edit held: [HeldOrder], terms: Terms, uni
 
   var has_swapped = false
   for mix in 0..mixes.recipes.size {
-    if not terms.may_change(mixes.recipes, mix) { continue }
-    change = best_swap(held, mixes, mix, units) else continue
+    price = terms.price_of_change(mixes.recipes, mix) else continue
+    change = best_swap(held, mixes, mix, units, price) else continue
     mixes.apply(change)
     has_swapped = true
     for edit store in held {

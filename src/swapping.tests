@@ -25,12 +25,14 @@ test "an unserved store that's too hard without its limits is left out of the sw
   expect swap_units(plan) == mixes
 }
 
-test "swaps leave a pinned mix alone, and change no more mixes than are allowed" {
+test "swaps leave a pinned mix alone, and only make changes that are allowed and pay" {
   (stores, current) = ([wanting([5, 1]), wanting([1, 5])], mixes_of([[6, 0], [0, 6]]))
   (terms, swapped): (Terms, List<List<Units>>) = each(
     (terms_of(current.recipes), [[5, 1], [1, 5]]),
     (terms_of(current.recipes, pinned: [0]), [[6, 0], [1, 5]]),
     (Terms { ..terms_of(current.recipes), max_added: 1 }, [[5, 1], [0, 6]]),
+    (Terms { ..terms_of(current.recipes), retool: 1 }, [[5, 1], [1, 5]]),
+    (Terms { ..terms_of(current.recipes), retool: 2 }, [[6, 0], [0, 6]]),
   )
   expect swap_units(plan_of(stores, current, terms)).recipes == swapped
 }

@@ -6,13 +6,21 @@ import ./mixes { Mixes, Packing }
 
 pub data CurrentMix { recipe: List<Units>, is_pinned: Bool = false }
 
-// `current` is in the file's order, and is empty if there's no file.
-pub data Terms { current: List<CurrentMix> = [], max_added: Units? = none }
+// `current` is in the file's order, and is empty if there's no file. `retool` is the units that are
+// charged for each added mix.
+pub data Terms { current: List<CurrentMix> = [], max_added: Units? = none, retool: Units = 0 }
 
 pub fn Terms.is_current(self, recipe: [Units]) -> Bool { @current.any(mix => mix.recipe == recipe) }
 
 pub fn Terms.added_count(self, recipes: [List<Units>]) -> Int {
   recipes.count(recipe => not @is_current(recipe))
+}
+
+pub fn Terms.retooling(self, recipes: [List<Units>]) -> Int { @retool * @added_count(recipes) }
+
+// A sample of the stores bears its share of the charge.
+pub fn Terms.for_sample(self, sampled: Size, store_count: Size) -> Terms {
+  Terms { ..self, retool: (@retool * sampled).ceil_div(store_count) }
 }
 
 pub fn Terms.may_add(self, count: Int) -> Bool { @max_added is not some(most) or count <= most }
@@ -31,10 +39,11 @@ pub fn Terms.allow(self, recipes: [List<Units>]) -> Bool {
     and @current.all(mix => recipes.count(recipe => recipe == mix.recipe) >= @pins_on(mix.recipe))
 }
 
-// Says whether a set that's allowed still is, however one of its mixes is changed.
-pub fn Terms.may_change(self, recipes: [List<Units>], mix: Size) -> Bool {
-  not @is_current(recipes[mix])
-    or (@pins_on(recipes[mix]) == 0 and @may_add(@added_count(recipes) + 1))
+// Returns what it costs to change one mix of an allowed set, or none if that isn't allowed.
+pub fn Terms.price_of_change(self, recipes: [List<Units>], mix: Size) -> Units? {
+  if not @is_current(recipes[mix]) { return 0 }
+  if @pins_on(recipes[mix]) > 0 or not @may_add(@added_count(recipes) + 1) { return none }
+  @retool
 }
 
 // Returns the pinned mixes, and then the others among these recipes, with none of those repeated.
@@ -51,9 +60,9 @@ pub fn Terms.unmixed_set(self, packing: Packing) -> Mixes? {
   if @allow(recipes) { Mixes.of(packing, recipes) } else { none }
 }
 
-// If this is false, every set is allowed.
+// If this is false, every set is allowed and none is charged.
 pub fn Terms.are_binding(self) -> Bool {
-  @max_added is not none or @current.any(mix => mix.is_pinned)
+  @max_added is not none or @retool > 0 or @current.any(mix => mix.is_pinned)
 }
 
 // Returns the current mix that a mix of a new set takes its name and place from. An added mix has

@@ -15,6 +15,7 @@ pub data Request {
   current_names: List<Text> = [],
   pinned: List<Int> = [],  // positions in `current`
   changes: Int? = none,
+  retool: Int = 0,
 }
 
 pub data Fault { message: Text }
@@ -111,28 +112,37 @@ fn score_of(stores: [Store], misfits: [Int?]) -> (Int, Int) {
   (misfits.count(off => off is none), units_off)
 }
 
-fn score_row(name: Str, stores: [Store], misfits: [Int?]) -> List<Text> {
-  (unserved, units_off) = score_of(stores, misfits)
-  [name, "{unserved}", "{units_off}", "{misfits.count(off => off == 0)} of {stores.size}"]
+fn score_row(name: Str, request: Request, misfits: [Int?], retooling: Int = 0) -> List<Text> {
+  (unserved, units_off) = score_of(request.chain.stores, misfits)
+  exact_fits = "{misfits.count(off => off == 0)} of {misfits.size}"
+  if request.retool == 0 { return [name, "{unserved}", "{units_off}", exact_fits] }
+  [name, "{unserved}", "{units_off}", "{retooling}", exact_fits]
 }
 
 fn audit_advice(request: Request, recipes: Recipes, misfits: [Int?], section: Str) {
   (lines, stores) = (section.lines(), request.chain.stores)
   var rows: List<List<Text>> = [["Mixes", "Unserved stores", "Units off", "Exact fits"]]
+  if request.retool > 0 { rows[0].insert(3, "Retooling") }
   if request.current.is_empty() {
     insist(lines[0].starts_with("These are the best mixes found."), "no comparison", lines[0])
-    rows.push(score_row("New", stores, misfits))
+    rows.push(score_row("New", request, misfits))
     _ = audit_changes(request, recipes)
   } else if lines[0].starts_with("Keep the current mixes:") {
     are_current = recipes.units == request.current and recipes.names == request.current_names
     insist(are_current, "the current recipes", "{recipes.names} {recipes.units}")
-    rows.push(score_row("Current", stores, misfits))
+    rows.push(score_row("Current", request, misfits))
   } else {
     today = stores.map(store => least_misfit(store, request.current))
     insist(lines[0].starts_with("Switch to the new mixes:"), "advice", lines[0])
-    insist(score_of(stores, misfits) < score_of(stores, today), "the new mixes to win", section)
-    rows.push(score_row("Current", stores, today))
-    rows.push(score_row("New", stores, misfits))
+    retooling = request.retool * recipes.units.count(recipe => not request.current.has(recipe))
+    (unserved, units_off) = score_of(stores, misfits)
+    insist(
+      (unserved, units_off + retooling) < score_of(stores, today),
+      "the new mixes to win",
+      section,
+    )
+    rows.push(score_row("Current", request, today))
+    rows.push(score_row("New", request, misfits, retooling))
     rows.extend(audit_changes(request, recipes).map(line => [line]))
     for at, store in stores {
       if today[at] is not none and misfits[at] is none {
