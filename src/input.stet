@@ -1,4 +1,5 @@
-// Reads the merchandiser's two CSV files: the stores' demand, and the current mixes.
+// Reads the merchandiser's two CSV files: the stores' demand, and the current mixes. It also writes
+// the second.
 
 import csv
 import unicode
@@ -195,4 +196,24 @@ pub fn read_mixes(text: Str, flavors: [Text], packing: Packing) -> NamedMixes {
 
   mixes = Mixes.of(packing, recipes) else panic("the recipes and their number were just checked")
   NamedMixes { names: names.spellings, mixes }
+}
+
+// Names are written as they are, since a mark that kept Excel from running one would be read back
+// as part of it. Excel needs the byte-order mark to show Japanese.
+pub fn write_mixes(named: NamedMixes, flavors: [Text]) -> Text {
+  var writer = csv.Writer.for_programs(',', line_ending: :lf)
+  writer.write_row(["mix", "flavor", "units"])
+  for mix, recipe in named.mixes.recipes {
+    for flavor, units in recipe {
+      if units > 0 {
+        writer.write_row([named.names[mix], flavors[flavor], "{units}"])
+      }
+    }
+  }
+
+  // This may replace the only copy of the current mixes.
+  text = "\u{feff}{writer.take_text()}"
+  read_back = some(read_mixes(text, flavors, named.mixes.packing)) catch _ { none }
+  if read_back != named { panic("saved mixes read back the same") }
+  text
 }

@@ -1,3 +1,5 @@
+import random
+
 const header = "store,flavor,wanted,minimum,shelf\n"
 const packing = Packing { carton_size: 6, max_mixes: 2, flavor_count: 2 }
 
@@ -186,4 +188,45 @@ test "every spelling of a total row is read as `total` is, whatever else the fil
 test "合計 only means total as the whole of a flavor's name" {
   chain = read_chain("{header}合計,合計味,1,,\ntotal,合計味,2,,")
   expect chain.flavors == ["合計味"] and chain.stores.map(store => store.name) == ["合計", "total"]
+}
+
+// These would trouble a CSV file, a spreadsheet or the matching of names.
+const awkward: List<Text> = [
+  "a",
+  "A",
+  "抹茶",
+  "１",
+  ",",
+  "\"",
+  "'",
+  "=",
+  "-",
+  "@",
+  "#",
+  " ",
+  "\u{3000}",
+  "\u{feff}",
+  "\u{200b}",
+  "total",
+]
+
+test "any mixes that can be read are saved, and read back the same" (seed: Int) {
+  var rng = random.new(seed), cells = List<Text>()
+  for at in 0..5 {
+    pieces = List.filled_by(rng.between(0, 4), _ => awkward[rng.below(awkward.size)])
+    pieces_after = List.filled_by(rng.between(0, 2), _ => awkward[rng.below(awkward.size)])
+    name = "{pieces.join("")}{"vwxyz"[at..=at]}{pieces_after.join("")}"
+    cells.push("\"{name.replace("\"", "\"\"")}\"")
+  }
+
+  flavors = read_chain("{header}a,{cells[0]},1,,\na,{cells[1]},1,,").flavors
+  var rows = "mix,flavor,units\n"
+  for name in cells[2..] {
+    units = rng.between(0, 6)
+    rows.add("{name},{cells[1]},{units}\n{name},{cells[0]},{6 - units}\n")
+  }
+
+  roomy = Packing { ..packing, max_mixes: 3 }
+  current = read_mixes(rows, flavors, roomy)
+  expect read_mixes(write_mixes(current, flavors), flavors, roomy) == current
 }

@@ -18,6 +18,7 @@ data Options {
   pin: List<Text>,         // keep this current mix in the set
   changes: Units?,         // add at most this many mixes
   retool: Units?,          // charge this many units for each added mix
+  save: cli.File?,         // write the advised mixes here, for next week's --current
   effort: Multiplier = 1,  // search this many times as long
   seed: Int = 1,           // another seed searches differently
 }
@@ -29,6 +30,7 @@ Options is cli.Cli { stores as "STORES", pin as "--pin NAME" }
 
 type Multiplier = Int where 1 <= it <= 1_000_000
 type Refusal { message: LogLine }
+type Unsaved { message: LogLine }
 
 fn load<T: Owned>(file: cli.File, parse: fn(Str) -> T fails Mistake) -> T {
   text = io.read_text(file.path()) catch e {
@@ -101,6 +103,18 @@ fn recommend(
   advise(today, design.design(stores, packing, today, effort))
 }
 
+fn save(file: cli.File, advised: NamedMixes, flavors: [Text]) {
+  io.save(file.path(), input.write_mixes(advised, flavors)) catch e {
+    fail Unsaved { message: "{file} couldn't be saved: {e.reason}" }
+  }
+}
+
+// A path that can't be looked at is reported when it's read or saved.
+fn would_replace_stores(options: Options) -> Bool {
+  file = options.save else return false
+  io.is_same_file(file.path(), options.stores.path()) catch _ { false }
+}
+
 fn run(options: Options) -> Text {
   claim before recommend(stores, packing, current, _, _) {
     packing.carton_size == options.size
@@ -116,6 +130,8 @@ fn run(options: Options) -> Text {
     any recommend returned made { advice == made }
   }
 
+  if would_replace_stores(options) { fail cli.invalid("cartons", "--save names the stores' file") }
+
   chain = load_chain(options.stores)
   packing = Packing {
     carton_size: options.size,
@@ -128,7 +144,13 @@ fn run(options: Options) -> Text {
   effort = Effort { work: options.effort * usual_work, seed: options.seed }
 
   advice = recommend(chain.stores, packing, current?.mixes, terms, effort)
-  report.report(advice, Names { flavors: chain.flavors, current_mixes: current?.names else [] })
+  names = Names { flavors: chain.flavors, current_mixes: current?.names else [] }
+  text = report.report(advice, names)
+  if options.save is some(file) {
+    save(file, report.advised_mixes(advice, names.current_mixes), names.flavors)
+  }
+
+  text
 }
 
 fn main() -> u8 {
@@ -137,6 +159,7 @@ fn main() -> u8 {
     return match e {
       Refusal(refusal) => io.report(1, "cartons: {refusal.message}")
       cli.Error(bad_option) => cli.report(bad_option)
+      Unsaved(unsaved) => io.report(3, "cartons: {unsaved.message}")
     }
   }
 

@@ -1,4 +1,6 @@
-import server/scenarios { CommandResult, read_file, run_command, write_file }
+import server/scenarios {
+  CommandResult, check_all_or_nothing, main_host, read_file, run_command, write_file,
+}
 
 const stores = """
   store,flavor,wanted,minimum,shelf
@@ -238,4 +240,72 @@ test "a change that saves just what it costs isn't made" with scenarios {
 
 test "a store is served whatever the retooling, and a pin matches in any width" with scenarios {
   with_cases(() => expect_advice("kiosk", "--mixes 3 --pin ＧＩＦＴ --retool 1000", "kiosk_served"))
+}
+
+test "the mixes that are saved over the current ones are kept next week" with scenarios {
+  with_cases(() => {
+    expect_advice("weekly", "--mixes 2 --retool 7 --save weekly_current.csv", "weekly_retooled")
+    expect read_file("weekly_current.csv") == """
+      \u{feff}mix,flavor,units
+      Mix 2,matcha,7
+      Mix 2,sakura,3
+      Mix 2,yuzu,2
+      Mix 3,matcha,4
+      Mix 3,sakura,3
+      Mix 3,yuzu,5
+
+      """
+    expect_advice("weekly", "--mixes 2 --retool 7", "weekly_next")
+  })
+}
+
+test "a first design and a kept set are saved too, without the flavors they lack" with scenarios {
+  (options, rows) = each(
+    ("--mixes 1", "Mix 1,ume,6\n"),
+    ("--mixes 3 --current spare", "柚子,yuzu,6\nB,ume,6\nA,ume,6\n"),
+  )
+  with_tool(() => {
+    write_file("plums", "store,flavor,wanted\nUeno,ume,6\nUeno,yuzu,0")
+    write_file("spare", "mix,flavor,units\n柚子,UME,0\n柚子,YUZU,6\nB,ume,6\nA,ume,6")
+    expect run_command("plums --size 6 {options} --save next")
+      == run_command("plums --size 6 {options}")
+    expect read_file("next") == "\u{feff}mix,flavor,units\n{rows}"
+  })
+}
+
+test "a run that's refused writes nothing" with scenarios {
+  (options, exit_code) = each(
+    ("--size 7 --current even --save even", 1),
+    ("--size 7 --current even --save next", 1),
+    ("--size 6 --current even --pin Odd --save even", 2),
+    ("--size 6 --retool 1 --save next", 2),
+    ("--size 6 --save ./stores", 2),
+  )
+  with_tool(() => {
+    before = read_file("even")
+    expect run_command("stores --mixes 1 {options}").exit_code == exit_code
+    expect read_file("even") == before and read_file("stores") == stores
+    expect read_file("next") is none
+  })
+}
+
+test "if saving fails, the file is named and left as it was, with no report" with scenarios {
+  with_tool(() => {
+    before = read_file("even")
+    main_host().edit_disk(disk => { disk.free_bytes = 0 })
+    ended = run_command("stores --size 6 --mixes 1 --current even --save even")
+    expect ended == CommandResult {
+      exit_code: 3,
+      stderr: "cartons: even couldn't be saved: the disk is full\n",
+    }
+
+    expect read_file("even") == before
+  })
+}
+
+test "the current file is replaced whole or not at all, whatever fails" with scenarios {
+  with_tool(() => {
+    write_file("plums", "store,flavor,wanted\nUeno,ume,6\nUeno,yuzu,0")
+    check_all_or_nothing("plums --size 6 --mixes 1 --current even --save even")
+  })
 }

@@ -2,7 +2,7 @@
 
 import unicode { Align }
 import ./explanations
-import ./input { key_of }
+import ./input { NamedMixes, key_of }
 import ./orders { Order }
 import ./plans { Advice, Plan }
 
@@ -23,6 +23,19 @@ fn names_in_new_set(designed: Plan, current_names: [Text]) -> List<Text> {
   }
 
   names
+}
+
+// Returns the advised mixes, as the report names and orders them.
+pub fn advised_mixes(advice: Advice, current_names: [Text]) -> NamedMixes {
+  claim result.mixes == advice.chosen().mixes
+
+  match advice {
+    :keep(current) => NamedMixes { names: current_names, mixes: current.mixes }
+    :start(designed) | :switch(_, designed) => NamedMixes {
+      names: names_in_new_set(designed, current_names),
+      mixes: designed.mixes,
+    }
+  }
 }
 
 // The first column holds names, and the rest hold numbers.
@@ -133,12 +146,11 @@ pub fn report(advice: Advice, names: Names) -> Text {
   claim before explanations.unserved_stores(shown, _) { shown == advice.chosen() }
   claim before explanations.inexact_fits(shown, _) { shown == advice.chosen() }
 
-  (plan, mix_names) = match advice {
-    :keep(current) => (current, copy names.current_mixes)
-    :start(designed) | :switch(_, designed) =>
-      (designed, names_in_new_set(designed, names.current_mixes))
+  plan = match advice {
+    :start(chosen) | :keep(chosen) | :switch(_, chosen) => chosen
   }
 
+  mix_names = advised_mixes(advice, names.current_mixes).names
   sections = [
     summary(advice, mix_names, names.current_mixes),
     recipes(plan, mix_names, names.flavors),
