@@ -50,8 +50,9 @@ pub type Plan {
   claim @score.units_off == @outcomes.sum(outcome => outcome.misfit())
   claim @score.retooling == @terms.retool * @terms.added_count(@mixes.recipes)
 
-// Says whether a set with an added mix would lose or tie, even if it fitted every store exactly.
+// Says whether no set with an added mix could win, even if it fitted every store exactly.
 pub fn Plan.is_unbeatable(self) -> Bool {
+  if not @terms.may_add(1) or @terms.pinned().size == @mixes.packing.max_mixes { return true }
   not Score { unserved: 0, units_off: 0, retooling: @terms.retool }.beats(@score)
 }
 

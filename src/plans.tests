@@ -79,3 +79,17 @@ test "a switch has to save more than its added mixes cost" {
   expect designed.score == Score { unserved: 0, units_off: 0, retooling: retool }
   expect (advise(today, designed) is :switch(_, _)) == pays
 }
+
+test "a plan is unbeatable if no mix may be added, or none could pay" {
+  current = mixes_of([[6, 0], [0, 6]])
+  free = terms_of(current.recipes)
+  (terms, is_unbeatable) = each(
+    (free, false),
+    (Terms { ..free, max_added: 1, retool: 3 }, false),
+    (terms_of(current.recipes, pinned: [1]), false),
+    (Terms { ..free, retool: 4 }, true),
+    (Terms { ..free, max_added: 0 }, true),
+    (terms_of(current.recipes, pinned: [0, 1]), true),
+  )
+  expect plan_of([wanting([4, 2])], current, terms).is_unbeatable() == is_unbeatable
+}
