@@ -1,6 +1,7 @@
 import ./demand { Limits, Need }
 import ./helpers {
-  fewest_units_off, hard_case, mixes_of, plan_of, random_mixes, random_store, wanting,
+  fewest_units_off, hard_case, mixes_of, plan_of, random_mixes, random_store, random_terms,
+  standing, terms_of, wanting,
 }
 import ./plans { Score, usual_branches }
 
@@ -232,4 +233,95 @@ test "a deduced set that's too hard is passed over" {
   stores = List.filled_by(32, at => wanting(hard.recipes[at % 4])) + [depot]
   expect evaluate(stores, hard, Terms {}, edit work_left) is none
   expect deduce_plan(stores, hard.packing, Terms {}, effort.work, edit rng) is not none
+}
+
+test "a small chain gets the best set of three mixes that its terms allow" {
+  var rng = random.new(each(0..40)), recipes = List<List<Units>>(), scores = List<(Int, Int)>()
+  stores = List.filled_by(5, _ => random_store(edit rng, 3, 5))
+  current = pack(
+    Packing { carton_size: 4, max_mixes: 3, flavor_count: 3 },
+    random_mixes(edit rng, rng.between(1, 3), 3, 4).recipes,
+  )
+  terms = random_terms(edit rng, current)
+  for a in 0..=4 {
+    for b in 0..=4 - a { recipes.push([a, b, 4 - a - b]) }
+  }
+
+  // A smaller set does no better than with a current mix in each empty place.
+  for first in 0..recipes.size {
+    for second in first..recipes.size {
+      for third in recipes[second..] {
+        set = [recipes[first], recipes[second], third]
+        if standing(stores, set, terms, 5) is some(score) { scores.push(score) }
+      }
+    }
+  }
+
+  found = design(stores, current.packing, plan_of(stores, current, terms), effort)
+  expect standing(stores, found.mixes.recipes, terms, 5) == scores.min()
+}
+
+test "however short the search, it keeps to the terms and only pinned mixes go unordered" (
+  seed: Int,
+) {
+  var rng = random.new(seed)
+  stores = List.filled_by(4, _ => random_store(edit rng, 3, 6))
+  current = random_mixes(edit rng, rng.between(1, 4), 3, 3)
+  terms = random_terms(edit rng, current)
+  today = plan_of(stores, current, terms)
+  found = design(stores, current.packing, today, Effort { work: rng.below(100_000), seed })
+  recipes = found.mixes.recipes
+  expect standing(stores, recipes, terms, 6)
+    == (found.score.unserved, found.score.units_off + found.score.retooling)
+  expect not today.score.beats(found.score)
+  for mix, recipe in recipes {
+    pins = terms.current.count(other => other.is_pinned and other.recipe == recipe)
+    expect recipes.count(other => other == recipe) == max(pins, 1)
+    expect recipes.size == 1 or pins > 0 or found.cartons_of(mix) > 0
+  }
+}
+
+test "unmixed cartons join a pinned mix where that's allowed and pays, with no search" {
+  stores = [wanting([12, 0, 0, 0]), wanting([0, 6, 0, 0]), wanting([0, 0, 6, 0])]
+  current: List<List<Units>> = [[0, 0, 0, 6], [1, 1, 1, 3], [6, 0, 0, 0]]
+  (max_mixes, max_added, retool, are_taken) =
+    each((5, 2, 5, true), (4, 2, 5, false), (5, 1, 5, false), (5, 2, 6, false))
+  packing = Packing { carton_size: 6, max_mixes, flavor_count: 4 }
+  terms = Terms { ..terms_of(current, pinned: [1]), max_added, retool }
+  today = plan_of(stores, pack(packing, current), terms)
+  found = design(stores, packing, today, Effort { work: 0, seed: 1 })
+  expect found.mixes.recipes
+    == current[1..] + if are_taken { [[0, 6, 0, 0], [0, 0, 6, 0]] } else { [] }
+}
+
+test "an unmixed carton that nobody orders isn't charged" {
+  current = pack(Packing { carton_size: 6, max_mixes: 2, flavor_count: 2 }, [[3, 3]])
+  stores = [wanting([6, 0])]
+  today = plan_of(stores, current, Terms { ..terms_of(current.recipes), retool: 5 })
+  expect design(stores, current.packing, today, Effort { work: 0, seed: 1 }).mixes.recipes
+    == [[6, 0]]
+}
+
+test "a large chain makes the one change that pays, though its sample alone couldn't pay for it" {
+  var rng = random.new(each(0..3))
+  hidden = mixes_of([[12, 2, 4, 6], [1, 13, 8, 2], [3, 3, 3, 15]])
+  stores = List.filled_by(5 * sample_size, _ => {
+    wanting(hidden.contents(List.filled_by(3, _ => Size(rng.below(4)))).map(units => Units(units)))
+  })
+
+  current = mixes_of([[6, 8, 4, 6], [1, 13, 7, 3], [3, 3, 3, 15]])
+  mended = plan_of(stores, mixes_of([[12, 2, 4, 6], [1, 13, 7, 3], [3, 3, 3, 15]])).score.units_off
+  terms = Terms { ..terms_of(current.recipes), retool: 2 * mended }
+  found = design(stores, current.packing, plan_of(stores, current, terms), effort)
+  expect found.score.retooling == terms.retool and found.score.units_off <= mended
+}
+
+test "a tight chain is served by the one change that's allowed, whatever it costs" {
+  var rng = random.new(each(0..4))
+  hidden = random_mixes(edit rng, 3, 6, 24)
+  stores = tight_chain(hidden, 8, noise: 0, edit rng)
+  current = mixes_of(random_mixes(edit rng, 1, 6, 24).recipes + hidden.recipes[1..])
+  terms = Terms { ..terms_of(current.recipes, pinned: [2]), max_added: 1, retool: 1_000_000 }
+  expect design(stores, hidden.packing, plan_of(stores, current, terms), effort).score
+    == Score { unserved: 0, units_off: 0, retooling: 1_000_000 }
 }

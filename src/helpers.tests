@@ -132,3 +132,33 @@ pub fn terms_of(current: [List<Units>], pinned: [Int] = []) -> Terms {
     }),
   }
 }
+
+pub fn random_terms(edit rng: random.Rng, current: Mixes) -> Terms {
+  pinned = List.filled_by(current.recipes.size, at => Int(at)).filter(_ => rng.chance(0.25))
+  Terms {
+    ..terms_of(current.recipes, pinned),
+    max_added: if rng.chance(0.5) { rng.below(current.packing.max_mixes + 1) } else { none },
+    retool: [0, 1, 3, 6, 1000][rng.below(5)],
+  }
+}
+
+// A slow model. It returns the stores that are unserved, and the units off plus the retooling, or
+// none if the set breaks the terms.
+pub fn standing(stores: [Store], recipes: [List<Units>], terms: Terms, most: Int) -> (Int, Int)? {
+  var unpinned = copy recipes
+  for mix in terms.current {
+    if mix.is_pinned { _ = unpinned.remove(try unpinned.find(mix.recipe)) }
+  }
+
+  added = recipes.count(recipe => terms.current.all(mix => mix.recipe != recipe))
+  if terms.max_added is some(limit) and added > limit { return none }
+
+  var unserved = 0, cost = added * terms.retool
+  for store in stores {
+    off = fewest_units_off(store, recipes, most)
+    if off is none { unserved += 1 }
+    cost += off else store.wanted().sum()
+  }
+
+  (unserved, cost)
+}
