@@ -161,7 +161,7 @@ fn body_of(title: Str, sections: [Str]) -> List<Text> {
   section.lines()[1..].map(line => "{line}")
 }
 
-pub data Findings { mixes: Int, unserved: Int }
+pub data Findings { names: List<Text>, recipes: List<List<Units>>, unserved: Int }
 
 // Fails at the first thing in the report that's false or missing.
 pub fn audit(request: Request, report: Str) -> Findings {
@@ -178,5 +178,9 @@ pub fn audit(request: Request, report: Str) -> Findings {
     misfits,
     body_of("Why an exact fit is impossible", sections),
   )
-  Findings { mixes: recipes.units.size, unserved: misfits.count(off => off is none) }
+  Findings {
+    names: recipes.names,
+    recipes: recipes.units,
+    unserved: misfits.count(off => off is none),
+  }
 }

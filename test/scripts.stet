@@ -1,9 +1,11 @@
 // What the scripts that run the built program have in common.
 
 import error
+import exec { any_argument }
 import io
-import /src/demand { Chain, Limits }
-import ./audit { Request }
+import random
+import /src/demand { Chain, Limits, Need, Store }
+import ./audit { Findings, Request }
 
 fn limit_cells(limits: Limits) -> Text {
   if limits.shelf is some(shelf) { "{limits.minimum},{shelf}" } else { "{limits.minimum}," }
@@ -40,11 +42,34 @@ pub fn prepare(request: Request) -> Command {
   io.save("stores.csv", stores_file(request.chain))
   io.save("current.csv", current_file(request))
   (size, mixes) = (request.size, request.max_mixes)
-  if request.current.is_empty() {
-    "{program} stores.csv --size {size} --mixes {mixes}"
-  } else {
-    "{program} stores.csv --size {size} --mixes {mixes} --current current.csv"
-  }
+
+  // An option is left out if its list is empty.
+  current: List<Text> = if request.current.is_empty() { [] } else { ["current.csv"] }
+  pins = request.pinned.map(at => copy request.current_names[at])
+  changes: List<Text> = if request.changes is some(count) { ["{count}"] } else { [] }
+  retool: List<Text> = if request.retool > 0 { ["{request.retool}"] } else { [] }
+  "{program} stores.csv --size {size} --mixes {mixes} --save next.csv --current={any_argument(current)} --pin={any_argument(pins)} --changes={any_argument(changes)} --retool={any_argument(retool)}"
+}
+
+// Returns the report, once it has passed the audit.
+pub fn run(request: Request) -> (Text, Findings) {
+  report = exec.output(prepare(request), timeout: 5m)
+  findings = audit.audit(request, report) catch e { fail error.other("{e.message}") }
+  (report, findings)
+}
+
+pub fn chain_of(store_count: Int, flavor_count: Int, edit rng: random.Rng) -> Chain {
+  stores = List.filled_by(store_count, at => {
+    needs = List.filled_by(flavor_count, _ => {
+      wanted = rng.between(4, 39)
+      Need { wanted, limits: Limits { minimum: wanted / 2, shelf: wanted + 12 } }
+    })
+
+    shelf = rng.between(18 * flavor_count, 36 * flavor_count - 1)
+    Store { name: "s{at}", needs, total: Limits { minimum: 48, shelf } }
+  })
+
+  Chain { flavors: List.filled_by(flavor_count, at => "味{at}"), stores }
 }
 
 pub fn insist(holds: Bool, rule: Str) {

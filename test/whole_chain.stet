@@ -1,32 +1,9 @@
 // Runs the built program on chains of real sizes, and audits each report against its input.
 
-import error
-import exec
 import random
-import /src/demand { Chain, Limits, Need, Store, Units }
-import ./audit { Findings, Request }
-import ./scripts { insist, prepare }
-
-// Returns the report, once it has passed the audit.
-fn run(request: Request) -> (Text, Findings) {
-  report = exec.output(prepare(request), timeout: 5m)
-  findings = audit.audit(request, report) catch e { fail error.other("{e.message}") }
-  (report, findings)
-}
-
-fn chain_of(store_count: Int, flavor_count: Int, edit rng: random.Rng) -> Chain {
-  stores = List.filled_by(store_count, at => {
-    needs = List.filled_by(flavor_count, _ => {
-      wanted = rng.between(4, 39)
-      Need { wanted, limits: Limits { minimum: wanted / 2, shelf: wanted + 12 } }
-    })
-
-    shelf = rng.between(18 * flavor_count, 36 * flavor_count - 1)
-    Store { name: "s{at}", needs, total: Limits { minimum: 48, shelf } }
-  })
-
-  Chain { flavors: List.filled_by(flavor_count, at => "味{at}"), stores }
-}
+import /src/demand { Limits, Need, Units }
+import ./audit { Request }
+import ./scripts { chain_of, insist, run }
 
 fn nationwide_chain_switches(edit rng: random.Rng) {
   (report, findings) = run(Request {
@@ -38,7 +15,7 @@ fn nationwide_chain_switches(edit rng: random.Rng) {
   })
 
   insist(report.starts_with("Switch") and report.contains("Warning:"), "a switch, with warnings")
-  insist(findings.mixes == 3, "three mixes")
+  insist(findings.recipes.size == 3, "three mixes")
   insist(findings.unserved < 2000, "nine stores in ten to be served")
 }
 
