@@ -105,8 +105,13 @@ fn conform(take proposed: Mixes, terms: Terms, edit rng: random.Rng) -> Mixes {
 
 // Drops repeated mixes and those that nobody orders, unless they're pinned, but always leaves one.
 fn ordered_mixes(plan: Plan) -> Mixes {
+  claim result.packing == plan.mixes.packing
+  claim plan.terms.added_count(result.recipes) <= plan.terms.added_count(plan.mixes.recipes)
+
   var recipes = List<List<Units>>()
   for mix, recipe in plan.mixes.recipes {
+    invariant plan.terms.added_count(recipes) <= plan.terms.added_count(plan.mixes.recipes[..mix])
+
     copies = max(plan.terms.pins_on(recipe), min(plan.cartons_of(mix), 1))
     if recipes.count(other => other == recipe) < copies { recipes.push(recipe) }
   }
@@ -194,6 +199,10 @@ fn without_spare_mixes(stores: [Store], take plan: Plan, work: Int) -> Plan {
   claim not (old plan).score.beats(result.score)
 
   loop {
+    invariant plan.is_for(stores)
+      and plan.has_rules_of(old plan)
+      and not (old plan).score.beats(plan.score)
+
     needed = ordered_mixes(plan)
     if needed == plan.mixes { return plan }
     fewer = Plan.attempt(stores, needed, plan.terms, work) catch _ { return plan }

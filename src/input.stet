@@ -201,6 +201,10 @@ pub fn read_mixes(text: Str, flavors: [Text], packing: Packing) -> NamedMixes {
 // Names are written as they are, since a mark that kept Excel from running one would be read back
 // as part of it. Excel needs the byte-order mark to show Japanese.
 pub fn write_mixes(named: NamedMixes, flavors: [Text]) -> Text {
+  claim any read_mixes(text, given, packing) returned read_back {
+    text == result and given == flavors and packing == named.mixes.packing and read_back == named
+  }
+
   var writer = csv.Writer.for_programs(',', line_ending: :lf)
   writer.write_row(["mix", "flavor", "units"])
   for mix, recipe in named.mixes.recipes {

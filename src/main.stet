@@ -60,6 +60,23 @@ fn terms_for(today: NamedMixes, options: Options) -> Terms {
   Terms { current, max_added: options.changes, retool: options.retool else 0 }
 }
 
+spec fn added_to(current: Mixes, advised: Mixes) -> Int {
+  advised.recipes.count(recipe => not current.recipes.has(recipe))
+}
+
+proof fn added_is_counted(terms: Terms, current: Mixes, advised: Mixes) {
+  require current.recipes == terms.current.map(mix => mix.recipe)
+  claim added_to(current, advised) == terms.added_count(advised.recipes)
+
+  prove every recipe in advised.recipes { current.recipes.has(recipe) == terms.is_current(recipe) }
+
+  count_same(
+    advised.recipes,
+    recipe => not current.recipes.has(recipe),
+    recipe => not terms.is_current(recipe),
+  )
+}
+
 // Designs mixes for these stores, and compares them with the current ones on the same stores.
 fn recommend(
   stores: [Store],
@@ -86,6 +103,24 @@ fn recommend(
       current == today.mixes and today.is_for(stores) and designed.score.beats(today.score)
   }
 
+  // Every pinned mix is advised, and no more mixes are added than are allowed.
+  claim fails or every mix in terms.current {
+    if mix.is_pinned { result.chosen().mixes.recipes.has(mix.recipe) }
+  }
+
+  claim if succeeds and current is some(today) and terms.max_added is some(most) {
+    added_to(today, result.chosen().mixes) <= most
+  }
+
+  // A switch serves more stores, or as many and saves more units than its retooling costs.
+  claim if succeeds and result is :switch(today, designed) {
+    designed.score.unserved < today.score.unserved
+      or (designed.score.unserved == today.score.unserved
+        and today.score.units_off - designed.score.units_off
+          > terms.retool * added_to(today.mixes, designed.mixes))
+  }
+
+  claim if succeeds { result.chosen().terms == terms }
   claim fails or result is :keep(_) or terms.are_sorted(result.chosen().mixes.recipes)
   claim if succeeds and terms.unmixed_set(packing) is not none {
     stands_against_unmixed(result.chosen().score, stores, packing, terms, effort.work)
@@ -100,7 +135,13 @@ fn recommend(
     }
   }
 
-  advise(today, design.design(stores, packing, today, effort))
+  designed = design.design(stores, packing, today, effort)
+  proof if current is some(mixes) {
+    added_is_counted(terms, mixes, mixes)
+    added_is_counted(terms, mixes, designed.mixes)
+  }
+
+  advise(today, designed)
 }
 
 fn save(file: cli.File, advised: NamedMixes, flavors: [Text]) {
@@ -116,9 +157,11 @@ fn would_replace_stores(options: Options) -> Bool {
 }
 
 fn run(options: Options) -> Text {
-  claim before recommend(stores, packing, current, _, _) {
+  claim before recommend(stores, packing, current, terms, _) {
     packing.carton_size == options.size
       and packing.max_mixes == options.mixes
+      and terms.max_added == options.changes
+      and terms.retool == (options.retool else 0)
       and (current is none) == (options.current is none)
       and any load_chain(_) returned chain { stores == chain.stores }
       and if current is some(mixes) {
@@ -129,6 +172,13 @@ fn run(options: Options) -> Text {
   claim before report.report(advice, _) {
     any recommend returned made { advice == made }
   }
+
+  claim before save(_, advised, _) {
+    any recommend returned made { advised.mixes == made.chosen().mixes }
+  }
+
+  // A run that's refused writes nothing.
+  claim before io.save(_, _, _) { recommend returned _ }
 
   if would_replace_stores(options) { fail cli.invalid("cartons", "--save names the stores' file") }
 

@@ -59,6 +59,10 @@ pub fn Mixes.move_up(edit self, mix: Size) {
 // Each flavor has a carton to itself.
 pub fn Packing.unmixed(self) -> List<List<Units>> {
   claim result.size == @flavor_count
+  claim every recipe in result {
+    recipe.size == @flavor_count and recipe.sum() == @carton_size
+  }
+
   claim every flavor, recipe in result { recipe.get(flavor) == @carton_size }
 
   List.filled_by(@flavor_count, only => {

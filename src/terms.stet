@@ -48,6 +48,15 @@ pub fn Terms.price_of_change(self, recipes: [List<Units>], mix: Size) -> Units? 
 
 // Returns the pinned mixes, and then the others among these recipes, with none of those repeated.
 pub fn Terms.with_pins(self, recipes: [List<Units>]) -> List<List<Units>> {
+  claim @pinned().is_prefix_of(result)
+  claim every recipe in recipes { result.has(recipe) }
+  claim every recipe in result { recipes.has(recipe) or @pinned().has(recipe) }
+  claim result.size <= @pinned().size + recipes.count(recipe => not @pinned().has(recipe))
+  claim @added_count(result) <= @added_count(recipes)
+  claim every mix in @current {
+    result.count(recipe => recipe == mix.recipe) >= @pins_on(mix.recipe)
+  }
+
   var all = @pinned()
   for recipe in recipes { all.push_unique(recipe) }
   all
@@ -55,6 +64,20 @@ pub fn Terms.with_pins(self, recipes: [List<Units>]) -> List<List<Units>> {
 
 // Returns unmixed cartons and the pinned mixes, if the packer and the terms allow that set.
 pub fn Terms.unmixed_set(self, packing: Packing) -> Mixes? {
+  spec unmixed = packing.unmixed()
+  claim if result is some(mixes) {
+    mixes.packing == packing and mixes.recipes == @with_pins(unmixed)
+  }
+
+  claim if 1 <= packing.flavor_count <= packing.max_mixes
+      and (every recipe in @pinned() {
+        recipe.size == packing.flavor_count and recipe.sum() == packing.carton_size
+      })
+      and @pinned().size + unmixed.count(recipe => not @pinned().has(recipe)) <= packing.max_mixes
+      and @may_add(@added_count(unmixed)) {
+    result is not none
+  }
+
   if packing.max_mixes < packing.flavor_count { return none }
   recipes = @with_pins(packing.unmixed())
   if @allow(recipes) { Mixes.of(packing, recipes) } else { none }
