@@ -67,14 +67,6 @@ spec fn added_to(current: Mixes, advised: Mixes) -> Int {
 proof fn added_is_counted(terms: Terms, current: Mixes, advised: Mixes) {
   require current.recipes == terms.current.map(mix => mix.recipe)
   claim added_to(current, advised) == terms.added_count(advised.recipes)
-
-  prove every recipe in advised.recipes { current.recipes.has(recipe) == terms.is_current(recipe) }
-
-  count_same(
-    advised.recipes,
-    recipe => not current.recipes.has(recipe),
-    recipe => not terms.is_current(recipe),
-  )
 }
 
 // Designs mixes for these stores, and compares them with the current ones on the same stores.
