@@ -12,6 +12,8 @@ Switch to the new mixes: they beat the current ones.
 Mixes    Unserved stores  Units off  Exact fits
 Current                2        115      0 of 5
 New                    1         17      2 of 5
+Added: Mix 1, Mix 2
+Retired: Even, Green
 
 Recipes, for cartons of 24
 Mix    matcha  sakura  yuzu  Cartons to pack
@@ -39,47 +41,98 @@ Why an exact fit is impossible
     Sapporo would need 35, which leaves 1
 ```
 
-"Units off" is surplus plus shortage. One set beats another if it leaves fewer stores unserved, or as many and is fewer units off.
+"Units off" is surplus plus shortage. One set beats another if it leaves fewer stores unserved, or as many with a smaller sum of units off and retooling. A tie keeps the current mixes.
 
-New mixes are numbered by their units of the first flavor, most first, and ties go by the next flavor. Current mixes keep their names and order.
+A mix is *kept* if its recipe is a current one, and otherwise *added*. Kept mixes come first, with their names and in their file's order. Added mixes are numbered by their units of the first flavor, most first, and ties go by the next flavor. They skip any name that a current mix has.
 
 | Option | Meaning |
 |-|-|
 | `--size N` | The units in a carton. |
 | `--mixes N` | How many different mixes the packer allows. |
 | `--current FILE` | Today's mixes, which are kept unless they're beaten. Optional. |
+| `--pin NAME` | Keep this current mix in the set, even if nobody orders it. It counts toward `--mixes`. May be repeated. |
+| `--changes N` | Add at most N mixes. |
+| `--retool N` | Charge N units for each added mix. Keeping or retiring one is free. |
+| `--save FILE` | Write the advised mixes for next week's `--current`, which may be the same file. |
 | `--effort N` | Search N times as long. At 1, 50 stores take a few seconds, and 20,000 take 10 to 45, or two minutes if tight limits leave most of them out. |
 | `--seed N` | Search differently. The same input and seed give the same report. |
 
-It exits with 0 after a report, even one with unserved stores, with 1 for a bad file, 2 for a bad option and 3 if output was lost.
+`--pin`, `--changes` and `--retool` need `--current`, and N is from 0 to 1,000,000. Pins and `--changes` hold even if that leaves a store unserved. The search ends early at an exact fit, but with `--retool` it goes on while fewer changes might cost less.
+
+It exits with 0 after a report, even one with unserved stores, with 1 for a bad file, 2 for a bad option and 3 if output was lost or `--save` failed. A failed save prints no report, and leaves an earlier file whole.
 
 It also exits with 1, and names a store, if the closest orders of the current mixes take too long to find. A higher `--effort` allows longer. In trials of 20,000 stores and up to 8 mixes, that never happened at 300 units of a flavor, and did for 1 set in 50 at 1,000.
+
+## One week and the next
+This week the packer allows a third mix. Even has to stay, one mix may be added, and it has to save more than 10 units or serve another store.
+
+    tmp/main example/stores.csv --size 24 --mixes 3 --current example/current.csv \
+      --pin Even --changes 1 --retool 10 --save tmp/mixes.csv
+
+```
+Switch to the new mixes: they beat the current ones.
+Mixes    Unserved stores  Units off  Retooling  Exact fits
+Current                2        115          0      0 of 5
+New                    1         41         10      0 of 5
+Kept: Even, Green
+Added: Mix 1
+
+Recipes, for cartons of 24
+Mix    matcha  sakura  yuzu  Cartons to pack
+Even        8       8     8                3
+Green      16       4     4                4
+Mix 1       3       6    15                3
+…
+```
+
+Next week's run reads the saved mixes, and saves its own advice over them. Demand has moved a little. Replacing Green would save 6 units, which doesn't pay for the retooling.
+
+    tmp/main example/next_week.csv --size 24 --mixes 3 --current tmp/mixes.csv \
+      --pin Even --changes 1 --retool 10 --save tmp/mixes.csv
+
+```
+Keep the current mixes: no set that was tried beats them.
+Mixes    Unserved stores  Units off  Retooling  Exact fits
+Current                1         38          0      0 of 5
+
+Recipes, for cartons of 24
+Mix    matcha  sakura  yuzu  Cartons to pack
+Even        8       8     8                2
+Green      16       4     4                5
+Mix 1       3       6    15                3
+…
+```
 
 ## The files
 Both are CSV in UTF-8, and names can be Japanese. Names match whatever their case, character width or invisible characters. Quantities are whole numbers up to 1,000,000.
 
 - [The stores](example/stores.csv) have a row for each store and flavor: `store,flavor,wanted,minimum,shelf`. The two limits may be blank or left out. A row whose flavor is `total` or `合計` limits all of a store's flavors together. A store may have one such row, with `wanted` left blank.
-- [The current mixes](example/current.csv) have a row for each mix and flavor: `mix,flavor,units`.
+- [The current mixes](example/current.csv) have a row for each mix and flavor: `mix,flavor,units`. `--save` writes this form, with a byte-order mark for Excel. It doesn't save pins, so give them each week.
 
 ## What's proved and what isn't
 **Proved,** for every input on which the program finishes:
 - Every recipe totals exactly `--size`, and no set has more mixes than `--mixes`.
 - A plan has every store that was read. Each is either marked unserved, or gets cartons whose contents are within all of its minimums and shelf limits.
 - A store is unserved only if no order of the plan's mixes fits its limits. Otherwise no order that fits them comes closer than the one it gets.
-- A plan's score is its true count of unserved stores and units off. The current plan is for the mixes that were read, and the advice is to switch exactly when the new score is better. The report's summary is made from that advice, and its recipes, orders and reasons from the plan that's advised.
-- If `--mixes` allows a mix for every flavor, cartons of one flavor each never beat the advised set, with or without `--current`. The exception is when they were tried, and their orders took more work than `--effort` allows. In a trial of 100 stores, that happened with 30 flavors and not with 20.
-- New mixes are in the order that's given above.
+- A plan's score is its true count of unserved stores, units off and retooling. The current plan is for the mixes that were read, and the advice is to switch exactly when the new score is better. The report's summary is made from that advice, and its recipes, orders and reasons from the plan that's advised.
+- A switch is advised only if it serves more stores, or as many and saves more units than `--retool` for each recipe that isn't a current one.
+- The advised set has every pinned recipe, and no more added mixes than `--changes` allows. Finding the mix that a pin names is only tested.
+- Nothing is saved until there's advice, and the recipes that are saved are the advised ones.
+- If cartons of one flavor each, together with the pinned mixes, keep to `--mixes` and `--changes`, they never beat the advised set, with or without `--current`. Their retooling counts against them. The exception is when they were tried, and their orders took more work than `--effort` allows. In a trial of 100 stores, that happened with 30 flavors and not with 20.
+- In a new set, kept mixes come first, and added ones are in the order that's given above.
 - The reason found for an unserved store is true of that store, and rules out every order by itself.
 - No divisibility reason is found against a demand that some order meets exactly. Each rule has one weight for each flavor, and one about the carton size or a single flavor is about just that.
 
 The proofs begin once the files are read, and stop where numbers are put into words and tables. They don't say how long a run takes, or that it can't panic.
 
-**Checked on every run,** with a panic if it fails: that each divisibility rule holds for every recipe, that cartons which the search treats as interchangeable have the same contents, and that dropping a spare mix leaves the score as it was. The proofs about divisibility, closest orders and unmixed cartons rest on these checks.
+**Checked on every run,** with a panic if it fails: that each divisibility rule holds for every recipe, that cartons which the search treats as interchangeable have the same contents, that dropping a spare mix leaves the unserved stores and units off as they were, and that each set that's tried keeps to the pins and `--changes`. The proofs about divisibility, closest orders, unmixed cartons, pins and `--changes` rest on these checks. Before a file is saved, its text is checked to read back as the same names and recipes.
 
 **Only tested:**
-- The printed text. An audit works out each number again from the input, including the units of each flavor, the cartons to pack and the warnings, and checks each sentence under "Unserved" and "Why an exact fit is impossible". It runs on drawn chains of up to 12 flavors in cartons of up to 48. It also runs on the built program, with and without `--current`, for up to 20,000 stores.
+- The printed text. An audit works out each number again from the input, including the units of each flavor, the cartons to pack and the warnings. It checks the mixes' names and order, the lines on what's kept, added and retired, and each sentence under "Unserved" and "Why an exact fit is impossible". It runs on drawn chains of up to 12 flavors in cartons of up to 48. It also runs on the built program, with and without `--current`, for up to 20,000 stores.
 - That a reason is found whenever there is one, and so that "it would take a negative number of cartons" is true. Divisibility is compared with Cramer's rule for 3 flavors, and with plain elimination for 6 to 12.
 - Reading the files and the options.
+- That a saved file is replaced whole or left as it was, through a full or failing disk, a kill or a power loss, and that awkward names can be saved.
+- That small chains get the best set that their pins, `--changes` and `--retool` allow, by comparing with every set.
 - That the search finishes at real sizes, where its orders are also compared with a plain search's: 6 to 12 flavors, up to 6 mixes, and cartons of 24 or 48.
 - That drawn stores of ordinary size are solved in a moment, with up to 8 mixes, and that the program gives up on one that can't be.
 - That the search passes over a set or a store that's too hard, and the report is still printed.
