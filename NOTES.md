@@ -1,8 +1,7 @@
 # Notes
 
 ## Open questions
-- Should `--save` be able to replace the stores' file? That would lose the week's demand, so for now it's a bad option.
-- Should `--save` guard a name that Excel would run as a formula, such as `=A1`? A guard would change the name, so for now names are saved as they're printed.
+- What should happen if `--sleeve` doesn't divide `--size`? No full carton is then made of whole sleeves, so no mix can be added. For now the current mixes are kept, as with `--changes 0`, and without `--current` it's a bad option.
 
 ## Rules that must always hold
 1. Every carton recipe totals exactly the carton size.
@@ -13,11 +12,13 @@
 6. When a divisibility reason says that an exact fit is impossible, it is.
 7. The reason given for an unserved store is true of that store.
 8. A store's limits apply to it, whatever invisible characters its rows hold.
-9. Where unmixed cartons, together with the pinned mixes, keep to `--mixes` and `--changes`, they never beat the advised set, unless their orders can't be found within the limit on work. Their retooling counts against them.
+9. Where unmixed cartons, together with the pinned mixes, keep to `--mixes`, `--changes` and `--sleeve`, they never beat the advised set, unless their orders can't be found within the limit on work. Their retooling counts against them.
 10. Something too hard for the search never costs the merchandiser the report.
 11. The advised set has every pinned mix unchanged, and no more added mixes than `--changes` allows, even if that leaves a store unserved.
 12. A saved file, given as `--current` with the same stores, size and number of mixes, reads back as the same names and recipes.
 13. A run that's refused writes nothing, and an earlier file is replaced whole or left as it was.
+14. Every added mix that's advised or saved is made of whole sleeves, even if that leaves a store unserved. A current mix needn't be.
+15. `--sleeve 1` gives the same report as no `--sleeve`, and sleeves then play no part in the search.
 
 ## Other rules
 - A limit that's left out doesn't apply, so a store with no minimum may get less than it wants, or nothing.
