@@ -109,6 +109,8 @@ Both are CSV in UTF-8, and names can be Japanese. Names match whatever their cas
 - [The stores](example/stores.csv) have a row for each store and flavor: `store,flavor,wanted,minimum,shelf`. The two limits may be blank or left out. A row whose flavor is `total` or `合計` limits all of a store's flavors together. A store may have one such row, with `wanted` left blank.
 - [The current mixes](example/current.csv) have a row for each mix and flavor: `mix,flavor,units`. `--save` writes this form, with a byte-order mark for Excel. It doesn't save pins, so give them each week.
 
+Saving over the stores' file is a bad option, since that would lose the week's demand. Names are saved exactly as they're printed, even one such as `=A1` that Excel would take for a formula.
+
 ## What's proved and what isn't
 **Proved,** for every input on which the program finishes:
 - Every recipe totals exactly `--size`, and no set has more mixes than `--mixes`.

@@ -273,6 +273,15 @@ test "a first design and a kept set are saved too, without the flavors they lack
   })
 }
 
+test "names that Excel would take for formulas are saved as they're printed" with scenarios {
+  with_tool(() => {
+    write_file("sums", "store,flavor,wanted\nUeno,+ume,6")
+    write_file("cells", "mix,flavor,units\n=A1,+ume,6")
+    expect run_command("sums --size 6 --mixes 1 --current cells --save next").exit_code == 0
+    expect read_file("next") == "\u{feff}mix,flavor,units\n=A1,+ume,6\n"
+  })
+}
+
 test "a run that's refused writes nothing" with scenarios {
   (options, exit_code) = each(
     ("--size 7 --current even --save even", 1),
