@@ -18,17 +18,18 @@ const sample_size = 300
 // Mixes are deduced from at most this many stores, and each guess is judged on the same ones.
 const panel_size = 40
 
-// Returns a carton in these proportions, leaving out any flavor whose share is negative.
+// Returns a carton of whole sleeves in these proportions, without any flavor whose share is
+// negative.
 fn recipe_like(proportions: [Int], packing: Packing, edit rng: random.Rng) -> List<Units> {
   var shares = proportions.map(share => max(share, 0))
   if shares.sum() == 0 { shares[rng.below(shares.size)] = 1 }
 
-  // Each flavor's remainder is carried to the next, so the rounding loses no unit.
+  // Each flavor's remainder is carried to the next, so the rounding loses no sleeve.
   total = shares.sum()
   var recipe = List<Units>(), carry = rng.below(total)
   for share in shares {
-    due = share * packing.carton_size + carry
-    recipe.push(due / total)
+    due = share * packing.sleeves_per_carton() + carry
+    recipe.push(due / total * packing.sleeve)
     carry = due % total
   }
 
@@ -79,7 +80,7 @@ fn fresh_mixes(stores: [Store], packing: Packing, edit rng: random.Rng) -> Mixes
 fn conform(take proposed: Mixes, terms: Terms, edit rng: random.Rng) -> Mixes {
   claim result.packing == proposed.packing
 
-  if not terms.are_binding() { return proposed }
+  if not terms.are_binding(proposed.packing) { return proposed }
 
   var candidates = copy proposed.recipes, current = terms.current.map(mix => mix.recipe)
   rng.shuffle(edit candidates)
@@ -121,6 +122,7 @@ fn ordered_mixes(plan: Plan) -> Mixes {
 }
 
 // Brings in a new mix, shifts one by the difference between two, or makes a few swaps at random.
+// In place of a swap, a mix that splits sleeves is rounded to whole ones.
 fn shake(take mixes: Mixes, stores: [Store], edit rng: random.Rng) -> Mixes {
   claim result.packing == old mixes.packing
 
@@ -146,9 +148,17 @@ fn shake(take mixes: Mixes, stores: [Store], edit rng: random.Rng) -> Mixes {
 
   for _ in 0..rng.between(1, 3) {
     mix = rng.below(mixes.recipes.size)
+    if packing.splits_sleeves(mixes.recipes[mix]) {
+      var recipes = copy mixes.recipes
+      recipes[mix] = recipe_like(recipes[mix].map(units => Int(units)), packing, edit rng)
+      mixes = pack(packing, recipes)
+      continue
+    }
+
     from =
       rng.weighted(mixes.recipes[mix].map(units => F64(units))) else panic("no carton is empty")
-    units = rng.between(1, rng.between(1, mixes.recipes[mix][from]))
+    sleeves = mixes.recipes[mix][from] / packing.sleeve
+    units = rng.between(1, rng.between(1, sleeves)) * packing.sleeve
     mixes.apply(Swap { mix, from, to: rng.below(packing.flavor_count), units })
   }
 
@@ -342,6 +352,8 @@ fn fit_tight_stores(stores: [Store], take plan: Plan, work: Int, edit rng: rando
   proved require plan.is_for(stores)
   claim result.is_for(stores) and result.has_rules_of(plan)
 
+  if plan.is_unbeatable() { return plan }
+
   size = plan.mixes.packing.carton_size
   demanding = plan.outcomes.filter(outcome => {
     (outcome.order is none or is_tight(outcome.store, size))
@@ -363,6 +375,7 @@ pub data Effort { work: Size, seed: Int }
 // The new set is designed on the current plan's terms.
 pub fn design(stores: [Store], packing: Packing, current: Plan?, effort: Effort) -> Plan {
   require not stores.is_empty()
+  require current is not none or packing.fits_sleeves()
   proved require if current is some(today) {
     today.is_for(stores) and today.mixes.packing == packing
   }

@@ -325,3 +325,21 @@ test "a tight chain is served by the one change that's allowed, whatever it cost
   expect design(stores, hidden.packing, plan_of(stores, current, terms), effort).score
     == Score { unserved: 0, units_off: 0, retooling: 1_000_000 }
 }
+
+fn in_sleeves(mixes: Mixes, sleeve: Int) -> Mixes {
+  pack(Packing { ..mixes.packing, sleeve }, mixes.recipes)
+}
+
+test "whatever the sleeve and the terms, only current mixes split sleeves" (seed: Int) {
+  var rng = random.new(seed)
+  sleeve = rng.between(2, 13)
+  stores = List.filled_by(3, _ => random_store(edit rng, 3, 20))
+    + tight_chain(random_mixes(edit rng, 2, 3, 12), rng.below(4), noise: 1, edit rng)
+  current = in_sleeves(random_mixes(edit rng, rng.between(1, 4), 3, 12), sleeve)
+  today = plan_of(stores, current, random_terms(edit rng, current))
+  found = design(stores, current.packing, today, Effort { work: rng.below(200_000), seed })
+  expect not today.score.beats(found.score)
+  for recipe in found.mixes.recipes {
+    expect current.recipes.has(recipe) or recipe.all(units => units % sleeve == 0)
+  }
+}

@@ -4,7 +4,7 @@ import system
 import ./demand { Chain, Store, Units }
 import ./design { Effort, usual_work }
 import ./input { Mistake, NamedMixes }
-import ./mixes { CartonSize, MixCount, Mixes, Packing }
+import ./mixes { CartonSize, MixCount, Mixes, Packing, SleeveSize }
 import ./plans { Advice, Plan, advise, stands_against_unmixed }
 import ./report { Names }
 import ./terms { CurrentMix, Terms }
@@ -14,6 +14,7 @@ data Options {
   stores: cli.File,        // a CSV file of store,flavor,wanted and optionally minimum,shelf
   size: CartonSize,        // the units in a carton
   mixes: MixCount,         // how many different mixes the packer allows
+  sleeve: SleeveSize = 1,  // make each added mix of whole sleeves of this many units
   current: cli.File?,      // today's mixes, as a CSV file of mix,flavor,units
   pin: List<Text>,         // keep this current mix in the set
   changes: Units?,         // add at most this many mixes
@@ -24,7 +25,9 @@ data Options {
 }
   where current is not none or pin.is_empty(), "--pin needs --current",
     current is not none or changes is none, "--changes needs --current",
-    current is not none or retool is none, "--retool needs --current"
+    current is not none or retool is none, "--retool needs --current",
+    current is not none or size % sleeve == 0,
+    "--sleeve doesn't divide --size, so no mix can be designed"
 
 Options is cli.Cli { stores as "STORES", pin as "--pin NAME" }
 
@@ -179,6 +182,7 @@ fn run(options: Options) -> Text {
     carton_size: options.size,
     max_mixes: options.mixes,
     flavor_count: chain.flavors.size,
+    sleeve: options.sleeve,
   }
 
   current = options.current.map(file => load_mixes(file, chain.flavors, packing))

@@ -318,3 +318,66 @@ test "the current file is replaced whole or not at all, whatever fails" with sce
     check_all_or_nothing("plums --size 6 --mixes 1 --current even --save even")
   })
 }
+
+test "a first design is the best in whole sleeves, even if a store is left unserved"
+    with scenarios {
+  (name, option, report_name) = each(
+    ("sleeves", "--sleeve 3", "sleeves"),
+    ("sleeves", "--sleeve 1", "sleeves_of_one"),
+    ("sleeves", "", "sleeves_of_one"),
+    ("sleeves_kiosk", "--sleeve 3", "sleeves_kiosk"),
+    ("one_sleeve", "--sleeve 12", "one_sleeve"),
+  )
+  with_cases(() => {
+    expect run_command("{name}.csv --size 12 --mixes 2 {option}") == CommandResult {
+      stdout: read_file("{report_name}.txt") else panic("the case has a report"),
+    }
+  })
+}
+
+test "a current mix that splits sleeves is kept, saved, and kept again next week" with scenarios {
+  with_cases(() => {
+    expect_advice("split", "--mixes 2 --sleeve 3 --save split_current.csv", "split")
+    expect read_file("split_current.csv") == """
+      \u{feff}mix,flavor,units
+      Green,matcha,7
+      Green,sakura,4
+      Green,yuzu,1
+      Mix 1,sakura,6
+      Mix 1,yuzu,6
+
+      """
+    expect_advice("split", "--mixes 2 --sleeve 3", "split_next")
+  })
+}
+
+test "a mix that splits sleeves can be pinned, beside one change that's charged" with scenarios {
+  options = "--mixes 3 --pin Green --changes 1 --retool 2 --sleeve 2"
+  with_cases(() => expect_advice("split_pinned", options, "split_pinned"))
+}
+
+test "a sleeve holds from 1 to 1,000,000 units" with scenarios {
+  (number, exit_code) =
+    each(("-3", 2), ("0", 2), ("1", 0), ("1000000", 0), ("1000001", 2), ("1.5", 2), ("few", 2))
+  with_tool(() => {
+    write_file("one", "store,flavor,wanted\nUeno,ume,1000000")
+    ended = run_command("one --size 1000000 --mixes 1 --sleeve {number}")
+    expect ended.exit_code == exit_code and ended.stderr.contains("--sleeve") == (exit_code == 2)
+  })
+}
+
+test "if sleeves can't fill a carton, the current mixes are kept, and there have to be some"
+    with scenarios {
+  command = "rivals --size 6 --mixes 2 --sleeve {each(4, 7, 1_000_000)} --save next"
+  with_tool(() => {
+    expect run_command(command) == CommandResult {
+      exit_code: 2,
+      stderr: "cartons: --sleeve doesn't divide --size, so no mix can be designed (see --help)\n",
+    }
+
+    expect read_file("next") is none
+    expect run_command("{command} --current even")
+      == run_command("rivals --size 6 --mixes 2 --current even --changes 0")
+    expect read_file("next") == "\u{feff}mix,flavor,units\nEven,ume,3\nEven,yuzu,3\n"
+  })
+}

@@ -6,8 +6,28 @@ import ./demand { Units, max_units }
 
 pub type CartonSize = Int where 1 <= it <= max_units
 pub type MixCount = Int where it >= 1
+pub type SleeveSize = Int where 1 <= it <= max_units
 
-pub data Packing { carton_size: CartonSize, max_mixes: MixCount, flavor_count: Size }
+// Each flavor reaches the packer in sleeves of `sleeve` units.
+pub data Packing {
+  carton_size: CartonSize,
+  max_mixes: MixCount,
+  flavor_count: Size,
+  sleeve: SleeveSize = 1,
+}
+
+pub fn Packing.splits_sleeves(self, recipe: [Units]) -> Bool {
+  recipe.any(units => units % @sleeve != 0)
+}
+
+// If this is false, every full carton splits a sleeve.
+pub fn Packing.fits_sleeves(self) -> Bool { @carton_size % @sleeve == 0 }
+
+pub fn Packing.sleeves_per_carton(self) -> Int {
+  require @fits_sleeves()
+
+  @carton_size / @sleeve
+}
 
 // A recipe gives the units of each flavor in one carton.
 pub fn Packing.accepts(self, recipe: [Units]) -> Bool {

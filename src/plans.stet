@@ -41,6 +41,7 @@ pub type Plan {
   pub readonly branches: Int,
 }
   claim @terms.allow(@mixes.recipes)
+  claim @terms.allow_sleeves(@mixes.recipes, @mixes.packing)
   claim every outcome in @outcomes { outcome.store.needs.size == @mixes.packing.flavor_count }
   claim every outcome in @outcomes {
     if outcome.order is some(order) { is_fit_to_send(order, outcome.store, @mixes) }
@@ -52,6 +53,7 @@ pub type Plan {
 
 // Says whether no set with an added mix could win, even if it fitted every store exactly.
 pub fn Plan.is_unbeatable(self) -> Bool {
+  if not @mixes.packing.fits_sleeves() { return true }
   if not @terms.may_add(1) or @terms.pinned().size == @mixes.packing.max_mixes { return true }
   not Score { unserved: 0, units_off: 0, retooling: @terms.retool }.beats(@score)
 }
@@ -83,6 +85,7 @@ pub data HardStore { name: Text, branches: Int }
 // so that no plan holds a guess.
 pub fn Plan.attempt(stores: [Store], take mixes: Mixes, terms: Terms, spare_work: Int) -> Plan {
   require terms.allow(mixes.recipes)
+  require terms.allow_sleeves(mixes.recipes, mixes.packing)
   claim if succeeds {
     result.is_for(stores) and result.mixes == mixes and result.terms == terms
   }

@@ -84,6 +84,9 @@ fn swap_in_each_mix(edit mixes: Mixes, edit held: [HeldOrder], terms: Terms, uni
 
   var has_swapped = false
   for mix in 0..mixes.recipes.size {
+    // Swapping whole sleeves would make this into an added mix that still splits some.
+    if mixes.packing.splits_sleeves(mixes.recipes[mix]) { continue }
+
     price = terms.price_of_change(mixes.recipes, mix) else continue
     change = best_swap(held, mixes, mix, units, price) else continue
     mixes.apply(change)
@@ -97,14 +100,15 @@ fn swap_in_each_mix(edit mixes: Mixes, edit held: [HeldOrder], terms: Terms, uni
   has_swapped
 }
 
-// Makes swaps for as long as they help, starting with large ones so that large cartons are quick.
+// Swaps whole sleeves for as long as that helps, many at first so that large cartons are quick.
 pub fn swap_units(plan: Plan) -> Mixes {
   claim result.packing == plan.mixes.packing
 
   var mixes = plan.mixes, held = plan.outcomes.filter_map(outcome => hold(outcome, plan.mixes))
-  var units = mixes.packing.carton_size.ceil_div(8)
-  while units > 0 {
-    if not swap_in_each_mix(edit mixes, edit held, plan.terms, units) { units /= 2 }
+  sleeve = mixes.packing.sleeve
+  var sleeves = mixes.packing.carton_size.ceil_div(8 * sleeve)
+  while sleeves > 0 {
+    if not swap_in_each_mix(edit mixes, edit held, plan.terms, sleeves * sleeve) { sleeves /= 2 }
   }
 
   mixes

@@ -39,6 +39,11 @@ pub fn Terms.allow(self, recipes: [List<Units>]) -> Bool {
     and @current.all(mix => recipes.count(recipe => recipe == mix.recipe) >= @pins_on(mix.recipe))
 }
 
+// The packer is already set up for the current mixes, so only they may split sleeves.
+pub fn Terms.allow_sleeves(self, recipes: [List<Units>], packing: Packing) -> Bool {
+  recipes.all(recipe => @is_current(recipe) or not packing.splits_sleeves(recipe))
+}
+
 // Returns what it costs to change one mix of an allowed set, or none if that isn't allowed.
 pub fn Terms.price_of_change(self, recipes: [List<Units>], mix: Size) -> Units? {
   if not @is_current(recipes[mix]) { return 0 }
@@ -70,6 +75,7 @@ pub fn Terms.unmixed_set(self, packing: Packing) -> Mixes? {
   }
 
   claim if 1 <= packing.flavor_count <= packing.max_mixes
+      and (packing.carton_size % packing.sleeve == 0 or @added_count(unmixed) == 0)
       and (every recipe in @pinned() {
         recipe.size == packing.flavor_count and recipe.sum() == packing.carton_size
       })
@@ -80,12 +86,15 @@ pub fn Terms.unmixed_set(self, packing: Packing) -> Mixes? {
 
   if packing.max_mixes < packing.flavor_count { return none }
   recipes = @with_pins(packing.unmixed())
-  if @allow(recipes) { Mixes.of(packing, recipes) } else { none }
+  if not @allow(recipes) or not @allow_sleeves(recipes, packing) { return none }
+  Mixes.of(packing, recipes)
 }
 
-// If this is false, every set is allowed and none is charged.
-pub fn Terms.are_binding(self) -> Bool {
-  @max_added is not none or @retool > 0 or @current.any(mix => mix.is_pinned)
+// If this is false, it makes no difference whether a mix is kept or added.
+pub fn Terms.are_binding(self, packing: Packing) -> Bool {
+  @max_added is not none
+    or @retool > 0
+    or @current.any(mix => mix.is_pinned or packing.splits_sleeves(mix.recipe))
 }
 
 // Returns the current mix that a mix of a new set takes its name and place from. An added mix has
