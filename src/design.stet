@@ -322,6 +322,17 @@ fn is_tight(store: Store, carton_size: Int) -> Bool {
   })
 }
 
+// Returns the recipe that's nearest to a guess, of those in whole sleeves and the current ones.
+fn recipe_near(guess: [Int], packing: Packing, terms: Terms, edit rng: random.Rng) -> List<Units> {
+  exact = recipe_like(guess, Packing { ..packing, sleeve: 1 }, edit rng)
+  choices = terms.current.map(mix => mix.recipe) + [packing.round_to_sleeves(exact)]
+  nearest = choices.min_by(recipe => {
+    List.filled_by(exact.size, flavor => (recipe[flavor] - exact[flavor]).abs()).sum()
+  })
+
+  nearest else panic("the rounded recipe is a choice")
+}
+
 // Returns the best of many guesses at the mixes that these stores' demands are made of.
 fn deduce_plan(
   stores: [Store],
@@ -337,7 +348,7 @@ fn deduce_plan(
   while work_left > 0 {
     work_left -= work_per_set
     guess = deduce_recipes(demands, packing, edit rng, edit work_left) else continue
-    mixes = pack(packing, guess.map(units => recipe_like(units, packing, edit rng)))
+    mixes = pack(packing, guess.map(units => recipe_near(units, packing, terms, edit rng)))
     solved = evaluate(stores, conform(mixes, terms, edit rng), terms, edit work_left) else continue
     next = settle(stores, solved, edit work_left)
     if next.is_unbeatable() { return next }

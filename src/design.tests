@@ -343,3 +343,18 @@ test "whatever the sleeve and the terms, only current mixes split sleeves" (seed
     expect current.recipes.has(recipe) or recipe.all(units => units % sleeve == 0)
   }
 }
+
+// Recipes for cartons of 24, in sleeves of 3.
+fn sleeved_recipes(edit rng: random.Rng, count: Size, flavors: Size) -> List<List<Units>> {
+  sleeves = random_mixes(edit rng, count, flavors, 8)
+  sleeves.recipes.map(recipe => recipe.map(held => Units(3 * held)))
+}
+
+test "a tight chain is fitted by two mixes that split sleeves and two that are added" {
+  var rng = random.new(each(0..6))
+  current = in_sleeves(random_mixes(edit rng, 4, 8, 24), 3)
+  hidden = mixes_of(current.recipes[..2] + sleeved_recipes(edit rng, 2, 8))
+  stores = tight_chain(hidden, 12, noise: 0, edit rng)
+  today = plan_of(stores, current, terms_of(current.recipes))
+  expect design(stores, current.packing, today, effort).score == Score { unserved: 0, units_off: 0 }
+}

@@ -29,6 +29,17 @@ pub fn Packing.sleeves_per_carton(self) -> Int {
   @carton_size / @sleeve
 }
 
+// Returns the nearest full carton of whole sleeves. The flavors with most left over are rounded up.
+pub fn Packing.round_to_sleeves(self, recipe: [Units]) -> List<Units> {
+  require @accepts(recipe)
+
+  var sleeves = recipe.map(units => Int(units / @sleeve))
+  flavors = List.filled_by(recipe.size, at => Size(at)).sorted_by(at => -(recipe[at] % @sleeve))
+  missing = @sleeves_per_carton() - sleeves.sum()
+  for flavor in flavors[..missing] { sleeves[flavor] += 1 }
+  sleeves.map(count => Units(count * @sleeve))
+}
+
 // A recipe gives the units of each flavor in one carton.
 pub fn Packing.accepts(self, recipe: [Units]) -> Bool {
   claim result == (recipe.size == @flavor_count and recipe.sum() == @carton_size)

@@ -16,3 +16,11 @@ test "a swap moves units between two flavors of one mix" {
 }
 
 expect mixes_of([[6, 0], [2, 4]]).contents([1, 3]) == [12, 12]
+
+test "a recipe is rounded to the nearest full carton of whole sleeves" {
+  packing = Packing { carton_size: 12, max_mixes: 1, flavor_count: 4, sleeve: 4 }
+  expect packing.round_to_sleeves([1, 7, 0, 4]) == [0, 8, 0, 4]
+  expect packing.round_to_sleeves([3, 3, 3, 3]) == [4, 4, 4, 0]
+  expect packing.round_to_sleeves([1, 1, 10, 0]) == [0, 0, 12, 0]
+  expect packing.round_to_sleeves([0, 4, 8, 0]) == [0, 4, 8, 0]
+}
