@@ -82,7 +82,7 @@ fn conform(take proposed: Mixes, terms: Terms, edit rng: random.Rng) -> Mixes {
 
   if not terms.are_binding(proposed.packing) { return proposed }
 
-  var candidates = copy proposed.recipes, current = terms.current.map(mix => mix.recipe)
+  var candidates = copy proposed.recipes, current = terms.recipes()
   rng.shuffle(edit candidates)
   rng.shuffle(edit current)
 
@@ -303,7 +303,8 @@ fn serve_more(stores: [Store], take plan: Plan, work: Int, edit rng: random.Rng)
   proved require plan.is_for(stores)
   claim result.is_for(stores) and result.has_rules_of(plan)
 
-  stand_ins = stores.filter_map(store => lenient(store, plan.mixes.packing.carton_size))
+  current = plan.terms.recipes()
+  stand_ins = stores.filter_map(store => lenient(store, plan.mixes.packing, current))
   served = stores.size - plan.score.unserved
   if served == stand_ins.size { return plan }
 
@@ -325,7 +326,7 @@ fn is_tight(store: Store, carton_size: Int) -> Bool {
 // Returns the recipe that's nearest to a guess, of those in whole sleeves and the current ones.
 fn recipe_near(guess: [Int], packing: Packing, terms: Terms, edit rng: random.Rng) -> List<Units> {
   exact = recipe_like(guess, Packing { ..packing, sleeve: 1 }, edit rng)
-  choices = terms.current.map(mix => mix.recipe) + [packing.round_to_sleeves(exact)]
+  choices = terms.recipes() + [packing.round_to_sleeves(exact)]
   nearest = choices.min_by(recipe => {
     List.filled_by(exact.size, flavor => (recipe[flavor] - exact[flavor]).abs()).sum()
   })
@@ -343,7 +344,7 @@ fn deduce_plan(
 ) -> Plan? {
   claim if result is some(plan) { plan.mixes.packing == packing and plan.terms == terms }
 
-  demands = stores.filter_map(store => lenient(store, packing.carton_size)?.wanted())
+  demands = stores.filter_map(store => lenient(store, packing, terms.recipes())?.wanted())
   var best: Plan? = none, work_left = work
   while work_left > 0 {
     work_left -= work_per_set
@@ -365,10 +366,10 @@ fn fit_tight_stores(stores: [Store], take plan: Plan, work: Int, edit rng: rando
 
   if plan.is_unbeatable() { return plan }
 
-  size = plan.mixes.packing.carton_size
+  (packing, current) = (plan.mixes.packing, plan.terms.recipes())
   demanding = plan.outcomes.filter(outcome => {
-    (outcome.order is none or is_tight(outcome.store, size))
-      and outcome.store.room().fits_cartons_of(size)
+    (outcome.order is none or is_tight(outcome.store, packing.carton_size))
+      and lenient(outcome.store, packing, current) is not none
   })
 
   // One demand says nothing about how it divides into mixes.
@@ -376,7 +377,7 @@ fn fit_tight_stores(stores: [Store], take plan: Plan, work: Int, edit rng: rando
 
   panel = rng.sample(demanding, min(demanding.size, panel_size)).map(outcome => outcome.store)
   terms = plan.terms.for_sample(panel.size, demanding.size)
-  draft = deduce_plan(panel, plan.mixes.packing, terms, work, edit rng) else return plan
+  draft = deduce_plan(panel, packing, terms, work, edit rng) else return plan
   drafted = challenge(stores, plan, draft.mixes, work)
   if drafted.score.beats(plan.score) { search(stores, drafted, work, edit rng) } else { plan }
 }

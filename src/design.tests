@@ -358,3 +358,13 @@ test "a tight chain is fitted by two mixes that split sleeves and two that are a
   today = plan_of(stores, current, terms_of(current.recipes))
   expect design(stores, current.packing, today, effort).score == Score { unserved: 0, units_off: 0 }
 }
+
+test "a tight chain is served in sleeves, though it's a unit off and has stores that can't be" {
+  var rng = random.new(each(0..6))
+  hidden = in_sleeves(mixes_of(sleeved_recipes(edit rng, 4, 6)), 3)
+  var hopeless = tight_chain(random_mixes(edit rng, 4, 6, 24), 8, noise: 0, edit rng)
+  for edit store in hopeless { store.needs[0].limits = Limits { minimum: 7, shelf: 8 } }
+
+  stores = hopeless + tight_chain(hidden, 8, noise: 1, edit rng)
+  expect design(stores, hidden.packing, none, effort).score.unserved == hopeless.size
+}

@@ -3,7 +3,7 @@
 // again.
 
 import ./demand { Limits, Need, Store, Units, max_units }
-import ./mixes { Mixes, Swap }
+import ./mixes { Mixes, Packing, Swap }
 import ./orders { Order, solve }
 import ./plans { Outcome, Plan }
 import ./terms { Terms }
@@ -18,13 +18,34 @@ fn strain(need: Need, units: Int) -> Int {
 
 type HeldOrder { needs: List<Need>, order: Order }
 
-// Returns the store without its flavors' limits, or none if no mixes could serve it.
-pub fn lenient(store: Store, carton_size: Int) -> Store? {
-  room = store.room()
-  if not room.fits_cartons_of(carton_size) { return none }
+// Narrows each flavor's limits to amounts that whole sleeves and the `kept` recipes could add up
+// to. Returns none if that leaves a flavor no amount.
+fn narrowed(take store: Store, sleeve: Int, kept: [List<Units>]) -> Store? {
+  for flavor in 0..store.needs.size {
+    var step = sleeve
+    for recipe in kept { step = step.gcd(recipe[flavor]) }
+
+    edit limits = store.needs[flavor].limits
+    least = limits.minimum.round_up(step)
+    if limits.shelf is some(shelf) and shelf < least { return none }
+    limits = Limits {
+      minimum: min(least, max_units),
+      shelf: limits.shelf.map(shelf => Units(shelf - shelf % step)),
+    }
+  }
+
+  store
+}
+
+// Returns the store without its flavors' limits, or none if no mixes could serve it that are in
+// whole sleeves or among `kept`.
+pub fn lenient(store: Store, packing: Packing, kept: [List<Units>]) -> Store? {
+  strict = try narrowed(store, packing.sleeve, kept)
+  room = strict.room()
+  if not room.fits_cartons_of(packing.carton_size) { return none }
   Store {
     name: store.name,
-    needs: store.needs.map(need => Need {
+    needs: strict.needs.map(need => Need {
       wanted: max(need.limits.minimum, min(need.wanted, need.limits.shelf else max_units)),
     }),
     total: Limits {
@@ -41,7 +62,7 @@ fn hold(outcome: Outcome, mixes: Mixes) -> HeldOrder? {
   if outcome.order is some(order) { return HeldOrder { needs: store.needs, order } }
 
   // This order only guides the swaps, so it isn't worth a long search.
-  stand_in = try lenient(store, mixes.packing.carton_size)
+  stand_in = try lenient(store, mixes.packing, mixes.recipes)
   solution = solve(stand_in, mixes, max_branches: 1000) catch _ { return none }
   HeldOrder { needs: store.needs, order: try solution.order }
 }

@@ -20,7 +20,7 @@ test "an unserved store that's too hard without its limits is left out of the sw
   var store = depot
   store.needs[0].limits = Limits { minimum: 496_277, shelf: 496_277 }
   plan = plan_of([store], mixes)
-  expect plan.score.unserved == 1 and lenient(store, 48) is not none
+  expect plan.score.unserved == 1 and lenient(store, mixes.packing, []) is not none
   expect hold(plan.outcomes[0], mixes) is none
   expect swap_units(plan) == mixes
 }
@@ -35,4 +35,15 @@ test "swaps leave a pinned mix alone, and only make changes that are allowed and
     (Terms { ..terms_of(current.recipes), retool: 2 }, [[6, 0], [0, 6]]),
   )
   expect swap_units(plan_of(stores, current, terms)).recipes == swapped
+}
+
+test "a stand-in wants what sleeves can bring, and there's none if they miss a flavor's limits" {
+  packing = Packing { carton_size: 12, max_mixes: 2, flavor_count: 2, sleeve: 3 }
+  var store = wanting([7, 5])
+  store.needs[0].limits = Limits { minimum: 7, shelf: 10 }
+  expect lenient(store, packing, [])?.wanted() == [9, 5]
+
+  store.needs[0].limits.shelf = 8
+  expect lenient(store, packing, [[6, 6]]) is none
+  expect lenient(store, packing, [[7, 5]])?.wanted() == [7, 5]
 }

@@ -10,6 +10,8 @@ pub data CurrentMix { recipe: List<Units>, is_pinned: Bool = false }
 // charged for each added mix.
 pub data Terms { current: List<CurrentMix> = [], max_added: Units? = none, retool: Units = 0 }
 
+pub fn Terms.recipes(self) -> List<List<Units>> { @current.map(mix => mix.recipe) }
+
 pub fn Terms.is_current(self, recipe: [Units]) -> Bool { @current.any(mix => mix.recipe == recipe) }
 
 pub fn Terms.added_count(self, recipes: [List<Units>]) -> Int {
