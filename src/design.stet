@@ -93,6 +93,12 @@ fn conform(take proposed: Mixes, terms: Terms, edit rng: random.Rng) -> Mixes {
     candidates.retain(recipe => not undone.has(recipe))
   }
 
+  // No shake or swap leads back to a mix that splits sleeves, so some are given first place.
+  split = current.filter(recipe => proposed.packing.splits_sleeves(recipe))
+  if not split.is_empty() and rng.chance(0.2) {
+    candidates = split.first_items(rng.between(1, split.size)) + candidates
+  }
+
   var recipes = List<List<Units>>()
   for recipe in terms.with_pins(candidates + current) {
     if recipes.size == proposed.packing.max_mixes { break }

@@ -368,3 +368,10 @@ test "a tight chain is served in sleeves, though it's a unit off and has stores 
   stores = hopeless + tight_chain(hidden, 8, noise: 1, edit rng)
   expect design(stores, hidden.packing, none, effort).score.unserved == hopeless.size
 }
+
+test "a current mix that splits sleeves comes back into a full set now and then" {
+  var rng = random.new(1)
+  proposed = in_sleeves(mixes_of([[12, 0], [3, 9]]), 3)
+  sets = List.filled_by(50, _ => conform(proposed, terms_of([[7, 5]]), edit rng))
+  expect 0 < sets.count(mixes => mixes.recipes.has([7, 5])) < 25
+}
