@@ -4,6 +4,7 @@
 import random
 import ./deduction { deduce_recipes }
 import ./demand { Store, Units }
+import ./listing { every_set }
 import ./mixes { Mixes, Packing, Swap }
 import ./plans { Plan, Score, work_per_branch }
 import ./swapping { lenient, swap_units }
@@ -388,6 +389,31 @@ fn fit_tight_stores(stores: [Store], take plan: Plan, work: Int, edit rng: rando
   if drafted.score.beats(plan.score) { search(stores, drafted, work, edit rng) } else { plan }
 }
 
+// In whole sleeves, the best set may have no good one near it to lead the search there. But there
+// are far fewer sets, so this tries them all if that takes about as long as a usual search.
+fn try_every_set(stores: [Store], take plan: Plan, work: Int) -> Plan {
+  proved require plan.is_for(stores)
+  claim result.is_for(stores) and result.has_rules_of(old plan)
+
+  (packing, terms) = (plan.mixes.packing, plan.terms)
+  if packing.sleeve == 1 or stores.size > sample_size or plan.is_unbeatable() { return plan }
+
+  work_for_each = work_per_set + plan.branches * work_per_branch(plan.mixes)
+  sets = every_set(packing, terms, min(work, usual_work) / work_for_each) else return plan
+
+  // Other sets may be harder than the one that the estimate came from.
+  var work_left = 2 * work
+  for recipes in sets {
+    invariant plan.is_for(stores) and plan.has_rules_of(old plan)
+
+    if work_left <= 0 { break }
+    next = evaluate(stores, pack(packing, recipes), terms, edit work_left) else continue
+    if next.score.beats(plan.score) { plan = next }
+  }
+
+  plan
+}
+
 pub data Effort { work: Size, seed: Int }
 
 // The new set is designed on the current plan's terms.
@@ -412,6 +438,7 @@ pub fn design(stores: [Store], packing: Packing, current: Plan?, effort: Effort)
   var best = search(stores, start, effort.work, edit rng)
   best = serve_more(stores, best, effort.work, edit rng)
   best = fit_tight_stores(stores, best, effort.work, edit rng)
+  best = try_every_set(stores, best, effort.work)
   if best.terms.unmixed_set(packing) is some(unmixed) {
     best = challenge(stores, best, unmixed, effort.work)
   }

@@ -375,3 +375,37 @@ test "a current mix that splits sleeves comes back into a full set now and then"
   sets = List.filled_by(50, _ => conform(proposed, terms_of([[7, 5]]), edit rng))
   expect 0 < sets.count(mixes => mixes.recipes.has([7, 5])) < 25
 }
+
+test "a small chain gets the best set of three mixes that are current or in whole sleeves" {
+  var rng = random.new(each(0..40)), scores = List<(Int, Int)>()
+  sleeve = rng.between(2, 6)
+  stores = List.filled_by(5, _ => random_store(edit rng, 3, 7))
+  current = pack(
+    Packing { carton_size: 6, max_mixes: 3, flavor_count: 3, sleeve },
+    random_mixes(edit rng, rng.between(1, 3), 3, 6).recipes,
+  )
+  terms = random_terms(edit rng, current)
+  var recipes = copy current.recipes
+  for a in 0..=6 {
+    for b in 0..=6 - a {
+      if [a, b, 6 - a - b].all(units => units % sleeve == 0) { recipes.push([a, b, 6 - a - b]) }
+    }
+  }
+
+  for first in 0..recipes.size {
+    for second in first..recipes.size {
+      for third in recipes[second..] {
+        set = [recipes[first], recipes[second], third]
+        if standing(stores, set, terms, 7) is some(score) { scores.push(score) }
+      }
+    }
+  }
+
+  today = plan_of(stores, current, terms)
+  for found in [
+    design(stores, current.packing, today, effort),
+    try_every_set(stores, today, effort.work),
+  ] {
+    expect standing(stores, found.mixes.recipes, terms, 7) == scores.min()
+  }
+}

@@ -381,3 +381,11 @@ test "if sleeves can't fill a carton, the current mixes are kept, and there have
     expect read_file("next") == "\u{feff}mix,flavor,units\nEven,ume,3\nEven,yuzu,3\n"
   })
 }
+
+test "a small chain gets the best set in sleeves, though no good set is near it" with scenarios {
+  options = "--size 24 --mixes 2 --current lone_best_current.csv --changes 2 --retool 8 --sleeve 3"
+  with_cases(() => {
+    printed = run_command("lone_best.csv {options}").stdout
+    expect printed.lines()[3] == "New                    2        223         16      0 of 7"
+  })
+}
