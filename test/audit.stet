@@ -16,6 +16,7 @@ pub data Request {
   pinned: List<Int> = [],  // positions in `current`
   changes: Int? = none,
   retool: Int = 0,
+  sleeve: Int = 1,
 }
 
 pub data Fault { message: Text }
@@ -49,6 +50,8 @@ fn audit_recipes(request: Request, section: Str) -> Recipes {
     insist(cells.size == flavors.size + 2, "a cell for each flavor", line)
     units = cells[1..=flavors.size].map(cell => Units(number_in(cell)))
     insist(units.sum(amount => Int(amount)) == request.size, "a full carton", line)
+    is_whole = units.all(amount => amount % request.sleeve == 0)
+    insist(is_whole or request.current.has(units), "whole sleeves in an added mix", line)
     recipes.names.push(cells[0])
     recipes.units.push(units)
     recipes.to_pack.push(number_in(cells[flavors.size + 1]))

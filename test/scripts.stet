@@ -48,7 +48,8 @@ pub fn prepare(request: Request) -> Command {
   pins = request.pinned.map(at => copy request.current_names[at])
   changes: List<Text> = if request.changes is some(count) { ["{count}"] } else { [] }
   retool: List<Text> = if request.retool > 0 { ["{request.retool}"] } else { [] }
-  "{program} stores.csv --size {size} --mixes {mixes} --save next.csv --current={any_argument(current)} --pin={any_argument(pins)} --changes={any_argument(changes)} --retool={any_argument(retool)}"
+  sleeve: List<Text> = if request.sleeve > 1 { ["{request.sleeve}"] } else { [] }
+  "{program} stores.csv --size {size} --mixes {mixes} --save next.csv --current={any_argument(current)} --pin={any_argument(pins)} --changes={any_argument(changes)} --retool={any_argument(retool)} --sleeve={any_argument(sleeve)}"
 }
 
 // Returns the report, once it has passed the audit.
