@@ -72,6 +72,14 @@ proof fn added_is_counted(terms: Terms, current: Mixes, advised: Mixes) {
   claim added_to(current, advised) == terms.added_count(advised.recipes)
 }
 
+// Each flavor's units are a multiple of `sleeve`, in every mix that isn't a current one.
+spec fn adds_whole_sleeves(current: Mixes?, advised: Mixes, sleeve: SleeveSize) -> Bool {
+  every recipe in advised.recipes {
+    (current is some(today) and today.recipes.has(recipe))
+      or every units in recipe { units % sleeve == 0 }
+  }
+}
+
 // Designs mixes for these stores, and compares them with the current ones on the same stores.
 fn recommend(
   stores: [Store],
@@ -106,6 +114,8 @@ fn recommend(
   claim if succeeds and current is some(today) and terms.max_added is some(most) {
     added_to(today, result.chosen().mixes) <= most
   }
+
+  claim fails or adds_whole_sleeves(current, result.chosen().mixes, packing.sleeve)
 
   // A switch serves more stores, or as many and saves more units than its retooling costs.
   claim if succeeds and result is :switch(today, designed) {
@@ -155,6 +165,7 @@ fn run(options: Options) -> Text {
   claim before recommend(stores, packing, current, terms, _) {
     packing.carton_size == options.size
       and packing.max_mixes == options.mixes
+      and packing.sleeve == options.sleeve
       and terms.max_added == options.changes
       and terms.retool == (options.retool else 0)
       and (current is none) == (options.current is none)
@@ -170,6 +181,13 @@ fn run(options: Options) -> Text {
 
   claim before save(_, advised, _) {
     any recommend returned made { advised.mixes == made.chosen().mixes }
+  }
+
+  // Next week's file never has the packer split a sleeve for a mix that it isn't set up for.
+  claim before save(_, advised, _) {
+    any recommend(_, _, current, _, _) returned _ {
+      adds_whole_sleeves(current, advised.mixes, options.sleeve)
+    }
   }
 
   // A run that's refused writes nothing.
