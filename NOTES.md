@@ -18,7 +18,7 @@
 12. A saved file, given as `--current` with the same stores, size and number of mixes, reads back as the same names and recipes.
 13. A run that's refused writes nothing, and an earlier file is replaced whole or left as it was.
 14. Every added mix that's advised or saved is made of whole sleeves, even if that leaves a store unserved. A current mix needn't be.
-15. `--sleeve 1` gives the same report as no `--sleeve`, and sleeves then play no part in the search.
+15. `--sleeve 1` gives the same report as no `--sleeve`.
 
 ## Other rules
 - A limit that's left out doesn't apply, so a store with no minimum may get less than it wants, or nothing.

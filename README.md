@@ -49,6 +49,7 @@ A mix is *kept* if its recipe is a current one, and otherwise *added*. Kept mixe
 |-|-|
 | `--size N` | The units in a carton. |
 | `--mixes N` | How many different mixes the packer allows. |
+| `--sleeve N` | Make each added mix of whole sleeves of N units, from 1 to 1,000,000. It's 1 if left out. |
 | `--current FILE` | Today's mixes, which are kept unless they're beaten. Optional. |
 | `--pin NAME` | Keep this current mix in the set, even if nobody orders it. It counts toward `--mixes`. May be repeated. |
 | `--changes N` | Add at most N mixes. |
@@ -103,6 +104,26 @@ Mix 1       3       6    15                3
 …
 ```
 
+## Whole sleeves
+Snacks reach the packer in sleeves of one flavor. With `--sleeve N`, each flavor's units in an added mix are a multiple of N, which may be 0.
+
+    tmp/main example/stores.csv --size 24 --mixes 3 --current example/current.csv --sleeve 3
+
+```
+…
+Recipes, for cartons of 24
+Mix    matcha  sakura  yuzu  Cartons to pack
+Mix 1      15       9     0                4
+Mix 2      12       9     3                2
+Mix 3       3       3    18                4
+…
+```
+
+- Current mixes may be kept or pinned as they are, in whole sleeves or not. Without `--current`, every mix is an added one.
+- Every quantity is still in units, and a store may want any number of them. One whose limits no order meets is unserved.
+- If N doesn't divide `--size`, no mix can be added. The current mixes are then kept, and without `--current` it's a bad option.
+- A run takes about as long as one without sleeves, unless they rule out an exact fit that would have ended the search early, or leave many more stores unserved. Such chains of 20,000 stores took 6 to 43 seconds.
+
 ## The files
 Both are CSV in UTF-8, and names can be Japanese. Names match whatever their case, character width or invisible characters. Quantities are whole numbers up to 1,000,000.
 
@@ -119,28 +140,30 @@ Saving over the stores' file is a bad option, since that would lose the week's d
 - A plan's score is its true count of unserved stores, units off and retooling. The current plan is for the mixes that were read, and the advice is to switch exactly when the new score is better. The report's summary is made from that advice, and its recipes, orders and reasons from the plan that's advised.
 - A switch is advised only if it serves more stores, or as many and saves more units than `--retool` for each recipe that isn't a current one.
 - The advised set has every pinned recipe, and no more added mixes than `--changes` allows. Finding the mix that a pin names is only tested.
+- In every mix that's advised or saved and isn't a current one, each flavor's units are a multiple of `--sleeve`.
 - Nothing is saved until there's advice, and the recipes that are saved are the advised ones.
-- If cartons of one flavor each, together with the pinned mixes, keep to `--mixes` and `--changes`, they never beat the advised set, with or without `--current`. Their retooling counts against them. The exception is when they were tried, and their orders took more work than `--effort` allows. In a trial of 100 stores, that happened with 30 flavors and not with 20.
+- If cartons of one flavor each, together with the pinned mixes, keep to `--mixes`, `--changes` and `--sleeve`, they never beat the advised set, with or without `--current`. Their retooling counts against them. The exception is when they were tried, and their orders took more work than `--effort` allows. In a trial of 100 stores, that happened with 30 flavors and not with 20.
 - In a new set, kept mixes come first, and added ones are in the order that's given above.
 - The reason found for an unserved store is true of that store, and rules out every order by itself.
 - No divisibility reason is found against a demand that some order meets exactly. Each rule has one weight for each flavor, and one about the carton size or a single flavor is about just that.
 
 The proofs begin once the files are read, and stop where numbers are put into words and tables. They don't say how long a run takes, or that it can't panic.
 
-**Checked on every run,** with a panic if it fails: that each divisibility rule holds for every recipe, that cartons which the search treats as interchangeable have the same contents, that dropping a spare mix leaves the unserved stores and units off as they were, and that each set that's tried keeps to the pins and `--changes`. The proofs about divisibility, closest orders, unmixed cartons, pins and `--changes` rest on these checks. Before a file is saved, its text is checked to read back as the same names and recipes.
+**Checked on every run,** with a panic if it fails: that each divisibility rule holds for every recipe, that cartons which the search treats as interchangeable have the same contents, that dropping a spare mix leaves the unserved stores and units off as they were, and that each set that's tried keeps to the pins, `--changes` and `--sleeve`. The proofs about divisibility, closest orders, unmixed cartons, pins, `--changes` and `--sleeve` rest on these checks. Before a file is saved, its text is checked to read back as the same names and recipes.
 
 **Only tested:**
 - The printed text. An audit works out each number again from the input, including the units of each flavor, the cartons to pack and the warnings. It checks the mixes' names and order, the lines on what's kept, added and retired, and each sentence under "Unserved" and "Why an exact fit is impossible". It runs on drawn chains of up to 12 flavors in cartons of up to 48. It also runs on the built program, with and without `--current`, for up to 20,000 stores.
 - That a reason is found whenever there is one, and so that "it would take a negative number of cartons" is true. Divisibility is compared with Cramer's rule for 3 flavors, and with plain elimination for 6 to 12.
 - Reading the files and the options.
 - That a saved file is replaced whole or left as it was, through a full or failing disk, a kill or a power loss, and that awkward names can be saved.
-- That small chains get the best set that their pins, `--changes` and `--retool` allow, by comparing with every set.
+- That small chains get the best set that their pins, `--changes`, `--retool` and `--sleeve` allow, by comparing with every set.
+- That `--sleeve 1` gives the same report as leaving it out.
 - That the search finishes at real sizes, where its orders are also compared with a plain search's: 6 to 12 flavors, up to 6 mixes, and cartons of 24 or 48.
 - That drawn stores of ordinary size are solved in a moment, with up to 8 mixes, and that the program gives up on one that can't be.
 - That the search passes over a set or a store that's too hard, and the report is still printed.
 - That drawn chains with tight limits are fitted exactly, with 3 to 5 mixes.
 
-**Not promised:** that the mixes are the best possible. The search finds the best in small tests, but with many mixes or tight limits, more effort or another seed may do better. With six or more mixes and thousands of units of each flavor, it can end far from the best, though no worse than unmixed cartons where those are allowed. Hundreds of flavors make it slow. Apart from those about the carton size or a store's own limits, the reasons are about the printed mixes, and other mixes might fit that store.
+**Not promised:** that the mixes are the best possible. The search finds the best in small tests, but with many mixes or tight limits, more effort or another seed may do better. With sleeves of 2 or more, a chain of up to 300 stores also has every set tried if there are few enough: under 30,000, and fewer for more stores. Of 900 drawn small chains, 3 missed the best set in sleeves, all with far more sets than that. With six or more mixes and thousands of units of each flavor, it can end far from the best, though no worse than unmixed cartons where those are allowed. Hundreds of flavors make it slow. Apart from those about the carton size or a store's own limits, the reasons are about the printed mixes, and other mixes might fit that store.
 
 ## Where tight limits still leave stores out
 Each chain here was drawn from hidden mixes that serve all of its stores, with 1 to 6 cartons of 24 of each mix for each store. Every store takes at most one unit over or under what it wants of a flavor. It wants either exactly what's in its cartons, or up to one unit more or less of each flavor. Each row is 20 chains of each sort, at the usual effort.
