@@ -133,33 +133,36 @@ Both are CSV in UTF-8, and names can be Japanese. Names match whatever their cas
 Saving over the stores' file is a bad option, since that would lose the week's demand. Names are saved exactly as they're printed, even one such as `=A1` that Excel would take for a formula.
 
 ## What's proved and what isn't
-**Proved,** for every input on which the program finishes:
+The proofs begin once the files and options are read, and stop where numbers are put into a report or a saved file. They don't say how long a run takes, or that it can't panic.
+
+**Proved,** for every run that gives advice:
 - Every recipe totals exactly `--size`, and no set has more mixes than `--mixes`.
-- A plan has every store that was read. Each is either marked unserved, or gets cartons whose contents are within all of its minimums and shelf limits.
-- A store is unserved only if no order of the plan's mixes fits its limits. Otherwise no order that fits them comes closer than the one it gets.
-- A plan's score is its true count of unserved stores, units off and retooling. The current plan is for the mixes that were read, and the advice is to switch exactly when the new score is better. The report's summary is made from that advice, and its recipes, orders and reasons from the plan that's advised.
-- A switch is advised only if it serves more stores, or as many and saves more units than `--retool` for each recipe that isn't a current one.
-- The advised set has every pinned recipe, and no more added mixes than `--changes` allows. Finding the mix that a pin names is only tested.
-- In every mix that's advised or saved and isn't a current one, each flavor's units are a multiple of `--sleeve`.
-- Nothing is saved until there's advice, and the recipes that are saved are the advised ones.
-- If cartons of one flavor each, together with the pinned mixes, keep to `--mixes`, `--changes` and `--sleeve`, they never beat the advised set, with or without `--current`. Their retooling counts against them. The exception is when they were tried, and their orders took more work than `--effort` allows. In a trial of 100 stores, that happened with 30 flavors and not with 20.
+- Every store that was read is either marked unserved, or gets cartons whose contents are within all of its minimums and shelf limits.
+- A store is unserved only if no order of the advised mixes fits its limits. Otherwise no order that fits them comes closer than the one it gets.
+- The counts of unserved stores, units off and retooling are right, for the current mixes and for the new ones.
+- A switch is advised exactly when the new set serves more stores, or as many and saves more units than its retooling costs.
+- The report's recipes, orders and reasons are made from the advised set.
+- Nothing is saved until there's advice, and the recipes that are passed on to be saved are the advised ones.
+- Unmixed cartons, with one flavor each, never beat the advised set. They're judged together with any pinned mixes, with their retooling, and only where that set keeps to `--mixes`, `--changes` and `--sleeve`. The exception is when the program gives up on finding their orders, and the report doesn't say when it has. In trials of 100 stores, that happened with 25 flavors and not with 22.
 - In a new set, kept mixes come first, and added ones are in the order that's given above.
 - The reason found for an unserved store is true of that store, and rules out every order by itself.
-- No divisibility reason is found against a demand that some order meets exactly. Each rule has one weight for each flavor, and one about the carton size or a single flavor is about just that.
+- No divisibility reason is found against a demand that some order of the advised mixes meets exactly.
 
-The proofs begin once the files are read, and stop where numbers are put into words and tables. They don't say how long a run takes, or that it can't panic.
-
-**Checked on every run,** with a panic if it fails: that each divisibility rule holds for every recipe, that cartons which the search treats as interchangeable have the same contents, that dropping a spare mix leaves the unserved stores and units off as they were, and that each set that's tried keeps to the pins, `--changes` and `--sleeve`. The proofs about divisibility, closest orders, unmixed cartons, pins, `--changes` and `--sleeve` rest on these checks. Before a file is saved, its text is checked to read back as the same names and recipes.
+**Checked on every run.** If a check fails, the program panics, and prints no report and saves nothing.
+- Every set that's tried, and so the advised one, has every pinned recipe and no more added mixes than `--changes` allows, and its added mixes are in whole sleeves.
+- The text to be saved reads back as the same names and recipes.
+- Three facts that the proofs above rely on: each divisibility rule holds for every recipe, cartons that are treated as interchangeable have the same contents, and dropping a mix that nobody orders leaves the unserved stores and units off as they were.
 
 **Only tested:**
 - The printed text. An audit works out each number again from the input, including the units of each flavor, the cartons to pack and the warnings. It checks the mixes' names and order, the lines on what's kept, added and retired, and each sentence under "Unserved" and "Why an exact fit is impossible". It runs on drawn chains of up to 12 flavors in cartons of up to 48. It also runs on the built program, with and without `--current`, for up to 20,000 stores.
 - That a reason is found whenever there is one, and so that "it would take a negative number of cartons" is true. Divisibility is compared with Cramer's rule for 3 flavors, and with plain elimination for 6 to 12.
-- Reading the files and the options.
+- Reading the files and the options, including which mix a pin names.
+- That a saved file holds the advised recipes, under the right names for their mixes and flavors.
 - That a saved file is replaced whole or left as it was, through a full or failing disk, a kill or a power loss, and that awkward names can be saved.
-- That small chains get the best set that their pins, `--changes`, `--retool` and `--sleeve` allow, by comparing with every set.
+- That small chains get the best set that their pins, `--changes`, `--retool` and `--sleeve` allow. Chains of 5 stores and 3 flavors, in cartons of 4 or 6, are compared with every set.
 - That `--sleeve 1` gives the same report as leaving it out.
 - That the search finishes at real sizes, where its orders are also compared with a plain search's: 6 to 12 flavors, up to 6 mixes, and cartons of 24 or 48.
-- That drawn stores of ordinary size are solved in a moment, with up to 8 mixes, and that the program gives up on one that can't be.
+- When the program gives up on finding a set's orders, which for the current mixes means no report. Drawn stores of ordinary size are solved in a moment, with up to 8 mixes, and it gives up on one that takes more work than `--effort` allows.
 - That the search passes over a set or a store that's too hard, and the report is still printed.
 - That drawn chains with tight limits are fitted exactly, with 3 to 5 mixes.
 
