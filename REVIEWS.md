@@ -63,3 +63,72 @@ README.md now says these things:
 - The claims on saving end where the recipes are handed to `save`. None says that the file gets that text, or the right names for its flavors and mixes.
 - No claim says when solving may give up. Code that always gave up on the current mixes, or on unmixed cartons, would meet them all.
 - The tests against every set use only 5 stores, 3 flavors and cartons of 4 or 6.
+
+## 2027-01-08, second review, at 8afffc9
+One bug, in the advice. The code hasn't changed since the review above, so its bug stands too. I saw no panic.
+
+### Bug: to serve a few kiosks, a large chain is told to retire mixes that it needs and has room for
+Save this as kiosks.py. Most stores have no limits, and want 0 to 3 cartons of each current mix, give or take a unit of each flavor. Each kiosk wants one carton of a mix of its own, and accepts `slack` units over or under.
+
+```python
+import random, sys
+stores, flavors, mixes, kiosks, slack = map(int, sys.argv[1:])
+r = random.Random(1)
+def mix(): return r.choices(range(flavors), [r.random() ** 2 for _ in range(flavors)], k=24)
+today = [mix() for _ in range(mixes)]
+with open("tmp/current.csv", "w") as out:
+    print("mix,flavor,units", file=out)
+    for c, m in enumerate(today):
+        for f in range(flavors): print(f"C{c},F{f},{m.count(f)}", file=out)
+print("store,flavor,wanted,minimum,shelf")
+for s in range(stores):
+    sent = sum((m * r.randint(0, 3) for m in today), [])
+    for f in range(flavors): print(f"S{s},F{f},{max(0, sent.count(f) + r.randint(-1, 1))},,")
+for k in range(kiosks):
+    for f, w in enumerate(map(mix().count, range(flavors))):
+        print(f"K{k},F{f},{w},{max(0, w - slack)},{w + slack}")
+```
+
+    python3 kiosks.py 5000 4 4 3 0 > tmp/stores.csv
+    tmp/main tmp/stores.csv --size 24 --mixes 8 --current tmp/current.csv
+
+**Right answer:** every store served, and at most 12,989 units off. That's the program's own score for the four current mixes together with the three that it adds. Those are 7 of the 8 allowed, and keeping a mix is free. README.md doesn't promise the best set, but no owner would retire these mixes to leave their places empty.
+
+**What it did:** it advised only the three kiosks' mixes, for all 5,003 stores, and is 38 times as far off.
+
+    Switch to the new mixes: they beat the current ones.
+    Mixes    Unserved stores  Units off  Exact fits
+    Current                3      13297  75 of 5003
+    New                    0     494219   8 of 5003
+    Added: Mix 1, Mix 2, Mix 3
+    Retired: C0, C1, C2, C3
+
+`--seed 2`, `--seed 3` and `--effort 3` are all over 494,000 off as well. With `--save` over the current mixes, the four good recipes are gone, and the next run says to keep the three.
+
+It also happens with some slack, and with one kiosk. Pins only narrow the choice, yet they give far better sets. Every run here has `--size 24 --current tmp/current.csv`, and serves every store.
+
+| kiosks.py's arguments | Options | Mixes advised | Units off | With the retired mixes pinned |
+|-|-|-:|-:|-:|
+| `5000 4 4 3 0` | `--mixes 8` | 3 | 494,219 | 11,921 |
+| `5000 8 3 3 2` | `--mixes 6` | 6 | 119,768 | 25,836 |
+| `20000 8 3 3 2` | `--mixes 6` | 3 | 963,426 | 103,112 |
+| `20000 6 4 2 1` | `--mixes 6` | 3 | 1,759,773 | 79,257 |
+| `20000 6 3 1 1` | `--mixes 4 --retool 50` | 3 | 525,177 | 78,809 |
+
+Without `--current`, `20000 4 4 3 0` with `--mixes 8` gets 4 mixes and is 2,176,760 off, where 46,038 is possible. With 500 or 2,000 stores in the first row, all 8 places were used, and the advice was at most 1.6 times as far off as with pins.
+
+### More gaps for the owner to decide
+1. **Unmixed cartons are too hard from 16 flavors when stores order by the dozen,** and not only from 25, as gap 3 above has it. Each store here wants 0 to 5 dozen of each flavor, with no limits, in cartons of 24, and there's a mix for each flavor. Its closest order of unmixed cartons is then plain rounding.
+   - With 10,000 stores and 16 flavors, they're refused as `--current`. Without it, the advice is 1,283,480 units off, with no warning that unmixed cartons are 962,160 off.
+   - With 500 stores and 20 flavors, one week's run advised and saved unmixed cartons, and the next week's refused that file as taking too long. `--effort 2` got past it.
+2. **An added mix may not pay for its own retooling,** though the switch as a whole does. With 5,000 stores and `--retool 30000`, one of three added mixes saved only 19,094 units over keeping a current mix in its place. Of 40 chains, 2 had a better set among their advised and current mixes.
+3. **One big buyer can spoil the design for the rest.** With 50 stores, 12 flavors, 6 mixes and a buyer of thousands of cartons, the advice was 1,321 units off, where the hidden mixes are 421 off. Without that buyer it was 532, against 400.
+4. **A sum row spelled `合　計`, with a wide space, is packed as a flavor** if its `wanted` is filled in. A store that wants 24 each of two flavors, with the row `A,合　計,48,,50`, is sent 96 units and called an exact fit.
+5. **Empty columns at the end of a sheet are refused.** The header `store,flavor,wanted,,` gets "the header has an unknown column, ''".
+
+### What else was tried
+- A regional flavor that only 1 to 20 of up to 20,000 stores need, with and without the rest refusing it. All 12 chains served every store.
+- 28 chains whose stores each want whole cartons of one mix, with up to 12 mixes or 40 flavors. All were fitted exactly.
+- 14 chains of odd shapes, with up to 200 flavors or `--mixes 1000000`. Each took under 30 s, and its saved file was accepted for the same stores and for a week of slightly different demand.
+- Quantities such as `+24`, `24.0`, `1e1` and `1,000`, quantities of 1,000,000, a quote that spans two rows, and a chain that wants nothing.
+- Saving to a named pipe, a folder, a missing folder, a dangling link and a link to itself.
