@@ -1,7 +1,7 @@
 # Notes
 
 ## Open questions
-- What should happen if `--sleeve` doesn't divide `--size`? No full carton is then made of whole sleeves, so no mix can be added. For now the current mixes are kept, as with `--changes 0`, and without `--current` it's a bad option.
+None.
 
 ## Rules that must always hold
 1. Every carton recipe totals exactly the carton size.
