@@ -143,6 +143,26 @@ test "a 合計 row limits the whole store" with scenarios {
   expect_report("goukei_limit", mix_count: 1)
 }
 
+test "a sheet's sum row is refused, and isn't served or packed" with scenarios {
+  (name, message) = each(
+    ("goukei_store", "合計 is a total and not a store, so leave this row out"),
+    ("total_store", "TOTAL is a total and not a store, so leave this row out"),
+    ("spaced_wanted", "a total row only has limits, so leave wanted blank"),
+  )
+  with_cases(() => {
+    expect run_command("{name}.csv --size 24 --mixes {each(1, 2)}")
+      == CommandResult { exit_code: 1, stderr: "cartons: {name}.csv: line 4: {message}\n" }
+  })
+}
+
+test "a 合計 row with spaces in it limits the whole store" with scenarios {
+  expect_report("spaced_limit", mix_count: 1)
+}
+
+test "other names keep their spaces, and may have the word total in them" with scenarios {
+  expect_report("spaced_names", mix_count: 1)
+}
+
 test "unmixed cartons are advised where they fit every store" with scenarios {
   set_time_limit(120s)
   expect_report("unmixed", mix_count: 6)
