@@ -185,6 +185,52 @@ test "every spelling of a total row is read as `total` is, whatever else the fil
   if chain_mistake(plain) == "accepted" { expect read_chain(typed) == read_chain(plain) }
 }
 
+// Puts spaces of either width, and invisible characters, anywhere among a name's letters.
+fn spaced(name: Str, edit rng: random.Rng) -> Text {
+  var text = ""
+  for c in name.chars {
+    text.push_char(c)
+    while rng.chance(0.4) {
+      text.push_char([' ', '\u{3000}', '\u{a0}', '\u{200b}'][rng.below(4)])
+    }
+  }
+
+  unicode.trim(text)
+}
+
+test "a sum is never a store or a flavor, however it's spaced" (seed: Int) {
+  var rng = random.new(seed)
+  for label in ["total", "Total", "ＴＯＴＡＬ", "合計"] {
+    (sheet, sum) = ("{header}a,ume,9,,\n", spaced(label, edit rng))
+    for cells in ["ume,9,,", "yuzu,0,,", ",9,,", "{sum},9,,", "{sum},,,12"] {
+      expect chain_mistake("{sheet}{sum},{cells}\nb,ume,1,,")
+        == "line 3: {sum} is a total and not a store, so leave this row out"
+    }
+
+    expect chain_mistake("{sheet}a,{sum},9,,12")
+      == "line 3: a total row only has limits, so leave wanted blank"
+    expect chain_mistake("{sheet}a,total,,,7\na,{sum},,,12")
+      == "line 4: a already has a row for {sum}"
+
+    store = Store {
+      name: "a",
+      needs: [Need { wanted: 9 }],
+      total: Limits { minimum: 4, shelf: 12 },
+    }
+
+    expect read_chain("{sheet}a,{sum},,4,12") == Chain { flavors: ["ume"], stores: [store] }
+  }
+}
+
+test "any other name is taken as written, spaces and all" (seed: Int) {
+  var rng = random.new(seed)
+  for (start, end) in [("合計", "味"), ("小", "計"), ("sub", "total"), ("tot", "-al"), ("a", "b")] {
+    names: List<Text> = [start + end, "{spaced(start, edit rng)} {spaced(end, edit rng)}"]
+    chain = read_chain(header + names.map(name => "{name},{name},1,,").join("\n"))
+    expect chain.flavors == names and chain.stores.map(store => store.name) == names
+  }
+}
+
 test "合計 only means total as the whole of a flavor's name" {
   chain = read_chain("{header}合計,合計味,1,,\ntotal,合計味,2,,")
   expect chain.flavors == ["合計味"] and chain.stores.map(store => store.name) == ["合計", "total"]
