@@ -130,6 +130,8 @@ Both are CSV in UTF-8, and names can be Japanese. Names match whatever their cas
 - [The stores](example/stores.csv) have a row for each store and flavor: `store,flavor,wanted,minimum,shelf`. The two limits may be blank or left out. A row whose flavor is `total` or `合計` limits all of a store's flavors together. A store may have one such row, with `wanted` left blank.
 - [The current mixes](example/current.csv) have a row for each mix and flavor: `mix,flavor,units`. `--save` writes this form, with a byte-order mark for Excel. It doesn't save pins, so give them each week.
 
+A row whose store is `total` or `合計` is a sheet's sum, and the file is refused. Spaces of either width inside those two words make no difference, as a store or as a flavor, so `合　計` is `合計`. Every other name is taken as written, with any spaces inside it. Other labels for a sum, such as `小計`, aren't recognized, and would be served or packed, so leave those rows out.
+
 Saving over the stores' file is a bad option, since that would lose the week's demand. Names are saved exactly as they're printed, even one such as `=A1` that Excel would take for a formula.
 
 ## What's proved and what isn't

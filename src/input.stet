@@ -113,10 +113,12 @@ fn Names.number(edit self, name: Str) -> Size {
   @spellings.size - 1
 }
 
-// 合計 is Japanese for "total".
+// 合計 is Japanese for "total", and sheets often space it out. A key has no wide spaces.
+fn means_total(key: Str) -> Bool { key.replace(" ", "") is "total" | "合計" }
+
 fn Row.flavor_key(self) -> Text {
   key = key_of(@cell("flavor"))
-  if key == "合計" { "total" } else { key }
+  if means_total(key) { "total" } else { key }
 }
 
 // Such a row limits all of a store's flavors together.
@@ -126,6 +128,11 @@ pub fn read_chain(text: Str) -> Chain {
   rows = read_rows(text, ["store", "flavor", "wanted"], ["minimum", "shelf"])
   var flavors = Names {}
   for row in rows {
+    store = row.name("store")
+    if means_total(key_of(store)) {
+      fail mistake_at(row.line, "{store} is a total and not a store, so leave this row out")
+    }
+
     if not row.is_total() { _ = flavors.number(row.name("flavor")) }
   }
 

@@ -231,9 +231,10 @@ test "any other name is taken as written, spaces and all" (seed: Int) {
   }
 }
 
-test "合計 only means total as the whole of a flavor's name" {
-  chain = read_chain("{header}合計,合計味,1,,\ntotal,合計味,2,,")
-  expect chain.flavors == ["合計味"] and chain.stores.map(store => store.name) == ["合計", "total"]
+test "合計 only means total as the whole of a name" {
+  chain = read_chain("{header}合計店,合計味,1,,\ntotals,合計味,2,,")
+  expect chain.flavors == ["合計味"]
+    and chain.stores.map(store => store.name) == ["合計店", "totals"]
 }
 
 // These would trouble a CSV file, a spreadsheet or the matching of names.
