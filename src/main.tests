@@ -119,9 +119,9 @@ test "a bad option exits with 2" with scenarios {
 const cases = embed "cases/"
 
 // Expects the stores in cases/NAME.csv to get the report in cases/NAME.txt.
-fn expect_report(name: Str, mix_count: Int) {
+fn expect_report(name: Str, mix_count: Int, options: Str = "") {
   scenarios.run(main, autostart: false, files: cases, () => {
-    expect run_command("{name}.csv --size 24 --mixes {mix_count}")
+    expect run_command("{name}.csv --size 24 --mixes {mix_count} {options}")
       == CommandResult { stdout: read_file("{name}.txt") else panic("the case has a report") }
   })
 }
@@ -166,6 +166,11 @@ test "other names keep their spaces, and may have the word total in them" with s
 test "unmixed cartons are advised where they fit every store" with scenarios {
   set_time_limit(120s)
   expect_report("unmixed", mix_count: 6)
+}
+
+test "unmixed cartons of 30 flavors get their report" with scenarios {
+  options = "--current thirty_flavors_current.csv --changes 0"
+  expect_report("thirty_flavors", mix_count: 30, options)
 }
 
 test "four stores that take one unit over or under are all fitted" with scenarios {
