@@ -358,6 +358,7 @@ pub fn solve(store: Store, mixes: Mixes, max_branches: Int, restart_at: Int = 20
   require store.needs.size == mixes.packing.flavor_count
   claim if succeeds and result.order is some(order) { is_fit_to_send(order, store, mixes) }
   claim if succeeds { is_closest(result.order, store, mixes) }
+  claim if mixes.are_unmixed() and store.total == Limits {} { succeeds }
 
   most = most_cartons(store)
   equations = Equations.of(store, mixes, most)

@@ -3,7 +3,7 @@
 part proofs/moving
 
 import parallel
-import ./demand { Store, Units }
+import ./demand { Limits, Store, Units }
 import ./mixes { Cartons, Mixes, Packing, moved_up, units_in }
 import ./orders { Order, can_serve, is_closest, is_fit_to_send, solve }
 import ./terms { Terms }
@@ -89,6 +89,9 @@ pub fn Plan.attempt(stores: [Store], take mixes: Mixes, terms: Terms, spare_work
   claim if succeeds {
     result.is_for(stores) and result.mixes == mixes and result.terms == terms
   }
+
+  // However little work is allowed, and however many flavors and stores there are.
+  claim if mixes.are_unmixed() and stores.all(store => store.total == Limits {}) { succeeds }
 
   quick = parallel.map(stores, store => some(solve(store, mixes, usual_branches)) catch _ { none })
   var branches = quick.sum(solution => solution?.branches else usual_branches)
