@@ -20,6 +20,7 @@ None.
 14. Every added mix that's advised or saved is made of whole sleeves, even if that leaves a store unserved. A current mix needn't be.
 15. `--sleeve 1` gives the same report as no `--sleeve`.
 16. `total` or `合計`, however it's spaced, is never packed as a flavor or served as a store.
+17. The orders of unmixed cartons are always found, unless a store limits its total.
 
 ## Other rules
 - A limit that's left out doesn't apply, so a store with no minimum may get less than it wants, or nothing.

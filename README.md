@@ -145,7 +145,8 @@ The proofs begin once the files and options are read, and stop where numbers are
 - A switch is advised exactly when the new set serves more stores, or as many and saves more units than its retooling costs.
 - The report's recipes, orders and reasons are made from the advised set.
 - Nothing is saved until there's advice, and the recipes that are passed on to be saved are the advised ones.
-- Unmixed cartons, with one flavor each, never beat the advised set. They're judged together with any pinned mixes, with their retooling, and only where that set keeps to `--mixes`, `--changes` and `--sleeve`. The exception is when the program gives up on finding their orders, and the report doesn't say when it has. In trials of 100 stores, that happened with 25 flavors and not with 22.
+- Unmixed cartons, with one flavor each, never beat the advised set. They're judged together with any pinned mixes, with their retooling, and only where that set keeps to `--mixes`, `--changes` and `--sleeve`. The exception is when the program gives up on finding their orders, and the report doesn't say when it has.
+- It never gives up on the orders of a set whose cartons are all unmixed, whether that's current or a rival, unless a store limits its total. With such a store, or beside a pinned mix of several flavors, they may still take too long.
 - In a new set, kept mixes come first, and added ones are in the order that's given above.
 - The reason found for an unserved store is true of that store, and rules out every order by itself.
 - No divisibility reason is found against a demand that some order of the advised mixes meets exactly.

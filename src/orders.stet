@@ -9,6 +9,7 @@ import ./mixes {
   Cartons, Mixes, is_multiple, is_step, orders_fill_cartons, orders_keep_step, units_in,
 }
 import ./relaxation { Evidence, Measure, Relaxation, value_tolerance }
+import ./rounding { round_order }
 
 // `cartons` has a count for each mix, and `delivered` the units of each flavor.
 pub data Order { cartons: List<Size>, delivered: List<Int> }
@@ -359,6 +360,14 @@ pub fn solve(store: Store, mixes: Mixes, max_branches: Int, restart_at: Int = 20
   claim if succeeds and result.order is some(order) { is_fit_to_send(order, store, mixes) }
   claim if succeeds { is_closest(result.order, store, mixes) }
   claim if mixes.are_unmixed() and store.total == Limits {} { succeeds }
+
+  if mixes.are_unmixed() {
+    order = round_order(store, mixes)
+    if store.accepts(order.delivered) { return Solution { order, branches: 1 } }
+
+    // Unless it's the total that's refused, some flavor's limits allow no number of cartons.
+    if store.total.allow(order.delivered.sum()) { return Solution { order: none, branches: 1 } }
+  }
 
   most = most_cartons(store)
   equations = Equations.of(store, mixes, most)

@@ -83,6 +83,16 @@ test "the order is the closest at those sizes when some mixes are blends of othe
   _ = expect_closest(realistic_store(edit rng, mixes), mixes)
 }
 
+test "unmixed cartons get the closest order, though some repeat and some flavors have none" (
+  seed: Int,
+) {
+  var rng = random.new(seed)
+  usual = realistic_mixes(edit rng, 3)
+  unmixed = usual.packing.unmixed()
+  mixes = mixes_of(List.filled_by(rng.between(1, 6), _ => unmixed[rng.below(unmixed.size)]))
+  _ = expect_closest(realistic_store(edit rng, if rng.chance(0.5) { usual } else { mixes }), mixes)
+}
+
 test "a search that runs out of branches fails, and doesn't guess" {
   expect solve(wanting([15, 16]), mixes_of([[4, 2], [2, 4]]), max_branches: 1) fails TooHard {
     branches: 1,
