@@ -73,6 +73,15 @@ test "a set that's too hard is passed over, and still uses up work" {
   expect work_left < -usual_branches
 }
 
+test "solving an unserved store to guide the swaps uses up work" {
+  (depot, mixes) = hard_case()
+  var store = depot
+  store.needs[0].limits = Limits { minimum: 496_277, shelf: 496_277 }
+  var work_left = usual_work
+  _ = settle([store], plan_of([store], mixes), edit work_left)
+  expect usual_work - work_left == 1000 * work_per_branch(mixes)
+}
+
 test "a store that the sample may miss is still served" {
   var stores = List.filled(4 * sample_size, wanting([6, 0]))
   stores[0].needs[1].limits.minimum = 1

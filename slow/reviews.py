@@ -1,0 +1,36 @@
+"""Draws the chains in REVIEWS.md, which take Python's random numbers, and runs the built program."""
+
+import os, random, subprocess, tempfile, time
+
+HEADER = "store,flavor,wanted,minimum,shelf\n"
+
+
+def row(store, flavor, wanted, slack=None):
+    limits = "," if slack is None else f"{max(0, wanted - slack)},{wanted + slack}"
+    return f"{store},F{flavor},{wanted},{limits}\n"
+
+
+def tight_chain(stores, flavors, mixes, sleeve, slack):
+    r = random.Random(1)
+    hidden = [[r.randrange(flavors) for _ in range(24 // sleeve)] for _ in range(mixes)]
+    rows = [HEADER]
+    for s in range(stores):
+        sent = sum((mix * r.randint(1, 4) for mix in hidden), [])
+        for f in range(flavors):
+            rows.append(row(f"S{s}", f, max(0, sleeve * sent.count(f) + r.randint(-1, 1)), slack))
+    return {"stores.csv": rows}
+
+
+def run(files, options):
+    """Returns the new mixes' unserved stores and units off, and the seconds that the run took."""
+    program = os.path.abspath(os.environ.get("PROGRAM", "tmp/main"))
+    with tempfile.TemporaryDirectory() as folder:
+        for name, rows in files.items():
+            with open(os.path.join(folder, name), "w") as file:
+                file.writelines(rows)
+        started = time.monotonic()
+        command = [program, "stores.csv", "--size", "24", *options.split()]
+        report = subprocess.check_output(command, cwd=folder, text=True)
+        seconds = time.monotonic() - started
+    score = next(line.split() for line in report.splitlines() if line.startswith("New "))
+    return int(score[1]), int(score[2]), seconds
