@@ -2,7 +2,7 @@
 // limits those may be the only mixes that serve every store, and swaps seldom stumble on them.
 
 import random
-import ./factoring { Factors, Matrix, add_multiple, factor, transposed }
+import ./factoring { Factors, Matrix, add_multiple, factor, transposed, work_of }
 import ./mixes { CartonSize, Packing }
 
 // More stores average out more of their noise, but take longer to factor.
@@ -87,7 +87,7 @@ fn anneal(edit factors: Factors, size: F64, edit rng: random.Rng, edit work_left
   var latest = negativity(factors, size)
   for step in 0..steps {
     if latest < 1e-6 or work_left <= 0 { return }
-    work_left -= count * (factors.counts[0].size + factors.parts[0].size) / 2
+    work_left -= work_of(count * (factors.counts[0].size + factors.parts[0].size) / 2)
 
     mix = rng.below(count)
     a = (mix + rng.between(1, count - 1)) % count

@@ -200,7 +200,7 @@ fn settle(stores: [Store], take plan: Plan, edit work_left: Int) -> Plan {
   claim result.is_for(stores) and result.has_rules_of(old plan)
 
   while work_left > 0 {
-    swapped = swap_units(plan)
+    swapped = swap_units(plan, edit work_left)
     if swapped == plan.mixes { break }
     next = evaluate(stores, swapped, plan.terms, edit work_left) else break
     if not next.score.beats(plan.score) { break }

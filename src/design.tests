@@ -220,9 +220,8 @@ test "a plan stands if its swaps lead to a set that's too hard" {
 
   stores = warehouses + warehouses + [depot]
   plan = plan_of(stores, near)
-  expect swap_units(plan) == hard
-
   var work_left = usual_work
+  expect swap_units(plan, edit work_left) == hard
   expect settle(stores, plan, edit work_left) == plan
 }
 

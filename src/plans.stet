@@ -5,7 +5,7 @@ part proofs/moving
 import parallel
 import ./demand { Limits, Store, Units }
 import ./mixes { Cartons, Mixes, Packing, moved_up, units_in }
-import ./orders { Order, can_serve, is_closest, is_fit_to_send, solve }
+import ./orders { Order, Solution, can_serve, is_closest, is_fit_to_send, solve }
 import ./terms { Terms }
 
 // A store with no order is unserved.
@@ -79,6 +79,19 @@ pub const usual_branches = 10_000
 // Work is counted and not timed, so that every machine gives the same report.
 pub fn work_per_branch(mixes: Mixes) -> Int { mixes.recipes.size + mixes.packing.flavor_count }
 
+// Solves the stores side by side, and adds up their branches. One that's too hard has no solution.
+pub fn solve_each(
+  stores: [Store],
+  mixes: Mixes,
+  max_branches: Int,
+  edit branches: Int,
+) -> List<Solution?> {
+  solutions =
+    parallel.map(stores, store => some(solve(store, mixes, max_branches)) catch _ { none })
+  branches += solutions.sum(solution => solution?.branches else max_branches)
+  solutions
+}
+
 pub data HardStore { name: Text, branches: Int }
 
 // The stores that need more than the usual branches share `spare_work`. If that runs out it fails,
@@ -93,8 +106,8 @@ pub fn Plan.attempt(stores: [Store], take mixes: Mixes, terms: Terms, spare_work
   // However little work is allowed, and however many flavors and stores there are.
   claim if mixes.are_unmixed() and stores.all(store => store.total == Limits {}) { succeeds }
 
-  quick = parallel.map(stores, store => some(solve(store, mixes, usual_branches)) catch _ { none })
-  var branches = quick.sum(solution => solution?.branches else usual_branches)
+  var branches = 0
+  quick = solve_each(stores, mixes, usual_branches, edit branches)
   max_branches = branches + spare_work / work_per_branch(mixes)
   var outcomes = List<Outcome>()
   for at, store in stores {

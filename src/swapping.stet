@@ -4,8 +4,8 @@
 
 import ./demand { Limits, Need, Store, Units, max_units }
 import ./mixes { Mixes, Packing, Swap }
-import ./orders { Order, solve }
-import ./plans { Outcome, Plan }
+import ./orders { Order }
+import ./plans { Plan, solve_each, work_per_branch }
 import ./terms { Terms }
 
 // How many units off it's worth to bring a flavor one unit nearer to its limits.
@@ -57,14 +57,26 @@ pub fn lenient(store: Store, packing: Packing, kept: [List<Units>]) -> Store? {
 
 // An unserved store is given the order that it would get without its flavors' limits, so that it
 // pulls the mixes toward serving it.
-fn hold(outcome: Outcome, mixes: Mixes) -> HeldOrder? {
-  store = outcome.store
-  if outcome.order is some(order) { return HeldOrder { needs: store.needs, order } }
+fn hold_orders(plan: Plan, edit work_left: Int) -> List<HeldOrder> {
+  mixes = plan.mixes
+  var held = List<HeldOrder>(), stand_ins = List<Store>(), unmet = List<List<Need>>()
+  for outcome in plan.outcomes {
+    if outcome.order is some(order) {
+      held.push(HeldOrder { needs: outcome.store.needs, order })
+    } else if lenient(outcome.store, mixes.packing, mixes.recipes) is some(stand_in) {
+      stand_ins.push(stand_in)
+      unmet.push(outcome.store.needs)
+    }
+  }
 
-  // This order only guides the swaps, so it isn't worth a long search.
-  stand_in = try lenient(store, mixes.packing, mixes.recipes)
-  solution = solve(stand_in, mixes, max_branches: 1000) catch _ { return none }
-  HeldOrder { needs: store.needs, order: try solution.order }
+  // These orders only guide the swaps, so they aren't worth a long search.
+  var branches = 0
+  for at, solution in solve_each(stand_ins, mixes, max_branches: 1000, edit branches) {
+    if solution?.order is some(order) { held.push(HeldOrder { needs: unmet[at], order }) }
+  }
+
+  work_left -= branches * work_per_branch(mixes)
+  held
 }
 
 // Returns how each flavor's strain would change if the mix held `units` more of it.
@@ -122,10 +134,10 @@ fn swap_in_each_mix(edit mixes: Mixes, edit held: [HeldOrder], terms: Terms, uni
 }
 
 // Swaps whole sleeves for as long as that helps, many at first so that large cartons are quick.
-pub fn swap_units(plan: Plan) -> Mixes {
+pub fn swap_units(plan: Plan, edit work_left: Int) -> Mixes {
   claim result.packing == plan.mixes.packing
 
-  var mixes = plan.mixes, held = plan.outcomes.filter_map(outcome => hold(outcome, plan.mixes))
+  var mixes = plan.mixes, held = hold_orders(plan, edit work_left)
   sleeve = mixes.packing.sleeve
   var sleeves = mixes.packing.carton_size.ceil_div(8 * sleeve)
   while sleeves > 0 {

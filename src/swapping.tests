@@ -1,9 +1,14 @@
 import ./helpers { hard_case, mixes_of, plan_of, terms_of, wanting }
 
+fn after_swaps(plan: Plan) -> Mixes {
+  var work_left = 0
+  swap_units(plan, edit work_left)
+}
+
 test "swaps bring a mix to the stores' proportions, however large the carton" {
   scale = each(1, 10_001)
   stores = [wanting([2 * scale, 4 * scale, 6 * scale]), wanting([scale, 2 * scale, 3 * scale])]
-  expect swap_units(plan_of(stores, mixes_of([[2 * scale, 2 * scale, 2 * scale]]))).recipes
+  expect after_swaps(plan_of(stores, mixes_of([[2 * scale, 2 * scale, 2 * scale]]))).recipes
     == [[scale, 2 * scale, 3 * scale]]
 }
 
@@ -11,8 +16,8 @@ test "an unserved store pulls a mix toward its minimum, unless no mix could serv
   needs: List<Need> = [Need { wanted: 4 }, Need { wanted: 2, limits: Limits { minimum: 2 } }]
   strict = Store { name: "strict", needs }
   tiny = Store { name: "tiny", needs, total: Limits { shelf: 5 } }
-  expect swap_units(plan_of([wanting([12, 0]), strict], mixes_of([[6, 0]]))).recipes == [[4, 2]]
-  expect swap_units(plan_of([wanting([12, 0]), tiny], mixes_of([[6, 0]]))).recipes == [[6, 0]]
+  expect after_swaps(plan_of([wanting([12, 0]), strict], mixes_of([[6, 0]]))).recipes == [[4, 2]]
+  expect after_swaps(plan_of([wanting([12, 0]), tiny], mixes_of([[6, 0]]))).recipes == [[6, 0]]
 }
 
 test "an unserved store that's too hard without its limits is left out of the swaps" {
@@ -21,8 +26,10 @@ test "an unserved store that's too hard without its limits is left out of the sw
   store.needs[0].limits = Limits { minimum: 496_277, shelf: 496_277 }
   plan = plan_of([store], mixes)
   expect plan.score.unserved == 1 and lenient(store, mixes.packing, []) is not none
-  expect hold(plan.outcomes[0], mixes) is none
-  expect swap_units(plan) == mixes
+
+  var work_left = 0
+  expect hold_orders(plan, edit work_left).is_empty()
+  expect after_swaps(plan) == mixes
 }
 
 test "swaps leave a pinned mix alone, and only make changes that are allowed and pay" {
@@ -34,7 +41,7 @@ test "swaps leave a pinned mix alone, and only make changes that are allowed and
     (Terms { ..terms_of(current.recipes), retool: 1 }, [[5, 1], [1, 5]]),
     (Terms { ..terms_of(current.recipes), retool: 2 }, [[6, 0], [0, 6]]),
   )
-  expect swap_units(plan_of(stores, current, terms)).recipes == swapped
+  expect after_swaps(plan_of(stores, current, terms)).recipes == swapped
 }
 
 test "a stand-in wants what sleeves can bring, and there's none if they miss a flavor's limits" {
