@@ -79,6 +79,16 @@ pub const usual_branches = 10_000
 // Work is counted and not timed, so that every machine gives the same report.
 pub fn work_per_branch(mixes: Mixes) -> Int { mixes.recipes.size + mixes.packing.flavor_count }
 
+spec fn is_answer(found: Solution?, store: Store, mixes: Mixes) -> Bool {
+  store.needs.size == mixes.packing.flavor_count
+    and if found is some(solution) {
+      is_closest(solution.order, store, mixes)
+        and if solution.order is some(order) { is_fit_to_send(order, store, mixes) }
+    } else {
+      not mixes.are_unmixed() or store.total != Limits {}
+    }
+}
+
 // Solves the stores side by side, and adds up their branches. One that's too hard has no solution.
 pub fn solve_each(
   stores: [Store],
@@ -86,11 +96,17 @@ pub fn solve_each(
   max_branches: Int,
   edit branches: Int,
 ) -> List<Solution?> {
+  claim result.size == stores.size
+  claim every at, store in stores { is_answer(result[at], store, mixes) }
+
   solutions =
     parallel.map(stores, store => some(solve(store, mixes, max_branches)) catch _ { none })
   branches += solutions.sum(solution => solution?.branches else max_branches)
   solutions
 }
+
+// Stores are solved this many at a time, so that a set that's too hard isn't tried on them all.
+const batch_size = 500
 
 pub data HardStore { name: Text, branches: Int }
 
@@ -106,19 +122,26 @@ pub fn Plan.attempt(stores: [Store], take mixes: Mixes, terms: Terms, spare_work
   // However little work is allowed, and however many flavors and stores there are.
   claim if mixes.are_unmixed() and stores.all(store => store.total == Limits {}) { succeeds }
 
-  var branches = 0
-  quick = solve_each(stores, mixes, usual_branches, edit branches)
-  max_branches = branches + spare_work / work_per_branch(mixes)
-  var outcomes = List<Outcome>()
+  var quick = List<Solution?>(), outcomes = List<Outcome>()
+  var branches = 0, spare_branches = spare_work / work_per_branch(mixes)
   for at, store in stores {
+    invariant at <= quick.size <= stores.size
+      and every known, found in quick { is_answer(found, stores[known], mixes) }
+
+    if at == quick.size {
+      batch = stores[at..].first_items(batch_size)
+      quick.append(solve_each(batch, mixes, usual_branches, edit branches))
+    }
+
     if quick[at] is some(solution) {
       outcomes.push(Outcome { store, order: solution.order })
     } else {
-      solution = solve(store, mixes, max_branches - branches) catch _ {
-        fail HardStore { name: store.name, branches: max_branches }
+      solution = solve(store, mixes, spare_branches) catch _ {
+        fail HardStore { name: store.name, branches: branches + spare_branches }
       }
 
       branches += solution.branches
+      spare_branches -= solution.branches
       outcomes.push(Outcome { store, order: solution.order })
     }
   }

@@ -33,6 +33,16 @@ test "a store that's too hard to solve isn't passed off as unserved" {
   }
 }
 
+test "a set that's too hard for one store isn't tried on the whole chain" {
+  (hard, mixes) = hard_case()
+  var stores = List.filled(20_000, wanting([0, 0, 0, 0, 0]))
+  stores[batch_size] = hard
+  expect Plan.attempt(stores, mixes, Terms {}, 0) fails HardStore {
+    name: "store",
+    branches: 10_999,
+  }
+}
+
 test "hard stores share the spare work, however many there are" {
   mixes = mixes_of([[24, 0], [0, 24], [24, 0], [12, 12], [24, 0], [16, 8], [0, 24]])
   var store = wanting([4041, 9852])
