@@ -21,6 +21,24 @@ def tight_chain(stores, flavors, mixes, sleeve, slack):
     return {"stores.csv": rows}
 
 
+def kiosk_chain(stores, flavors, mixes, kiosks, slack):
+    r = random.Random(1)
+
+    def mix():
+        return r.choices(range(flavors), [r.random() ** 2 for _ in range(flavors)], k=24)
+
+    today = [mix() for _ in range(mixes)]
+    rows = [HEADER]
+    for s in range(stores):
+        sent = sum((m * r.randint(0, 3) for m in today), [])
+        rows += [row(f"S{s}", f, max(0, sent.count(f) + r.randint(-1, 1))) for f in range(flavors)]
+    for k in range(kiosks):
+        own = mix()
+        rows += [row(f"K{k}", f, own.count(f), slack) for f in range(flavors)]
+    current = [f"C{c},F{f},{m.count(f)}\n" for c, m in enumerate(today) for f in range(flavors)]
+    return {"stores.csv": rows, "current.csv": ["mix,flavor,units\n"] + current}
+
+
 def run(files, options):
     """Returns the new mixes' unserved stores and units off, and the seconds that the run took."""
     program = os.path.abspath(os.environ.get("PROGRAM", "tmp/main"))

@@ -267,6 +267,10 @@ test "a store is served whatever the retooling, and a pin matches in any width" 
   with_cases(() => expect_advice("kiosk", "--mixes 3 --pin ＧＩＦＴ --retool 1000", "kiosk_served"))
 }
 
+test "two kiosks get mixes of their own, beside the current ones" with scenarios {
+  expect_report("two_kiosks", mix_count: 5, "--current two_kiosks_current.csv --retool 1")
+}
+
 test "the mixes that are saved over the current ones are kept next week" with scenarios {
   with_cases(() => {
     expect_advice("weekly", "--mixes 2 --retool 7 --save weekly_current.csv", "weekly_retooled")
