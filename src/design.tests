@@ -202,6 +202,49 @@ test "a few tight stores are served among many loose ones, with a mix to spare" 
     == 0
 }
 
+// Most stores want 0 to 3 cartons of each usual mix, give or take a unit of each flavor. Each kiosk
+// insists on a carton or two of a mix of its own. The usual mixes and the kiosks' are the rival.
+test "a few strict stores are served, and don't cost the rest the mixes that they need" {
+  set_time_limit(300s)
+  var rng = random.new(each(0..3))
+  (flavors, usual_count, kiosk_count) = (rng.between(4, 6), rng.between(2, 3), rng.between(1, 4))
+  rival = random_mixes(edit rng, usual_count + kiosk_count, flavors, 24)
+  packing = Packing { ..rival.packing, max_mixes: rival.recipes.size + rng.below(2) }
+  usual = pack(packing, rival.recipes[..usual_count])
+  var stores = List.filled_by(5 * sample_size, _ => {
+    units = usual.contents(usual.recipes.map(_ => Size(rng.below(4))))
+    wanting(units.map(exact => Units(max(exact + rng.between(-1, 1), 0))))
+  })
+
+  for recipe in rival.recipes[usual_count..] {
+    cartons = rng.between(1, 2)
+    stores.push(insisting(recipe.map(units => cartons * units), slack: rng.below(4)))
+  }
+
+  current = each(some(plan_of(stores, usual, terms_of(usual.recipes))), none)
+  found = design(stores, packing, current, Effort { work: 10_000_000, seed: 1 }).score
+  expect found.unserved == 0
+  expect found.units_off <= 2 * plan_of(stores, rival).score.units_off
+}
+
+test "however short the search, no place is left empty that a retired mix would improve" (
+  seed: Int,
+) {
+  var rng = random.new(seed)
+  stores = List.filled_by(8, _ => random_store(edit rng, 3, 7))
+  packing = Packing { carton_size: 6, max_mixes: rng.between(3, 5), flavor_count: 3 }
+  current = pack(packing, random_mixes(edit rng, rng.between(1, 3), 3, 6).recipes)
+  terms = random_terms(edit rng, current)
+  short = Effort { work: rng.below(10_000), seed }
+  recipes = design(stores, packing, plan_of(stores, current, terms), short).mixes.recipes
+  if recipes.size == packing.max_mixes { return }
+
+  advised = standing(stores, recipes, terms, 7) else panic("the design keeps to the terms")
+  for recipe in current.recipes {
+    expect standing(stores, recipes + [recipe], terms, 7) is some(fuller) and fuller >= advised
+  }
+}
+
 test "a plan stands if its swaps lead to a set that's too hard" {
   (depot, hard) = hard_case()
   var near = copy hard

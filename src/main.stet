@@ -131,6 +131,11 @@ fn recommend(
     stands_against_unmixed(result.chosen().score, stores, packing, terms, effort.work)
   }
 
+  // A switch never retires a mix and leaves a place empty, if keeping that mix would be better.
+  claim if succeeds and result is :switch(_, designed) {
+    designed.wastes_no_place(stores, effort.work)
+  }
+
   // No set of mixes is worked on for longer than --effort allows.
   claim before Plan.attempt(_, _, _, spare_work) { spare_work <= effort.work }
 

@@ -175,6 +175,27 @@ pub spec fn stands_against_unmixed(
     }
 }
 
+// The plan's mixes and one more were solved for these stores and didn't beat it, or `work` wasn't
+// enough.
+spec fn Plan.stands_without(self, recipe: List<Units>, stores: [Store], work: Int) -> Bool {
+  (any Plan.attempt returned rival {
+    rival.is_for(stores)
+      and rival.mixes.recipes == @mixes.recipes + [recipe]
+      and rival.has_rules_of(self)
+      and not rival.score.beats(@score)
+  })
+    or any Plan.attempt(tried, mixes, _, spare_work) failed _ {
+      tried == stores and mixes.recipes == @mixes.recipes + [recipe] and spare_work == work
+    }
+}
+
+// If the plan leaves a place empty, no mix that it retires would be of use there.
+pub spec fn Plan.wastes_no_place(self, stores: [Store], work: Int) -> Bool {
+  @mixes.recipes.size == @mixes.packing.max_mixes or every mix in @terms.current {
+    @mixes.recipes.has(mix.recipe) or @stands_without(mix.recipe, stores, work)
+  }
+}
+
 // Has a mix change places with the one before it, in the set and in every order.
 fn Plan.move_up(edit self, mix: Size) {
   claim @score == old @score and @has_rules_of(old self)
