@@ -1,6 +1,8 @@
 // Searches for good mixes. It shakes a set, lets swaps settle it, keeps it unless it got worse, and
 // starts afresh when that stops helping. The same seed always gives the same design.
 
+part exchanges
+
 import random
 import ./deduction { deduce_recipes }
 import ./demand { Store, Units }
@@ -231,7 +233,13 @@ fn without_spare_mixes(stores: [Store], take plan: Plan, work: Int) -> Plan {
   }
 }
 
-fn search(stores: [Store], take start: Plan, work: Int, edit rng: random.Rng) -> Plan {
+fn search(
+  stores: [Store],
+  take start: Plan,
+  work: Int,
+  edit rng: random.Rng,
+  may_restart: Bool = true,
+) -> Plan {
   proved require start.is_for(stores)
   claim result.is_for(stores) and result.has_rules_of(start)
 
@@ -245,7 +253,7 @@ fn search(stores: [Store], take start: Plan, work: Int, edit rng: random.Rng) ->
   while work_left > 0 and not best.is_unbeatable() {
     invariant latest.is_for(stores) and latest.mixes.packing == packing and latest.terms == terms
 
-    is_restart = setbacks >= patience
+    is_restart = may_restart and setbacks >= patience
     proposed = if is_restart {
       fresh_mixes(stores, packing, edit rng)
     } else {
@@ -295,12 +303,13 @@ fn redraft(
   terms: Terms,
   work: Int,
   edit rng: random.Rng,
+  may_restart: Bool = true,
 ) -> Plan {
   proved require plan.is_for(stores)
   claim result.is_for(stores) and result.has_rules_of(plan)
 
   start = Plan.attempt(stand_ins, plan.mixes, terms, work) catch _ { return plan }
-  draft = search(stand_ins, start, work, edit rng)
+  draft = search(stand_ins, start, work, edit rng, may_restart)
   challenge(stores, plan, draft.mixes, work)
 }
 
@@ -438,6 +447,7 @@ pub fn design(stores: [Store], packing: Packing, current: Plan?, effort: Effort)
   var best = search(stores, start, effort.work, edit rng)
   best = serve_more(stores, best, effort.work, edit rng)
   best = fit_tight_stores(stores, best, effort.work, edit rng)
+  best = share_places(stores, best, start, effort.work, edit rng)
   best = try_every_set(stores, best, effort.work)
   if best.terms.unmixed_set(packing) is some(unmixed) {
     best = challenge(stores, best, unmixed, effort.work)
