@@ -21,6 +21,7 @@ None.
 15. `--sleeve 1` gives the same report as no `--sleeve`.
 16. `total` or `合計`, however it's spaced, is never packed as a flavor or served as a store.
 17. The orders of unmixed cartons are always found, unless a store limits its total.
+18. A switch never retires a mix and leaves a place empty, if keeping that mix as well would beat the advice, unless that set's orders can't be found within the limit on work.
 
 ## Other rules
 - A limit that's left out doesn't apply, so a store with no minimum may get less than it wants, or nothing.

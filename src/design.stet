@@ -8,7 +8,7 @@ import ./deduction { deduce_recipes }
 import ./demand { Store, Units }
 import ./listing { every_set }
 import ./mixes { Mixes, Packing, Swap }
-import ./plans { Plan, Score, work_per_branch }
+import ./plans { Plan, Score, stands_against_unmixed, work_per_branch }
 import ./swapping { lenient, swap_units }
 import ./terms { Terms }
 
@@ -423,6 +423,50 @@ fn try_every_set(stores: [Store], take plan: Plan, work: Int) -> Plan {
   plan
 }
 
+// Returns a better plan with a retired mix in an empty place, if there is one.
+fn keep_another(stores: [Store], plan: Plan, work: Int) -> Plan? {
+  proved require plan.is_for(stores)
+  claim if result is some(better) {
+    better.is_for(stores) and better.has_rules_of(plan) and better.score.beats(plan.score)
+  }
+
+  claim if result is none { plan.wastes_no_place(stores, work) }
+
+  (packing, recipes) = (plan.mixes.packing, plan.mixes.recipes)
+  if recipes.size == packing.max_mixes { return none }
+
+  for at, mix in plan.terms.current {
+    invariant every tried in plan.terms.current[..at] {
+      recipes.has(tried.recipe) or plan.stands_without(tried.recipe, stores, work)
+    }
+
+    if recipes.has(mix.recipe) { continue }
+    next = challenge(stores, plan, pack(packing, copy recipes + [mix.recipe]), work)
+    if next.score.beats(plan.score) { return next }
+  }
+
+  none
+}
+
+// Dropping a spare mix makes room to keep another, which may in turn leave one spare.
+fn finish(stores: [Store], take plan: Plan, work: Int) -> Plan {
+  proved require plan.is_for(stores)
+  claim result.is_for(stores) and result.has_rules_of(old plan)
+  claim not (old plan).score.beats(result.score)
+  claim result.terms.are_sorted(result.mixes.recipes)
+  claim result.wastes_no_place(stores, work)
+
+  loop {
+    invariant plan.is_for(stores)
+      and plan.has_rules_of(old plan)
+      and not (old plan).score.beats(plan.score)
+
+    plan = without_spare_mixes(stores, plan, work)
+    plan.sort_mixes()
+    plan = keep_another(stores, plan, work) else return plan
+  }
+}
+
 pub data Effort { work: Size, seed: Int }
 
 // The new set is designed on the current plan's terms.
@@ -436,6 +480,10 @@ pub fn design(stores: [Store], packing: Packing, current: Plan?, effort: Effort)
   claim result.is_for(stores) and result.mixes.packing == packing
   claim result.terms == (current?.terms else Terms {})
   claim result.terms.are_sorted(result.mixes.recipes)
+  claim result.wastes_no_place(stores, effort.work)
+  claim if result.terms.unmixed_set(packing) is not none {
+    stands_against_unmixed(result.score, stores, packing, result.terms, effort.work)
+  }
 
   var rng = random.new(effort.seed)
   var start = current else single_mix(stores, packing, edit rng)
@@ -453,7 +501,5 @@ pub fn design(stores: [Store], packing: Packing, current: Plan?, effort: Effort)
     best = challenge(stores, best, unmixed, effort.work)
   }
 
-  best = without_spare_mixes(stores, best, effort.work)
-  best.sort_mixes()
-  best
+  finish(stores, best, effort.work)
 }

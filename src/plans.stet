@@ -177,7 +177,7 @@ pub spec fn stands_against_unmixed(
 
 // The plan's mixes and one more were solved for these stores and didn't beat it, or `work` wasn't
 // enough.
-spec fn Plan.stands_without(self, recipe: List<Units>, stores: [Store], work: Int) -> Bool {
+pub spec fn Plan.stands_without(self, recipe: List<Units>, stores: [Store], work: Int) -> Bool {
   (any Plan.attempt returned rival {
     rival.is_for(stores)
       and rival.mixes.recipes == @mixes.recipes + [recipe]
