@@ -493,8 +493,8 @@ pub fn design(stores: [Store], packing: Packing, current: Plan?, effort: Effort)
   }
 
   var best = search(stores, start, effort.work, edit rng)
-  best = serve_more(stores, best, effort.work, edit rng)
   best = fit_tight_stores(stores, best, effort.work, edit rng)
+  best = serve_more(stores, best, effort.work, edit rng)
   best = share_places(stores, best, start, effort.work, edit rng)
   best = try_every_set(stores, best, effort.work)
   if best.terms.unmixed_set(packing) is some(unmixed) {
