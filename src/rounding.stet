@@ -26,8 +26,8 @@ pub fn round_order(store: Store, mixes: Mixes) -> Order {
 
   size = mixes.packing.carton_size
   var cartons = List.filled(mixes.recipes.size, Size(0))
-  proof no_cartons_bring_nothing(mixes.recipes, cartons)
   for flavor, need in store.needs {
+    // The flavors so far have their nearest amounts, and the rest have none.
     invariant is_rounded(cartons, store, mixes, flavor)
 
     if mixes.recipes.find_where(recipe => recipe[flavor] > 0) is some(mix) {

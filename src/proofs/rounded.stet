@@ -35,15 +35,6 @@ proof fn count_is_nearest(need: Need, size: CartonSize, rival: Int) {
   claim (units - need.wanted).abs() <= (rival - need.wanted).abs()
 }
 
-proof fn no_cartons_bring_nothing(recipes: [List<Units>], cartons: [Int]) {
-  require every count in cartons { count == 0 }
-  claim every flavor: Int { units_in(recipes, cartons, flavor) == 0 }
-
-  if recipes.size > 0 {
-    no_cartons_bring_nothing(recipes[..recipes.size - 1], cartons)
-  }
-}
-
 proof fn more_cartons_add(
   recipes: [List<Units>],
   cartons: [Int],
