@@ -102,7 +102,11 @@ pub fn Packing.unmixed(self) -> List<List<Units>> {
 }
 
 // No carton holds two flavors, though a flavor may have several cartons or none.
-pub fn Mixes.are_unmixed(self) -> Bool { @recipes.all(recipe => recipe.has(@packing.carton_size)) }
+pub fn Mixes.are_unmixed(self) -> Bool {
+  claim result == every recipe in @recipes { recipe.count(units => units > 0) == 1 }
+
+  @recipes.all(recipe => recipe.has(@packing.carton_size))
+}
 
 // Any number of cartons of each mix, however large.
 pub spec data Cartons { counts: List<Int> }
