@@ -55,7 +55,7 @@ A mix is *kept* if its recipe is a current one, and otherwise *added*. Kept mixe
 | `--changes N` | Add at most N mixes. |
 | `--retool N` | Charge N units for each added mix. Keeping or retiring one is free. |
 | `--save FILE` | Write the advised mixes for next week's `--current`, which may be the same file. |
-| `--effort N` | Search N times as long. At 1, 50 stores take a few seconds, and 20,000 take 10 to 45, or two minutes if tight limits leave most of them out. |
+| `--effort N` | Search N times as long. At 1, most runs take from a few seconds to a minute, as measured below. |
 | `--seed N` | Search differently. The same input and seed give the same report. |
 
 `--pin`, `--changes` and `--retool` need `--current`, and N is from 0 to 1,000,000. Pins and `--changes` hold even if that leaves a store unserved. The search ends early at an exact fit, but with `--retool` it goes on while fewer changes might cost less.
@@ -63,6 +63,20 @@ A mix is *kept* if its recipe is a current one, and otherwise *added*. Kept mixe
 It exits with 0 after a report, even one with unserved stores, with 1 for a bad file, 2 for a bad option and 3 if output was lost or `--save` failed. A failed save prints no report, and leaves an earlier file whole.
 
 It also exits with 1, and names a store, if the closest orders of the current mixes take too long to find. A higher `--effort` allows longer. In trials of 20,000 stores and up to 8 mixes, that never happened at 300 units of a flavor, and did for 1 set in 50 at 1,000.
+
+## How long it takes
+These runs had four cores, cartons of 24 and the usual effort. Tight limits allow 2 units over or under what's wanted of each flavor, and every store was served. A busy machine can take twice as long.
+
+| Stores | Flavors | Mixes | Loose limits | Tight limits |
+|-:|-:|-:|-:|-:|
+| 50 | 12 | 6 | 6 s | 13 s |
+| 60 | 12 | 6 | 7 s | 15 s |
+| 300 | 12 | 6 | 7 s | 19 s |
+| 2,000 | 8 | 4 | 14 s | 28 s |
+| 2,000 | 12 | 6, in sleeves of 3 | 15 s | 39 s |
+| 20,000 | 8 | 4 | 19 s | 28 s |
+
+Other chains of 20,000 stores took 19 to 36 s when limits left most of them out, and 25 to 43 s with a few kiosks that need mixes of their own. With 40 flavors and 40 mixes they took 13 to 58 s and 650 MB.
 
 ## One week and the next
 This week the packer allows a third mix. Even has to stay, one mix may be added, and it has to save more than 10 units or serve another store.
@@ -122,7 +136,7 @@ Mix 3       3       3    18                4
 - Current mixes may be kept or pinned as they are, in whole sleeves or not. Without `--current`, every mix is an added one.
 - Every quantity is still in units, and a store may want any number of them. One whose limits no order meets is unserved.
 - If N doesn't divide `--size`, no mix can be added. The current mixes are then kept, and without `--current` it's a bad option.
-- A run takes about as long as one without sleeves, unless they rule out an exact fit that would have ended the search early, or leave many more stores unserved. Such chains of 20,000 stores took 6 to 43 seconds.
+- A run takes about as long as one without sleeves, unless they rule out an exact fit that would have ended the search early, or leave many more stores unserved. Two such chains of 20,000 stores took 22 and 24 seconds.
 
 ## The files
 Both are CSV in UTF-8, and names can be Japanese. Names match whatever their case, character width or invisible characters. Quantities are whole numbers up to 1,000,000.
@@ -143,6 +157,7 @@ The proofs begin once the files and options are read, and stop where numbers are
 - A store is unserved only if no order of the advised mixes fits its limits. Otherwise no order that fits them comes closer than the one it gets.
 - The counts of unserved stores, units off and retooling are right, for the current mixes and for the new ones.
 - A switch is advised exactly when the new set serves more stores, or as many and saves more units than its retooling costs.
+- A switch never retires a mix and leaves a place empty, if keeping that mix as well would beat the advice. The exception is when the program gives up on finding that set's orders, and the report doesn't say when it has.
 - The report's recipes, orders and reasons are made from the advised set.
 - Nothing is saved until there's advice, and the recipes that are passed on to be saved are the advised ones.
 - Unmixed cartons, with one flavor each, never beat the advised set. They're judged together with any pinned mixes, with their retooling, and only where that set keeps to `--mixes`, `--changes` and `--sleeve`. The exception is when the program gives up on finding their orders, and the report doesn't say when it has.
@@ -159,15 +174,17 @@ The proofs begin once the files and options are read, and stop where numbers are
 **Only tested:**
 - The printed text. An audit works out each number again from the input, including the units of each flavor, the cartons to pack and the warnings. It checks the mixes' names and order, the lines on what's kept, added and retired, and each sentence under "Unserved" and "Why an exact fit is impossible". It runs on drawn chains of up to 12 flavors in cartons of up to 48. It also runs on the built program, with and without `--current`, for up to 20,000 stores.
 - That a reason is found whenever there is one, and so that "it would take a negative number of cartons" is true. Divisibility is compared with Cramer's rule for 3 flavors, and with plain elimination for 6 to 12.
-- Reading the files and the options, including which mix a pin names.
+- Reading the files and the options, including which mix a pin names, and that a sum row is never a store or a flavor.
 - That a saved file holds the advised recipes, under the right names for their mixes and flavors.
 - That a saved file is replaced whole or left as it was, through a full or failing disk, a kill or a power loss, and that awkward names can be saved.
 - That small chains get the best set that their pins, `--changes`, `--retool` and `--sleeve` allow. Chains of 5 stores and 3 flavors, in cartons of 4 or 6, are compared with every set.
 - That `--sleeve 1` gives the same report as leaving it out.
 - That the search finishes at real sizes, where its orders are also compared with a plain search's: 6 to 12 flavors, up to 6 mixes, and cartons of 24 or 48.
-- When the program gives up on finding a set's orders, which for the current mixes means no report. Drawn stores of ordinary size are solved in a moment, with up to 8 mixes, and it gives up on one that takes more work than `--effort` allows.
+- When the program gives up on finding a mixed set's orders, which for the current mixes means no report. Drawn stores of ordinary size are solved in a moment, with up to 8 mixes, and it gives up on one that takes more work than `--effort` allows.
 - That the search passes over a set or a store that's too hard, and the report is still printed.
 - That drawn chains with tight limits are fitted exactly, with 3 to 5 mixes.
+- That a large chain with a few strict kiosks has every store served, if there's a place for each kiosk's mix, and is at most twice as far off as with those mixes and the ones that the rest were drawn from.
+- That tight limits take at most six times as long as loose ones, for the runs in the table of times.
 
 **Not promised:** that the mixes are the best possible. The search finds the best in small tests, but with many mixes or tight limits, more effort or another seed may do better. With sleeves of 2 or more, a chain of up to 300 stores also has every set tried if there are few enough: under 30,000, and fewer for more stores. Of 900 drawn small chains, 3 missed the best set in sleeves, all with far more sets than that. With six or more mixes and thousands of units of each flavor, it can end far from the best, though no worse than unmixed cartons where those are allowed. Hundreds of flavors make it slow. Apart from those about the carton size or a store's own limits, the reasons are about the printed mixes, and other mixes might fit that store.
 
