@@ -194,13 +194,13 @@ Each chain here was drawn from hidden mixes that serve all of its stores, with 1
 | Flavors | Mixes | Stores | Exact: chains with a store left out | A unit off: chains with a store left out | A unit off: stores left out |
 |-:|-:|-:|-:|-:|-:|
 | 5 | 3 | 4 | 0 | 9 | 10 of 80 |
-| 5 | 3 | 8 | 0 | 5 | 11 of 160 |
+| 5 | 3 | 8 | 0 | 0 | 0 of 160 |
 | 5 | 3 | 30 | 0 | 0 | 0 of 600 |
-| 6 | 4 | 4 | 0 | 16 | 20 of 80 |
-| 6 | 4 | 8 | 0 | 20 | 90 of 160 |
-| 6 | 4 | 30 | 0 | 4 | 69 of 600 |
-| 8 | 5 | 4 | 16 | 18 | 22 of 80 |
-| 8 | 5 | 8 | 0 | 20 | 117 of 160 |
-| 8 | 5 | 30 | 0 | 12 | 323 of 600 |
+| 6 | 4 | 4 | 0 | 14 | 21 of 80 |
+| 6 | 4 | 8 | 0 | 18 | 80 of 160 |
+| 6 | 4 | 30 | 0 | 0 | 0 of 600 |
+| 8 | 5 | 4 | 13 | 19 | 36 of 80 |
+| 8 | 5 | 8 | 0 | 20 | 126 of 160 |
+| 8 | 5 | 30 | 0 | 3 | 69 of 600 |
 
-So stores are still left out when no mixes fit them exactly, above all with few stores or many mixes, and when there are fewer stores than mixes. Exact chains with nearly a mix for every flavor can be missed too: 2 of 20 were, with 7 flavors, 6 mixes and 8 stores.
+So stores are still left out when no mixes fit them exactly, above all with few stores or many mixes, and when there are fewer stores than mixes. Exact chains with nearly a mix for every flavor can be missed too: 1 of 20 was, with 7 flavors, 6 mixes and 8 stores.
