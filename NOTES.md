@@ -11,17 +11,15 @@ None.
 5. A switch is advised only if it serves more stores, or as many and saves more units than its retooling costs.
 6. When a divisibility reason says that an exact fit is impossible, it is.
 7. The reason given for an unserved store is true of that store.
-8. A store's limits apply to it, whatever invisible characters its rows hold.
-9. Where unmixed cartons, together with the pinned mixes, keep to `--mixes`, `--changes` and `--sleeve`, they never beat the advised set, unless their orders can't be found within the limit on work. Their retooling counts against them.
+8. Names, including the columns', match whatever their case, character width or invisible (default-ignorable) characters, so none of those parts a store from its limits.
+9. Where unmixed cartons, together with the pinned mixes, keep to `--mixes`, `--changes` and `--sleeve`, they never beat the advised set, once their retooling is counted. The exception is a set whose orders can't be found within the limit on work. Those of unmixed cartons alone, current or not, are always found unless a store limits its total.
 10. Something too hard for the search never costs the merchandiser the report.
 11. The advised set has every pinned mix unchanged, and no more added mixes than `--changes` allows, even if that leaves a store unserved.
 12. A saved file, given as `--current` with the same stores, size and number of mixes, reads back as the same names and recipes.
 13. A run that's refused writes nothing, and an earlier file is replaced whole or left as it was.
 14. Every added mix that's advised or saved is made of whole sleeves, even if that leaves a store unserved. A current mix needn't be.
-15. `--sleeve 1` gives the same report as no `--sleeve`.
-16. `total` or `合計`, however it's spaced, is never packed as a flavor or served as a store.
-17. The orders of unmixed cartons are always found, unless a store limits its total.
-18. A switch never retires a mix and leaves a place empty, if keeping that mix as well would beat the advice, unless that set's orders can't be found within the limit on work.
+15. `total` or `合計`, however it's spaced, is never packed as a flavor or served as a store.
+16. A switch never retires a mix and leaves a place empty, if keeping that mix as well would beat the advice, unless that set's orders can't be found within the limit on work.
 
 ## Other rules
 - A limit that's left out doesn't apply, so a store with no minimum may get less than it wants, or nothing.
@@ -29,13 +27,12 @@ None.
 - Rows are taken as written. A misspelled name is another store or flavor, and takes that row's limits with it.
 - A flavor that a store has no row for is wanted 0 times, with no limit. A shelf limit of 0 keeps it out.
 - A store may want more or less than its limits allow, and the limits win. A row whose minimum is above its own shelf limit is refused, and a store whose rows contradict each other is unserved.
-- Names, including the columns', match whatever their case, character width or invisible (default-ignorable) characters, and the first spelling is printed. A name with nothing visible is blank, and a full row of blank cells is skipped.
+- A name is printed in its first spelling. A name with nothing visible is blank, and a full row of blank cells is skipped.
 - Repeated rows and unknown columns are refused. So is a name with a control character or a mark that changes the text's direction, and a quantity with any invisible character.
 - The current mixes are refused if one isn't the carton size, there are more than the packer allows, or they have a flavor that no store lists.
-- Of two equally close orders, a store may get either.
 - A new set leaves out mixes that nobody orders, unless they're pinned, so it may have fewer than are allowed. It always has one, and keeps a spare mix if a store would take too long to solve without it. A spare that repeats a kept recipe counts as kept, and is numbered as an added mix is.
 - If current mixes share a recipe, a switch keeps those that are pinned, or else the first. Each that's pinned counts toward `--mixes`, and pinning one mix twice is the same as once.
 - An added mix skips any name that matches a current mix's, kept or retired.
-- Of two new sets that tie, either may be advised, even if one adds more mixes.
+- Of two equally close orders, a store may get either. Of two new sets that tie, either may be advised, even if one adds more mixes.
 - `--save` writes before the report is printed, so the file is saved even if the report is then lost.
 - A store is given every reason about the carton size or a single flavor that applies to it. Only if there's none is it given one about several flavors.
