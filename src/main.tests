@@ -122,6 +122,30 @@ test "a store that the new mixes drop is named" with scenarios {
   })
 }
 
+test "a switch may drop one store to serve two, and says why" with scenarios {
+  with_case("report/dropped_store", () => {
+    expect_report("--size 12 --mixes 1 --current current.csv")
+  })
+}
+
+test "each unserved store is given its own reason" with scenarios {
+  with_case("report/unserved_reasons", () => {
+    expect_report("--size 12 --mixes 1 --current current.csv --changes 0")
+  })
+}
+
+test "a demand that would take negative cartons is explained" with scenarios {
+  with_case("report/negative_cartons", () => {
+    expect_report("--size 12 --mixes 3 --current current.csv --sleeve 5")
+  })
+}
+
+test "a reason may be about two flavors together" with scenarios {
+  with_case("report/equal_flavors", () => {
+    expect_report("--size 2 --mixes 1 --current current.csv --pin Pair")
+  })
+}
+
 // Bad files and options
 
 test "a bad file exits with 1, and says which file and why" with scenarios {
@@ -134,6 +158,15 @@ test "a bad file exits with 1, and says which file and why" with scenarios {
   with_small_files(() => {
     expect run_command("{arguments} --mixes 1")
       == CommandResult { exit_code: 1, stderr: "cartons: {message}\n" }
+  })
+}
+
+test "current mixes with a flavor that no store lists are refused" with scenarios {
+  with_case("refused/discontinued_flavor", () => {
+    expect run_command("stores.csv --size 12 --mixes 1 --current current.csv") == CommandResult {
+      exit_code: 1,
+      stderr: "cartons: current.csv: line 3: no store lists sakura, even as 0 wanted\n",
+    }
   })
 }
 
@@ -234,6 +267,12 @@ test "unmixed cartons of 30 flavors get their report" with scenarios {
   })
 }
 
+test "orders of unmixed cartons keep to a store's limits on its total" with scenarios {
+  with_case("unmixed/limited_totals", () => {
+    expect_report("--size 12 --mixes 3 --current current.csv --changes 0")
+  })
+}
+
 test "four stores that take one unit over or under are all fitted" with scenarios {
   set_time_limit(120s)
   with_case("tight_limits/four_stores", () => expect_report("--size 24 --mixes 3"))
@@ -276,6 +315,12 @@ test "of mixes that share a recipe, the pinned ones are kept, each in its own pl
     write_file("twins", "mix,flavor,units\nA,yuzu,6\nB,ume,1\nB,yuzu,5\nC,yuzu,6")
     write_file("plums", "store,flavor,wanted\nUeno,ume,6\nUeno,yuzu,0")
     expect run_command("plums --size 6 --mixes 3 --current twins {pins}").stdout.contains(lines)
+  })
+}
+
+test "a mix is retired for its pinned twin, to make room for another" with scenarios {
+  with_case("terms/pinned_twin", () => {
+    expect_report("--size 12 --mixes 2 --current current.csv --pin Gift")
   })
 }
 
@@ -412,6 +457,15 @@ test "names that Excel would take for formulas are saved as they're printed" wit
     write_file("cells", "mix,flavor,units\n=A1,+ume,6")
     expect run_command("sums --size 6 --mixes 1 --current cells --save next").exit_code == 0
     expect read_file("next") == "\u{feff}mix,flavor,units\n=A1,+ume,6\n"
+  })
+}
+
+test "saving over the stores' file is a bad option" with scenarios {
+  with_case("refused/saving_over_stores", () => {
+    expect run_command("stores.csv --size 12 --mixes 1 --save ./stores.csv") == CommandResult {
+      exit_code: 2,
+      stderr: "cartons: --save names the stores' file (see --help)\n",
+    }
   })
 }
 

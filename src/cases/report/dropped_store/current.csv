@@ -1,0 +1,3 @@
+mix,flavor,units
+Even,matcha,6
+Even,yuzu,6

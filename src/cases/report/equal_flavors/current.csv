@@ -1,0 +1,3 @@
+mix,flavor,units
+Pair,matcha,1
+Pair,yuzu,1

@@ -1,0 +1,3 @@
+mix,flavor,units
+Spring,matcha,8
+Spring,sakura,4
