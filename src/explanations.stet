@@ -6,8 +6,8 @@ import ./divisibility { Reason, Rulebook, weigh }
 import ./lattice { Rule }
 import ./mixes { Cartons, Mixes }
 import ./obstacles { find_obstacle }
-import ./orders { can_serve }
 import ./plans { Plan }
+import ./serving { can_serve }
 
 fn why_unserved(store: Store, mixes: Mixes, flavors: [Text]) -> Text {
   // This makes the sentence for a store with no plain obstacle true.

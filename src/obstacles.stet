@@ -2,7 +2,7 @@
 
 import ./demand { Store, total_is_in_range }
 import ./mixes { Cartons, Mixes, is_step, orders_fill_cartons, orders_keep_step }
-import ./orders { can_serve }
+import ./serving { can_serve }
 
 pub type Obstacle =
   | too_few_shelves(least: Int, most: Int)

@@ -1,5 +1,7 @@
-// Finds a store's closest order in whole cartons, by branch and bound. Floats steer the search, but
-// an order is only kept, and a branch only dropped, by arithmetic on whole numbers.
+// Finds a store's closest order in whole cartons. Unmixed cartons are ordered by rounding each
+// flavor, unless that breaks the store's limits on its total. Everything else goes by branch and
+// bound. Floats steer that search, but an order is only kept, and a branch only dropped, by
+// arithmetic on whole numbers.
 
 part proofs/bounds, proofs/equations, proofs/trades, proofs/search
 
@@ -10,29 +12,7 @@ import ./mixes {
 }
 import ./relaxation { Evidence, Measure, Relaxation, value_tolerance }
 import ./rounding { round_order }
-
-// `cartons` has a count for each mix, and `delivered` the units of each flavor.
-pub data Order { cartons: List<Size>, delivered: List<Int> }
-
-pub spec fn is_fit_to_send(order: Order, store: Store, mixes: Mixes) -> Bool {
-  mixes.are_contents(order.cartons, order.delivered) and store.is_within_limits(order.delivered)
-}
-
-pub spec fn can_serve(counts: [Int], store: Store, mixes: Mixes) -> Bool {
-  counts.size == mixes.recipes.size
-    and counts.all(count => count >= 0)
-    and store.is_within_limits(mixes.units_for(counts))
-}
-
-// Either no cartons can serve the store and it has no order, or none come closer than its order.
-pub spec fn is_closest(order: Order?, store: Store, mixes: Mixes) -> Bool {
-  every rival: Cartons {
-    if can_serve(rival.counts, store, mixes) {
-      order is some(sent)
-        and store.misfit(sent.delivered) <= store.misfit(mixes.units_for(rival.counts))
-    }
-  }
-}
+import ./serving { Order, can_serve, is_closest, is_fit_to_send }
 
 // The measures are each mix's count, then the number of cartons, and then each flavor's units.
 type Equations { measures: List<Measure> = [], per_carton: List<List<Int>> = [] }

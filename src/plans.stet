@@ -5,7 +5,8 @@ part proofs/moving
 import parallel
 import ./demand { Limits, Store, Units }
 import ./mixes { Cartons, Mixes, Packing, moved_up, units_in }
-import ./orders { Order, Solution, can_serve, is_closest, is_fit_to_send, solve }
+import ./orders { Solution, solve }
+import ./serving { Order, can_serve, is_closest, is_fit_to_send }
 import ./terms { Terms }
 
 // A store with no order is unserved.

@@ -3,8 +3,8 @@
 import unicode { Align }
 import ./explanations
 import ./input { NamedMixes, key_of }
-import ./orders { Order }
 import ./plans { Advice, Plan }
+import ./serving { Order }
 
 pub data Names { flavors: List<Text>, current_mixes: List<Text> }
 

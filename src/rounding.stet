@@ -5,7 +5,7 @@ part proofs/rounded
 
 import ./demand { Need, Store, Units }
 import ./mixes { CartonSize, Cartons, Mixes, orders_keep_step, units_in }
-import ./orders { Order, can_serve }
+import ./serving { Order, can_serve }
 
 // If any number of cartons is within the limits, this is the nearest such. Half a carton rounds up.
 fn nearest_count(need: Need, size: CartonSize) -> Size {

@@ -4,8 +4,8 @@
 
 import ./demand { Limits, Need, Store, Units, max_units }
 import ./mixes { Mixes, Packing, Swap }
-import ./orders { Order }
 import ./plans { Plan, solve_each, work_per_branch }
+import ./serving { Order }
 import ./terms { Terms }
 
 // How many units off it's worth to bring a flavor one unit nearer to its limits.
