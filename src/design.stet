@@ -199,7 +199,7 @@ fn evaluate(stores: [Store], mixes: Mixes, terms: Terms, edit work_left: Int) ->
 // Takes turns at swapping units and solving the stores again, for as long as that helps.
 fn settle(stores: [Store], take plan: Plan, edit work_left: Int) -> Plan {
   proved require plan.is_for(stores)
-  claim result.is_for(stores) and result.has_rules_of(old plan)
+  claim result.is_for(stores) and result.has_packing_and_terms_of(old plan)
 
   while work_left > 0 {
     swapped = swap_units(plan, edit work_left)
@@ -214,12 +214,12 @@ fn settle(stores: [Store], take plan: Plan, edit work_left: Int) -> Plan {
 
 fn without_spare_mixes(stores: [Store], take plan: Plan, work: Int) -> Plan {
   proved require plan.is_for(stores)
-  claim result.is_for(stores) and result.has_rules_of(old plan)
+  claim result.is_for(stores) and result.has_packing_and_terms_of(old plan)
   claim not (old plan).score.beats(result.score)
 
   loop {
     invariant plan.is_for(stores)
-      and plan.has_rules_of(old plan)
+      and plan.has_packing_and_terms_of(old plan)
       and not (old plan).score.beats(plan.score)
 
     needed = ordered_mixes(plan)
@@ -241,7 +241,7 @@ fn search(
   may_restart: Bool = true,
 ) -> Plan {
   proved require start.is_for(stores)
-  claim result.is_for(stores) and result.has_rules_of(start)
+  claim result.is_for(stores) and result.has_packing_and_terms_of(start)
 
   (packing, terms) = (start.mixes.packing, start.terms)
   var work_left = work, setbacks = 0
@@ -306,7 +306,7 @@ fn redraft(
   may_restart: Bool = true,
 ) -> Plan {
   proved require plan.is_for(stores)
-  claim result.is_for(stores) and result.has_rules_of(plan)
+  claim result.is_for(stores) and result.has_packing_and_terms_of(plan)
 
   start = Plan.attempt(stand_ins, plan.mixes, terms, work) catch _ { return plan }
   draft = search(stand_ins, start, work, edit rng, may_restart)
@@ -317,7 +317,7 @@ fn redraft(
 // tries again from mixes that are designed without the flavors' limits.
 fn serve_more(stores: [Store], take plan: Plan, work: Int, edit rng: random.Rng) -> Plan {
   proved require plan.is_for(stores)
-  claim result.is_for(stores) and result.has_rules_of(plan)
+  claim result.is_for(stores) and result.has_packing_and_terms_of(plan)
 
   current = plan.terms.recipes()
   stand_ins = stores.filter_map(store => lenient(store, plan.mixes.packing, current))
@@ -378,7 +378,7 @@ fn deduce_plan(
 // Tries mixes that are worked out from what the tight stores and the unserved ones want.
 fn fit_tight_stores(stores: [Store], take plan: Plan, work: Int, edit rng: random.Rng) -> Plan {
   proved require plan.is_for(stores)
-  claim result.is_for(stores) and result.has_rules_of(plan)
+  claim result.is_for(stores) and result.has_packing_and_terms_of(plan)
 
   if plan.is_unbeatable() { return plan }
 
@@ -402,7 +402,7 @@ fn fit_tight_stores(stores: [Store], take plan: Plan, work: Int, edit rng: rando
 // are far fewer sets, so this tries them all if that takes about as long as a usual search.
 fn try_every_set(stores: [Store], take plan: Plan, work: Int) -> Plan {
   proved require plan.is_for(stores)
-  claim result.is_for(stores) and result.has_rules_of(old plan)
+  claim result.is_for(stores) and result.has_packing_and_terms_of(old plan)
 
   (packing, terms) = (plan.mixes.packing, plan.terms)
   if packing.sleeve == 1 or stores.size > sample_size or plan.is_unbeatable() { return plan }
@@ -413,7 +413,7 @@ fn try_every_set(stores: [Store], take plan: Plan, work: Int) -> Plan {
   // Other sets may be harder than the one that the estimate came from.
   var work_left = 2 * work
   for recipes in sets {
-    invariant plan.is_for(stores) and plan.has_rules_of(old plan)
+    invariant plan.is_for(stores) and plan.has_packing_and_terms_of(old plan)
 
     if work_left <= 0 { break }
     next = evaluate(stores, pack(packing, recipes), terms, edit work_left) else continue
@@ -427,7 +427,9 @@ fn try_every_set(stores: [Store], take plan: Plan, work: Int) -> Plan {
 fn keep_another(stores: [Store], plan: Plan, work: Int) -> Plan? {
   proved require plan.is_for(stores)
   claim if result is some(better) {
-    better.is_for(stores) and better.has_rules_of(plan) and better.score.beats(plan.score)
+    better.is_for(stores)
+      and better.has_packing_and_terms_of(plan)
+      and better.score.beats(plan.score)
   }
 
   claim if result is none { plan.wastes_no_place(stores, work) }
@@ -451,14 +453,14 @@ fn keep_another(stores: [Store], plan: Plan, work: Int) -> Plan? {
 // Dropping a spare mix makes room to keep another, which may in turn leave one spare.
 fn finish(stores: [Store], take plan: Plan, work: Int) -> Plan {
   proved require plan.is_for(stores)
-  claim result.is_for(stores) and result.has_rules_of(old plan)
+  claim result.is_for(stores) and result.has_packing_and_terms_of(old plan)
   claim not (old plan).score.beats(result.score)
   claim result.terms.are_sorted(result.mixes.recipes)
   claim result.wastes_no_place(stores, work)
 
   loop {
     invariant plan.is_for(stores)
-      and plan.has_rules_of(old plan)
+      and plan.has_packing_and_terms_of(old plan)
       and not (old plan).score.beats(plan.score)
 
     plan = without_spare_mixes(stores, plan, work)
@@ -481,7 +483,7 @@ pub fn design(stores: [Store], packing: Packing, current: Plan?, effort: Effort)
   claim result.terms == (current?.terms else Terms {})
   claim result.terms.are_sorted(result.mixes.recipes)
   claim result.wastes_no_place(stores, effort.work)
-  claim if result.terms.unmixed_set(packing) is not none {
+  claim if result.terms.unmixed_with_pins(packing) is not none {
     stands_against_unmixed(result.score, stores, packing, result.terms, effort.work)
   }
 
@@ -497,7 +499,7 @@ pub fn design(stores: [Store], packing: Packing, current: Plan?, effort: Effort)
   best = serve_more(stores, best, effort.work, edit rng)
   best = share_places(stores, best, start, effort.work, edit rng)
   best = try_every_set(stores, best, effort.work)
-  if best.terms.unmixed_set(packing) is some(unmixed) {
+  if best.terms.unmixed_with_pins(packing) is some(unmixed) {
     best = challenge(stores, best, unmixed, effort.work)
   }
 

@@ -9,13 +9,13 @@ const max_exchanges = 3
 // Tries a recipe in each mix's place and in an empty one, and takes the best of those if it helps.
 fn bring_in(stores: [Store], take plan: Plan, recipe: List<Units>, edit work_left: Int) -> Plan {
   proved require plan.is_for(stores)
-  claim result.is_for(stores) and result.has_rules_of(old plan)
+  claim result.is_for(stores) and result.has_packing_and_terms_of(old plan)
 
   (packing, terms, recipes) = (plan.mixes.packing, plan.terms, plan.mixes.recipes)
   if recipes.has(recipe) { return plan }
 
   for place in 0..min(recipes.size + 1, packing.max_mixes) {
-    invariant plan.is_for(stores) and plan.has_rules_of(old plan)
+    invariant plan.is_for(stores) and plan.has_packing_and_terms_of(old plan)
 
     var changed = recipes + [recipe]
     if place < recipes.size { _ = changed.swap_remove(place) }
@@ -46,7 +46,7 @@ fn exchange_mixes(
   edit work_left: Int,
 ) -> Plan {
   proved require plan.is_for(stores)
-  claim result.is_for(stores) and result.has_rules_of(old plan)
+  claim result.is_for(stores) and result.has_packing_and_terms_of(old plan)
 
   packing = plan.mixes.packing
   loop {
@@ -69,8 +69,8 @@ fn share_places(
   work: Int,
   edit rng: random.Rng,
 ) -> Plan {
-  proved require plan.is_for(stores) and first.has_rules_of(plan)
-  claim result.is_for(stores) and result.has_rules_of(old plan)
+  proved require plan.is_for(stores) and first.has_packing_and_terms_of(plan)
+  claim result.is_for(stores) and result.has_packing_and_terms_of(old plan)
 
   var left_out =
     sample_unserved(first, panel_size, edit rng) + sample_unserved(plan, panel_size, edit rng)

@@ -103,9 +103,9 @@ pub fn key_of(name: Str) -> Text {
 }
 
 // Numbers names in the order that they first appear, and keeps each one's first spelling.
-type Names { spellings: List<Text> = [], numbers: Map<Text, Size> = Map() }
+type Numbering { spellings: List<Text> = [], numbers: Map<Text, Size> = Map() }
 
-fn Names.number(edit self, name: Str) -> Size {
+fn Numbering.number(edit self, name: Str) -> Size {
   key = key_of(name)
   if @numbers.get(key) is some(known) { return known }
   @numbers[key] = @spellings.size
@@ -126,7 +126,7 @@ fn Row.is_total(self) -> Bool { @flavor_key() == "total" }
 
 pub fn read_chain(text: Str) -> Chain {
   rows = read_rows(text, ["store", "flavor", "wanted"], ["minimum", "shelf"])
-  var flavors = Names {}
+  var flavors = Numbering {}
   for row in rows {
     store = row.name("store")
     if means_total(key_of(store)) {
@@ -174,7 +174,7 @@ pub fn read_mixes(text: Str, flavors: [Text], packing: Packing) -> NamedMixes {
   claim if succeeds { result.mixes.packing == packing }
 
   flavor_keys = flavors.map(flavor => key_of(flavor))
-  var names = Names {}, recipes = List<List<Units>>(), seen = Set<(Int, Int)>()
+  var names = Numbering {}, recipes = List<List<Units>>(), seen = Set<(Int, Int)>()
   for row in read_rows(text, ["mix", "flavor", "units"], []) {
     mix_name = row.name("mix")
     flavor_name = row.name("flavor")

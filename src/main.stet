@@ -127,7 +127,7 @@ fn recommend(
 
   claim if succeeds { result.chosen().terms == terms }
   claim fails or result is :keep(_) or terms.are_sorted(result.chosen().mixes.recipes)
-  claim if succeeds and terms.unmixed_set(packing) is not none {
+  claim if succeeds and terms.unmixed_with_pins(packing) is not none {
     stands_against_unmixed(result.chosen().score, stores, packing, terms, effort.work)
   }
 

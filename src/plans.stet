@@ -63,8 +63,7 @@ pub spec fn Plan.is_for(self, stores: [Store]) -> Bool {
   @outcomes.size == stores.size and every at, store in stores { @outcomes[at].store == store }
 }
 
-// Both are for the same packer, and on the same terms.
-pub spec fn Plan.has_rules_of(self, other: Plan) -> Bool {
+pub spec fn Plan.has_packing_and_terms_of(self, other: Plan) -> Bool {
   @mixes.packing == other.mixes.packing and @terms == other.terms
 }
 
@@ -167,12 +166,12 @@ pub spec fn stands_against_unmixed(
 ) -> Bool {
   (any Plan.attempt returned rival {
     rival.is_for(stores)
-      and terms.unmixed_set(packing) == rival.mixes
+      and terms.unmixed_with_pins(packing) == rival.mixes
       and rival.terms == terms
       and not rival.score.beats(score)
   })
     or any Plan.attempt(tried, mixes, _, spare_work) failed _ {
-      tried == stores and terms.unmixed_set(packing) == mixes and spare_work == work
+      tried == stores and terms.unmixed_with_pins(packing) == mixes and spare_work == work
     }
 }
 
@@ -182,7 +181,7 @@ pub spec fn Plan.stands_without(self, recipe: List<Units>, stores: [Store], work
   (any Plan.attempt returned rival {
     rival.is_for(stores)
       and rival.mixes.recipes == @mixes.recipes + [recipe]
-      and rival.has_rules_of(self)
+      and rival.has_packing_and_terms_of(self)
       and not rival.score.beats(@score)
   })
     or any Plan.attempt(tried, mixes, _, spare_work) failed _ {
@@ -199,7 +198,7 @@ pub spec fn Plan.wastes_no_place(self, stores: [Store], work: Int) -> Bool {
 
 // Has a mix change places with the one before it, in the set and in every order.
 fn Plan.move_up(edit self, mix: Size) {
-  claim @score == old @score and @has_rules_of(old self)
+  claim @score == old @score and @has_packing_and_terms_of(old self)
   claim @has_stores_of(old self)
   claim @mixes.recipes == moved_up(old @mixes.recipes, mix)
 
@@ -215,7 +214,7 @@ fn Plan.move_up(edit self, mix: Size) {
 // The stores aren't solved again, since that could be too hard with the mixes in another order.
 pub fn Plan.sort_mixes(edit self) {
   claim @terms.are_sorted(@mixes.recipes)
-  claim @score == old @score and @has_rules_of(old self)
+  claim @score == old @score and @has_packing_and_terms_of(old self)
   claim @has_stores_of(old self)
 
   var mix = 1

@@ -70,7 +70,7 @@ pub fn Terms.with_pins(self, recipes: [List<Units>]) -> List<List<Units>> {
 }
 
 // Returns unmixed cartons and the pinned mixes, if the packer and the terms allow that set.
-pub fn Terms.unmixed_set(self, packing: Packing) -> Mixes? {
+pub fn Terms.unmixed_with_pins(self, packing: Packing) -> Mixes? {
   spec unmixed = packing.unmixed()
   claim if result is some(mixes) {
     mixes.packing == packing and mixes.recipes == @with_pins(unmixed)
