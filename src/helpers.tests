@@ -2,7 +2,7 @@ import random
 import ./demand { Limits, Need, Store, Units }
 import ./mixes { Mixes, Packing }
 import ./plans { Plan }
-import ./terms { CurrentMix, Terms }
+import ./terms { NamedMix, Terms }
 
 // Returns a store with no limits.
 pub fn wanting(wanted: [Units]) -> Store {
@@ -126,7 +126,8 @@ pub fn plan_of(stores: [Store], mixes: Mixes, terms: Terms = Terms {}) -> Plan {
 
 pub fn terms_of(current: [List<Units>], pinned: [Int] = []) -> Terms {
   Terms {
-    current: List.filled_by(current.size, at => CurrentMix {
+    current: List.filled_by(current.size, at => NamedMix {
+      name: "old{at}",
       recipe: current[at],
       is_pinned: pinned.has(at),
     }),

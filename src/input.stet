@@ -5,6 +5,7 @@ import csv
 import unicode
 import ./demand { Chain, Limits, Need, Store, Units, max_units }
 import ./mixes { Mixes, Packing }
+import ./terms { NamedMix, make_a_set }
 
 pub data Mistake { message: Text }
 
@@ -163,19 +164,15 @@ pub fn read_chain(text: Str) -> Chain {
   Chain { flavors: flavors.spellings, stores: stores.values() }
 }
 
-pub data NamedMixes { names: List<Text>, mixes: Mixes }
-
-pub fn NamedMixes.find(self, name: Str) -> Size? {
-  @names.find_where(other => key_of(other) == key_of(name))
-}
-
-pub fn read_mixes(text: Str, flavors: [Text], packing: Packing) -> NamedMixes {
+pub fn read_mixes(text: Str, flavors: [Text], packing: Packing) -> List<NamedMix> {
   require flavors.size == packing.flavor_count
-  claim if succeeds { result.mixes.packing == packing }
+  claim if succeeds { make_a_set(result, packing) }
 
   flavor_keys = flavors.map(flavor => key_of(flavor))
-  var names = Numbering {}, recipes = List<List<Units>>(), seen = Set<(Int, Int)>()
+  var names = Numbering {}, mixes = List<NamedMix>(), seen = Set<(Int, Int)>()
   for row in read_rows(text, ["mix", "flavor", "units"], []) {
+    invariant every known in mixes { known.recipe.size == flavors.size }
+
     mix_name = row.name("mix")
     flavor_name = row.name("flavor")
     flavor = flavor_keys.find(key_of(flavor_name))
@@ -185,46 +182,49 @@ pub fn read_mixes(text: Str, flavors: [Text], packing: Packing) -> NamedMixes {
       fail mistake_at(row.line, "{mix_name} already has a row for {flavor_name}")
     }
 
-    if mix == recipes.size { recipes.push(List.filled(flavors.size, 0)) }
-    recipes[mix][flavor] = row.units("units")
+    if mix == mixes.size {
+      mixes.push(NamedMix { name: mix_name, recipe: List.filled(flavors.size, 0) })
+    }
+
+    mixes[mix].recipe[flavor] = row.units("units")
   }
 
-  for mix, recipe in recipes {
-    total = recipe.sum(units => Int(units))
+  for at, mix in mixes {
+    invariant every checked in mixes[..at] { checked.recipe.sum() == packing.carton_size }
+
+    total = mix.recipe.sum(units => Int(units))
     if total != packing.carton_size {
-      name = names.spellings[mix]
-      fail Mistake { message: "{name} totals {total}, but a carton holds {packing.carton_size}" }
+      fail Mistake {
+        message: "{mix.name} totals {total}, but a carton holds {packing.carton_size}",
+      }
     }
   }
 
-  if not 1 <= recipes.size <= packing.max_mixes {
-    fail Mistake { message: "it has {recipes.size} mixes, but needs from 1 to {packing.max_mixes}" }
+  if not 1 <= mixes.size <= packing.max_mixes {
+    fail Mistake { message: "it has {mixes.size} mixes, but needs from 1 to {packing.max_mixes}" }
   }
 
-  mixes = Mixes.of(packing, recipes) else panic("the recipes and their number were just checked")
-  NamedMixes { names: names.spellings, mixes }
+  mixes
 }
 
 // Names are written as they are, since a mark that kept Excel from running one would be read back
 // as part of it. Excel needs the byte-order mark to show Japanese.
-pub fn write_mixes(named: NamedMixes, flavors: [Text]) -> Text {
-  claim any read_mixes(text, given, packing) returned read_back {
-    text == result and given == flavors and packing == named.mixes.packing and read_back == named
+pub fn write_mixes(mixes: [NamedMix], flavors: [Text], packing: Packing) -> Text {
+  claim any read_mixes(text, its_flavors, its_packing) returned read_back {
+    text == result and its_flavors == flavors and its_packing == packing and read_back == mixes
   }
 
   var writer = csv.Writer.for_programs(',', line_ending: :lf)
   writer.write_row(["mix", "flavor", "units"])
-  for mix, recipe in named.mixes.recipes {
-    for flavor, units in recipe {
-      if units > 0 {
-        writer.write_row([named.names[mix], flavors[flavor], "{units}"])
-      }
+  for mix in mixes {
+    for flavor, units in mix.recipe {
+      if units > 0 { writer.write_row([mix.name, flavors[flavor], "{units}"]) }
     }
   }
 
   // This may replace the only copy of the current mixes.
   text = "\u{feff}{writer.take_text()}"
-  read_back = some(read_mixes(text, flavors, named.mixes.packing)) catch _ { none }
-  if read_back != named { panic("saved mixes read back the same") }
+  read_back = some(read_mixes(text, flavors, packing)) catch _ { none }
+  if read_back != mixes { panic("saved mixes read back the same") }
   text
 }

@@ -58,8 +58,7 @@ test "a file with the wrong columns or no rows is refused" {
 
 test "the current mixes keep their names, and take the stores' order of flavors" {
   current = read_mixes("mix,flavor,units\nB,yuzu,4\nA,ume,6\nB,Ume,2", ["ume", "yuzu"], packing)
-  expect current.names == ["B", "A"]
-  expect current.mixes.recipes == [[2, 4], [6, 0]]
+  expect current == [NamedMix { name: "B", recipe: [2, 4] }, NamedMix { name: "A", recipe: [6, 0] }]
 }
 
 test "current mixes that the packer wouldn't take are refused" {
@@ -142,7 +141,7 @@ test "the current mixes' names match, whatever invisible character they hold" {
   for c in invisible_characters() {
     current =
       read_mixes("mix{c},flavor,units\nA{c},u{c}me,2\n{c}A,yuzu,4", ["ume", "yuzu{c}"], packing)
-    expect current.names == ["A{c}"] and current.mixes.recipes == [[2, 4]]
+    expect current == [NamedMix { name: "A{c}", recipe: [2, 4] }]
   }
 }
 
@@ -275,5 +274,5 @@ test "any mixes that can be read are saved, and read back the same" (seed: Int) 
 
   roomy = Packing { ..packing, max_mixes: 3 }
   current = read_mixes(rows, flavors, roomy)
-  expect read_mixes(write_mixes(current, flavors), flavors, roomy) == current
+  expect read_mixes(write_mixes(current, flavors, roomy), flavors, roomy) == current
 }

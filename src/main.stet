@@ -3,11 +3,11 @@ import io
 import system
 import ./demand { Chain, Store, Units }
 import ./design { Effort, usual_work }
-import ./input { Mistake, NamedMixes }
+import ./input { Mistake, key_of }
 import ./mixes { CartonSize, MixCount, Mixes, Packing, SleeveSize }
 import ./plans { Advice, Plan, advise, stands_against_unmixed }
-import ./report { Names }
-import ./terms { CurrentMix, Terms }
+import ./report
+import ./terms { NamedMix, Terms, make_a_set }
 
 // Designs a few mixed-flavor cartons whose whole multiples come close to what each store wants.
 data Options {
@@ -49,15 +49,26 @@ fn load<T: Owned>(file: cli.File, parse: fn(Str) -> T fails Mistake) -> T {
 
 fn load_chain(file: cli.File) -> Chain { load(file, text => input.read_chain(text)) }
 
-fn load_mixes(file: cli.File, flavors: [Text], packing: Packing) -> NamedMixes {
+fn load_mixes(file: cli.File, flavors: [Text], packing: Packing) -> List<NamedMix> {
+  claim if succeeds { make_a_set(result, packing) }
+
   load(file, text => input.read_mixes(text, flavors, packing))
 }
 
-fn terms_for(today: NamedMixes, options: Options) -> Terms {
-  var current = today.mixes.recipes.map(recipe => CurrentMix { recipe })
+spec fn differ_only_in_pins(mixes: [NamedMix], others: [NamedMix]) -> Bool {
+  mixes.size == others.size and every at, mix in mixes {
+    mix.name == others[at].name and mix.recipe == others[at].recipe
+  }
+}
+
+fn terms_for(today: [NamedMix], options: Options) -> Terms {
+  claim if succeeds { differ_only_in_pins(result.current, today) }
+
+  var current = copy today
   for name in options.pin {
-    mix = today.find(name) else fail cli.invalid("cartons", "--pin: no current mix is named {name}")
-    current[mix].is_pinned = true
+    at = current.find_where(mix => key_of(mix.name) == key_of(name))
+      else fail cli.invalid("cartons", "--pin: no current mix is named {name}")
+    current[at].is_pinned = true
   }
 
   Terms { current, max_added: options.changes, retool: options.retool else 0 }
@@ -73,26 +84,17 @@ proof fn added_is_counted(terms: Terms, current: Mixes, advised: Mixes) {
 }
 
 // Each flavor's units are a multiple of `sleeve`, in every mix that isn't a current one.
-spec fn adds_whole_sleeves(current: Mixes?, advised: Mixes, sleeve: SleeveSize) -> Bool {
-  every recipe in advised.recipes {
+spec fn adds_whole_sleeves(current: Mixes?, advised: [List<Units>], sleeve: SleeveSize) -> Bool {
+  every recipe in advised {
     (current is some(today) and today.recipes.has(recipe))
       or every units in recipe { units % sleeve == 0 }
   }
 }
 
 // Designs mixes for these stores, and compares them with the current ones on the same stores.
-fn recommend(
-  stores: [Store],
-  packing: Packing,
-  current: Mixes?,
-  terms: Terms,
-  effort: Effort,
-) -> Advice {
-  proved require if current is some(mixes) {
-    mixes.packing == packing and mixes.recipes == terms.current.map(mix => mix.recipe)
-  } else {
-    terms == Terms {}
-  }
+fn recommend(stores: [Store], packing: Packing, terms: Terms, effort: Effort) -> Advice {
+  spec current = terms.current_set(packing)
+  proved require make_a_set(terms.current, packing) or terms == Terms {}
 
   claim if succeeds {
     result.chosen().is_for(stores) and result.chosen().mixes.packing == packing
@@ -115,7 +117,7 @@ fn recommend(
     added_to(today, result.chosen().mixes) <= most
   }
 
-  claim fails or adds_whole_sleeves(current, result.chosen().mixes, packing.sleeve)
+  claim fails or adds_whole_sleeves(current, result.chosen().mixes.recipes, packing.sleeve)
 
   // A switch serves more stores, or as many and saves more units than its retooling costs.
   claim if succeeds and result is :switch(today, designed) {
@@ -139,7 +141,8 @@ fn recommend(
   // No set of mixes is worked on for longer than --effort allows.
   claim before Plan.attempt(_, _, _, spare_work) { spare_work <= effort.work }
 
-  today = current.map(mixes => Plan.attempt(stores, mixes, terms, effort.work)) catch hard {
+  today = terms.current_set(packing)
+      .map(mixes => Plan.attempt(stores, mixes, terms, effort.work)) catch hard {
     fail Refusal {
       message: "with the current mixes, finding the closest order for {system.unquoted_line(hard.name)} takes too long. Raise --effort, or leave out --current",
     }
@@ -154,8 +157,8 @@ fn recommend(
   advise(today, designed)
 }
 
-fn save(file: cli.File, advised: NamedMixes, flavors: [Text]) {
-  io.save(file.path(), input.write_mixes(advised, flavors)) catch e {
+fn save(file: cli.File, advised: [NamedMix], flavors: [Text], packing: Packing) {
+  io.save(file.path(), input.write_mixes(advised, flavors, packing)) catch e {
     fail Unsaved { message: "{file} couldn't be saved: {e.reason}" }
   }
 }
@@ -167,16 +170,16 @@ fn would_replace_stores(options: Options) -> Bool {
 }
 
 fn run(options: Options) -> Text {
-  claim before recommend(stores, packing, current, terms, _) {
+  claim before recommend(stores, packing, terms, _) {
     packing.carton_size == options.size
       and packing.max_mixes == options.mixes
       and packing.sleeve == options.sleeve
       and terms.max_added == options.changes
       and terms.retool == (options.retool else 0)
-      and (current is none) == (options.current is none)
+      and terms.current.is_empty() == (options.current is none)
       and any load_chain(_) returned chain { stores == chain.stores }
-      and if current is some(mixes) {
-        any load_mixes returned today { mixes == today.mixes }
+      and if not terms.current.is_empty() {
+        any load_mixes returned today { differ_only_in_pins(terms.current, today) }
       }
   }
 
@@ -184,14 +187,17 @@ fn run(options: Options) -> Text {
     any recommend returned made { advice == made }
   }
 
-  claim before save(_, advised, _) {
-    any recommend returned made { advised.mixes == made.chosen().mixes }
+  claim before save(_, advised, _, packing) {
+    any recommend returned made {
+      advised.map(mix => mix.recipe) == made.chosen().mixes.recipes
+        and packing == made.chosen().mixes.packing
+    }
   }
 
   // Next week's file never has the packer split a sleeve for a mix that it isn't set up for.
-  claim before save(_, advised, _) {
-    any recommend(_, _, current, _, _) returned _ {
-      adds_whole_sleeves(current, advised.mixes, options.sleeve)
+  claim before save(_, advised, _, _) {
+    any recommend(_, packing, terms, _) returned _ {
+      adds_whole_sleeves(terms.current_set(packing), advised.map(mix => mix.recipe), options.sleeve)
     }
   }
 
@@ -208,15 +214,16 @@ fn run(options: Options) -> Text {
     sleeve: options.sleeve,
   }
 
-  current = options.current.map(file => load_mixes(file, chain.flavors, packing))
-  terms = if current is some(today) { terms_for(today, options) } else { Terms {} }
-  effort = Effort { work: options.effort * usual_work, seed: options.seed }
+  terms = match options.current {
+    some(file) => terms_for(load_mixes(file, chain.flavors, packing), options)
+    none => Terms {}
+  }
 
-  advice = recommend(chain.stores, packing, current?.mixes, terms, effort)
-  names = Names { flavors: chain.flavors, current_mixes: current?.names else [] }
-  text = report.report(advice, names)
+  effort = Effort { work: options.effort * usual_work, seed: options.seed }
+  advice = recommend(chain.stores, packing, terms, effort)
+  text = report.report(advice, chain.flavors)
   if options.save is some(file) {
-    save(file, report.advised_mixes(advice, names.current_mixes), names.flavors)
+    save(file, report.advised_mixes(advice), chain.flavors, packing)
   }
 
   text

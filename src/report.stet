@@ -2,39 +2,39 @@
 
 import unicode { Align }
 import ./explanations
-import ./input { NamedMixes, key_of }
+import ./input { key_of }
 import ./plans { Advice, Plan }
 import ./serving { Order }
-
-pub data Names { flavors: List<Text>, current_mixes: List<Text> }
+import ./terms { NamedMix }
 
 // Kept mixes have their current names, and the rest get numbers that no current mix has.
-fn names_in_new_set(designed: Plan, current_names: [Text]) -> List<Text> {
-  taken = Set.of(current_names.map(name => key_of(name)))
-  var names = List<Text>(), number = 1
-  for mix in 0..designed.mixes.recipes.size {
+fn name_new_set(designed: Plan) -> List<NamedMix> {
+  claim result.map(mix => mix.recipe) == designed.mixes.recipes
+
+  current = designed.terms.current
+  taken = Set.of(current.map(mix => key_of(mix.name)))
+  var named = List<NamedMix>(), number = 1
+  for mix, recipe in designed.mixes.recipes {
     if designed.terms.source_of(designed.mixes.recipes, mix) is some(source) {
-      names.push(current_names[source])
+      named.push(NamedMix { name: current[source].name, recipe })
     } else {
       while taken.has(key_of("Mix {number}")) { number += 1 }
-      names.push("Mix {number}")
+      named.push(NamedMix { name: "Mix {number}", recipe })
       number += 1
     }
   }
 
-  names
+  named
 }
 
-// Returns the advised mixes, as the report names and orders them.
-pub fn advised_mixes(advice: Advice, current_names: [Text]) -> NamedMixes {
-  claim result.mixes == advice.chosen().mixes
+// Returns the advised mixes, as the report names and orders them, without their pins.
+pub fn advised_mixes(advice: Advice) -> List<NamedMix> {
+  proved require if advice is :keep(today) { today.mixes.recipes == today.terms.recipes() }
+  claim result.map(mix => mix.recipe) == advice.chosen().mixes.recipes
 
   match advice {
-    :keep(current) => NamedMixes { names: current_names, mixes: current.mixes }
-    :start(designed) | :switch(_, designed) => NamedMixes {
-      names: names_in_new_set(designed, current_names),
-      mixes: designed.mixes,
-    }
+    :keep(today) => today.terms.current.map(mix => NamedMix { ..mix, is_pinned: false })
+    :start(designed) | :switch(_, designed) => name_new_set(designed)
   }
 }
 
@@ -63,7 +63,7 @@ fn score_row(name: Str, plan: Plan) -> List<Text> {
   row + ["{exact_fits} of {plan.outcomes.size}"]
 }
 
-fn summary(advice: Advice, mix_names: [Text], current_names: [Text]) -> Text {
+fn summary(advice: Advice, mix_names: [Text]) -> Text {
   match advice {
     :start(designed) =>
       "These are the best mixes found. Give --current to compare them with today's.\n"
@@ -72,7 +72,7 @@ fn summary(advice: Advice, mix_names: [Text], current_names: [Text]) -> Text {
       + tabulate([score_header(current), score_row("Current", current)])
     :switch(current, designed) => "Switch to the new mixes: they beat the current ones.\n"
       + tabulate([score_header(current), score_row("Current", current), score_row("New", designed)])
-      + changes(designed, mix_names, current_names)
+      + changes(designed, mix_names)
       + dropped_stores(current, designed)
   }
 }
@@ -81,8 +81,9 @@ fn name_line(label: Str, names: [Text]) -> Text {
   if names.is_empty() { "" } else { "{label}: {names.join(", ")}\n" }
 }
 
-fn changes(designed: Plan, mix_names: [Text], current_names: [Text]) -> Text {
+fn changes(designed: Plan, mix_names: [Text]) -> Text {
   kept_count = designed.mixes.recipes.count(recipe => designed.terms.is_current(recipe))
+  current_names = designed.terms.current.map(mix => mix.name)
   name_line("Kept", mix_names[..kept_count])
     + name_line("Added", mix_names[kept_count..])
     + name_line("Retired", current_names.filter(name => not mix_names.has(name)))
@@ -139,8 +140,9 @@ fn store_orders(plan: Plan, mix_names: [Text], flavors: [Text]) -> Text {
     + tabulate(rows)
 }
 
-pub fn report(advice: Advice, names: Names) -> Text {
-  claim before summary(given, _, _) { given == advice }
+pub fn report(advice: Advice, flavors: [Text]) -> Text {
+  proved require if advice is :keep(today) { today.mixes.recipes == today.terms.recipes() }
+  claim before summary(given, _) { given == advice }
   claim before recipes(shown, _, _) { shown == advice.chosen() }
   claim before store_orders(shown, _, _) { shown == advice.chosen() }
   claim before explanations.unserved_stores(shown, _) { shown == advice.chosen() }
@@ -150,13 +152,13 @@ pub fn report(advice: Advice, names: Names) -> Text {
     :start(chosen) | :keep(chosen) | :switch(_, chosen) => chosen
   }
 
-  mix_names = advised_mixes(advice, names.current_mixes).names
+  mix_names = advised_mixes(advice).map(mix => mix.name)
   sections = [
-    summary(advice, mix_names, names.current_mixes),
-    recipes(plan, mix_names, names.flavors),
-    store_orders(plan, mix_names, names.flavors),
-    explanations.unserved_stores(plan, names.flavors),
-    explanations.inexact_fits(plan, names.flavors),
+    summary(advice, mix_names),
+    recipes(plan, mix_names, flavors),
+    store_orders(plan, mix_names, flavors),
+    explanations.unserved_stores(plan, flavors),
+    explanations.inexact_fits(plan, flavors),
   ]
   sections.filter(section => not section.is_empty()).join("\n")
 }

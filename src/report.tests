@@ -40,11 +40,12 @@ fn Case.request(self) -> Request {
 fn Case.printed(self) -> Text {
   request = @request()
   stores = request.chain.stores
-  terms = Terms { ..terms_of(request.current, @pinned), retool: @retool }
+  var terms = Terms { ..terms_of(request.current, @pinned), retool: @retool }
+  for at, name in request.current_names { terms.current[at].name = name }
   var designed = plan_of(stores, @designed, terms)
   designed.sort_mixes()
   advice = advise(@current.map(mixes => plan_of(stores, mixes, terms)), designed)
-  report(advice, Names { flavors: request.chain.flavors, current_mixes: request.current_names })
+  report(advice, request.chain.flavors)
 }
 
 fn rival_of(mixes: Mixes, edit rng: random.Rng) -> Mixes? {

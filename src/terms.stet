@@ -4,13 +4,31 @@
 import ./demand { Units }
 import ./mixes { Mixes, Packing }
 
-pub data CurrentMix { recipe: List<Units>, is_pinned: Bool = false }
+// A mix as it's read, printed or saved. Only `--pin` pins one, so a file's mixes have no pins.
+pub data NamedMix { name: Text, recipe: List<Units>, is_pinned: Bool = false }
+
+// The packer would accept these mixes as a set.
+pub spec fn make_a_set(mixes: [NamedMix], packing: Packing) -> Bool {
+  1 <= mixes.size <= packing.max_mixes and every mix in mixes {
+    mix.recipe.size == packing.flavor_count and mix.recipe.sum() == packing.carton_size
+  }
+}
 
 // `current` is in the file's order, and is empty if there's no file. `retool` is the units that are
 // charged for each added mix.
-pub data Terms { current: List<CurrentMix> = [], max_added: Units? = none, retool: Units = 0 }
+pub data Terms { current: List<NamedMix> = [], max_added: Units? = none, retool: Units = 0 }
 
 pub fn Terms.recipes(self) -> List<List<Units>> { @current.map(mix => mix.recipe) }
+
+// Returns none if there are no current mixes, or they weren't read for this packing.
+pub fn Terms.current_set(self, packing: Packing) -> Mixes? {
+  claim (result is not none) == make_a_set(@current, packing)
+  claim if result is some(mixes) {
+    mixes.packing == packing and mixes.recipes == @current.map(mix => mix.recipe)
+  }
+
+  Mixes.of(packing, @recipes())
+}
 
 pub fn Terms.is_current(self, recipe: [Units]) -> Bool { @current.any(mix => mix.recipe == recipe) }
 
