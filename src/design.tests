@@ -1,7 +1,7 @@
 import ./demand { Limits, Need }
 import ./helpers {
-  fewest_units_off, hard_case, mixes_of, plan_of, random_mixes, random_store, random_terms,
-  standing, terms_of, wanting,
+  chain_from, hard_case, insisting, mixes_of, plan_of, random_mixes, random_store, random_terms,
+  standing, terms_of, tight_chain, unserved_hard_case, wanting,
 }
 import ./plans { Score, usual_branches }
 
@@ -10,32 +10,51 @@ const effort = Effort { work: 5_000_000, seed: 1 }
 test "the mixes that the demands were built from are found again" {
   hidden = mixes_of([[7, 3, 2, 0], [1, 4, 1, 6]])
   orders: List<List<Size>> = [[1, 2], [3, 1], [2, 5], [4, 4], [1, 1]]
-  stores = orders.map(cartons => wanting(hidden.contents(cartons).map(units => Units(units))))
+  stores = orders.map(cartons => wanting(hidden.contents(cartons)))
   expect design(stores, hidden.packing, none, effort).score == Score { unserved: 0, units_off: 0 }
 }
 
+// Lists every carton of three flavors that's in whole sleeves.
+fn all_recipes(size: Int, sleeve: Int = 1) -> List<List<Units>> {
+  var recipes = List<List<Units>>()
+  for a in 0..=size {
+    for b in 0..=size - a { recipes.push([a, b, size - a - b]) }
+  }
+
+  recipes.filter(recipe => recipe.all(units => units % sleeve == 0))
+}
+
+// Lists every way to choose `count` recipes, with repeats. It checks src/listing, so keep it apart.
+fn all_sets(recipes: [List<Units>], count: Int) -> List<List<List<Units>>> {
+  if count == 0 { return [[]] }
+
+  var sets = List<List<List<Units>>>()
+  for at, last in recipes {
+    for others in all_sets(recipes[..=at], count - 1) { sets.push(others + [last]) }
+  }
+
+  sets
+}
+
+expect all_recipes(4).size == 15 and all_sets(all_recipes(4), 3).size == 15 * 16 * 17 / 6
+
+// A smaller set does no better than with a current or repeated mix in each empty place.
+fn best_standing(
+  stores: [Store],
+  recipes: [List<Units>],
+  mix_count: Int,
+  terms: Terms,
+  most: Int,
+) -> (Int, Int)? {
+  all_sets(recipes, mix_count).filter_map(set => standing(stores, set, terms, most)).min()
+}
+
 test "a small chain gets the best of all pairs of mixes" {
-  var rng = random.new(each(0..12)), recipes = List<List<Units>>(), scores = List<(Int, Int)>()
+  var rng = random.new(each(0..12))
   stores = List.filled_by(5, _ => random_store(edit rng, 3, 6))
-  for a in 0..=4 {
-    for b in 0..=4 - a { recipes.push([a, b, 4 - a - b]) }
-  }
-
-  for at, first in recipes {
-    for second in recipes[at..] {
-      var unserved = 0, units_off = 0
-      for store in stores {
-        off = fewest_units_off(store, [first, second], 7)
-        if off is none { unserved += 1 }
-        units_off += off else store.wanted().sum()
-      }
-
-      scores.push((unserved, units_off))
-    }
-  }
-
   found = design(stores, Packing { carton_size: 4, max_mixes: 2, flavor_count: 3 }, none, effort)
-  expect (found.score.unserved, found.score.units_off) == scores.min()
+  expect (found.score.unserved, found.score.units_off)
+    == best_standing(stores, all_recipes(4), mix_count: 2, Terms {}, most: 7)
 }
 
 test "however short the search, it's no worse than the current mixes" {
@@ -74,9 +93,7 @@ test "a set that's too hard is passed over, and still uses up work" {
 }
 
 test "solving an unserved store to guide the swaps uses up work" {
-  (depot, mixes) = hard_case()
-  var store = depot
-  store.needs[0].limits = Limits { minimum: 496_277, shelf: 496_277 }
+  (store, mixes) = unserved_hard_case()
   var work_left = usual_work
   _ = settle([store], plan_of([store], mixes), edit work_left)
   expect usual_work - work_left == 1000 * work_per_branch(mixes)
@@ -93,23 +110,9 @@ test "a store that the sample may miss is still served" {
 test "mixes are found that are more lopsided than any store's demand" {
   hidden = mixes_of([[20, 1, 3, 0], [0, 17, 2, 5], [4, 0, 9, 11]])
   var rng = random.new(1)
-  stores = List.filled_by(12, _ => {
-    cartons = List.filled_by(3, _ => Size(rng.between(1, 4)))
-    wanting(hidden.contents(cartons).map(units => Units(units)))
-  })
-
+  stores = chain_from(hidden, 12, cartons: (1, 4), edit rng)
   found = design(stores, hidden.packing, none, Effort { work: usual_work, seed: 1 })
   expect found.score == Score { unserved: 0, units_off: 0 }
-}
-
-// Returns a store that takes no more than `slack` units over or under what it wants of a flavor.
-fn insisting(wanted: [Int], slack: Int) -> Store {
-  needs = wanted.map(units => Need {
-    wanted: units,
-    limits: Limits { minimum: max(units - slack, 0), shelf: units + slack },
-  })
-
-  Store { name: "store", needs }
 }
 
 test "a lone store that takes only what it wants is served" {
@@ -122,10 +125,7 @@ test "limits that an exact fit meets don't keep it from being found" {
   var rng = random.new(each(0..4))
   slack = each(0, 2)
   hidden = random_mixes(edit rng, 4, 8, 48)
-  stores = List.filled_by(
-    20,
-    _ => insisting(hidden.contents(List.filled_by(4, _ => Size(rng.between(0, 4)))), slack),
-  )
+  stores = chain_from(hidden, 20, cartons: (0, 4), edit rng, slack: slack)
   found = design(stores, hidden.packing, none, Effort { work: 20_000_000, seed: 1 })
   expect found.score == Score { unserved: 0, units_off: 0 }
 }
@@ -147,7 +147,7 @@ test "a spare mix is kept if there's no time to solve the stores without it" {
   var stores = hard.recipes.map(recipe => wanting(recipe))
 
   // A tenth of the depot is still hard, but can be solved.
-  stores.push(wanting(depot.wanted().map(units => Units(units / 480 * 48 + units % 48))))
+  stores.push(wanting(depot.wanted().map(units => units / 480 * 48 + units % 48)))
   plan = plan_of(stores, mixes_of(hard.recipes + [hard.recipes[0]]))
   expect without_spare_mixes(stores, plan, 0) == plan
   expect without_spare_mixes(stores, plan, usual_work).mixes.recipes == hard.recipes
@@ -167,15 +167,6 @@ test "unmixed cartons never beat the design, however short the search" {
     found = design(stores, packing, current, Effort { work: 20_000, seed: 1 })
     expect not rival.score.beats(found.score)
   }
-}
-
-// Stores that take one unit over or under, and want 1 to 6 cartons of each mix, give or take
-// `noise` units of each flavor.
-fn tight_chain(hidden: Mixes, store_count: Size, noise: Int, edit rng: random.Rng) -> List<Store> {
-  List.filled_by(store_count, _ => {
-    units = hidden.contents(hidden.recipes.map(_ => Size(rng.between(1, 6))))
-    insisting(units.map(exact => max(exact + rng.between(-noise, noise), 0)), 1)
-  })
 }
 
 test "a tight chain that some mixes fit exactly is fitted, even with few stores" {
@@ -211,11 +202,7 @@ test "a few strict stores are served, and don't cost the rest the mixes that the
   rival = random_mixes(edit rng, usual_count + kiosk_count, flavors, 24)
   packing = Packing { ..rival.packing, max_mixes: rival.recipes.size + rng.below(2) }
   usual = pack(packing, rival.recipes[..usual_count])
-  var stores = List.filled_by(5 * sample_size, _ => {
-    units = usual.contents(usual.recipes.map(_ => Size(rng.below(4))))
-    wanting(units.map(exact => Units(max(exact + rng.between(-1, 1), 0))))
-  })
-
+  var stores = chain_from(usual, 5 * sample_size, cartons: (0, 3), edit rng, noise: 1)
   for recipe in rival.recipes[usual_count..] {
     cartons = rng.between(1, 2)
     stores.push(insisting(recipe.map(units => cartons * units), slack: rng.below(4)))
@@ -287,29 +274,16 @@ test "a deduced set that's too hard is passed over" {
 }
 
 test "a small chain gets the best set of three mixes that its terms allow" {
-  var rng = random.new(each(0..40)), recipes = List<List<Units>>(), scores = List<(Int, Int)>()
+  var rng = random.new(each(0..40))
   stores = List.filled_by(5, _ => random_store(edit rng, 3, 5))
   current = pack(
     Packing { carton_size: 4, max_mixes: 3, flavor_count: 3 },
     random_mixes(edit rng, rng.between(1, 3), 3, 4).recipes,
   )
   terms = random_terms(edit rng, current)
-  for a in 0..=4 {
-    for b in 0..=4 - a { recipes.push([a, b, 4 - a - b]) }
-  }
-
-  // A smaller set does no better than with a current mix in each empty place.
-  for first in 0..recipes.size {
-    for second in first..recipes.size {
-      for third in recipes[second..] {
-        set = [recipes[first], recipes[second], third]
-        if standing(stores, set, terms, 5) is some(score) { scores.push(score) }
-      }
-    }
-  }
-
   found = design(stores, current.packing, plan_of(stores, current, terms), effort)
-  expect standing(stores, found.mixes.recipes, terms, 5) == scores.min()
+  expect standing(stores, found.mixes.recipes, terms, most: 5)
+    == best_standing(stores, all_recipes(4), mix_count: 3, terms, most: 5)
 }
 
 test "however short the search, it keeps to the terms and only pinned mixes go unordered" (
@@ -356,10 +330,7 @@ test "an unmixed carton that nobody orders isn't charged" {
 test "a large chain makes the one change that pays, though its sample alone couldn't pay for it" {
   var rng = random.new(each(0..3))
   hidden = mixes_of([[12, 2, 4, 6], [1, 13, 8, 2], [3, 3, 3, 15]])
-  stores = List.filled_by(5 * sample_size, _ => {
-    wanting(hidden.contents(List.filled_by(3, _ => Size(rng.below(4)))).map(units => Units(units)))
-  })
-
+  stores = chain_from(hidden, 5 * sample_size, cartons: (0, 3), edit rng)
   current = mixes_of([[6, 8, 4, 6], [1, 13, 7, 3], [3, 3, 3, 15]])
   mended = plan_of(stores, mixes_of([[12, 2, 4, 6], [1, 13, 7, 3], [3, 3, 3, 15]])).score.units_off
   terms = Terms { ..terms_of(current.recipes), retool: 2 * mended }
@@ -428,7 +399,7 @@ test "a current mix that splits sleeves comes back into a full set now and then"
 }
 
 test "a small chain gets the best set of three mixes that are current or in whole sleeves" {
-  var rng = random.new(each(0..40)), scores = List<(Int, Int)>()
+  var rng = random.new(each(0..40))
   sleeve = rng.between(2, 6)
   stores = List.filled_by(5, _ => random_store(edit rng, 3, 7))
   current = pack(
@@ -436,27 +407,14 @@ test "a small chain gets the best set of three mixes that are current or in whol
     random_mixes(edit rng, rng.between(1, 3), 3, 6).recipes,
   )
   terms = random_terms(edit rng, current)
-  var recipes = copy current.recipes
-  for a in 0..=6 {
-    for b in 0..=6 - a {
-      if [a, b, 6 - a - b].all(units => units % sleeve == 0) { recipes.push([a, b, 6 - a - b]) }
-    }
-  }
-
-  for first in 0..recipes.size {
-    for second in first..recipes.size {
-      for third in recipes[second..] {
-        set = [recipes[first], recipes[second], third]
-        if standing(stores, set, terms, 7) is some(score) { scores.push(score) }
-      }
-    }
-  }
+  recipes = current.recipes + all_recipes(6, sleeve)
+  best = best_standing(stores, recipes, mix_count: 3, terms, most: 7)
 
   today = plan_of(stores, current, terms)
   for found in [
     design(stores, current.packing, today, effort),
     try_every_set(stores, today, effort.work),
   ] {
-    expect standing(stores, found.mixes.recipes, terms, 7) == scores.min()
+    expect standing(stores, found.mixes.recipes, terms, most: 7) == best
   }
 }

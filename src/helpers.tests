@@ -5,8 +5,48 @@ import ./plans { Plan }
 import ./terms { NamedMix, Terms }
 
 // Returns a store with no limits.
-pub fn wanting(wanted: [Units]) -> Store {
+pub fn wanting(wanted: [Int]) -> Store {
   Store { name: "store", needs: wanted.map(units => Need { wanted: units }) }
+}
+
+// Returns a store that takes no more than `slack` units over or under what it wants of a flavor.
+pub fn insisting(wanted: [Int], slack: Int) -> Store {
+  needs = wanted.map(units => Need {
+    wanted: units,
+    limits: Limits { minimum: max(units - slack, 0), shelf: units + slack },
+  })
+
+  Store { name: "store", needs }
+}
+
+// Draws stores that each want a number of cartons of every hidden mix, within the range `cartons`,
+// give or take any `noise` in each flavor. Without a `slack`, they have no limits.
+pub fn chain_from(
+  hidden: Mixes,
+  store_count: Size,
+  cartons: (Int, Int),
+  edit rng: random.Rng,
+  noise: Int? = none,
+  slack: Int? = none,
+) -> List<Store> {
+  List.filled_by(store_count, _ => {
+    var wanted = hidden.contents(hidden.recipes.map(_ => Size(rng.between(cartons.0, cartons.1))))
+    if noise is some(most) {
+      for edit units in wanted { units = max(units + rng.between(-most, most), 0) }
+    }
+
+    if slack is some(units) { insisting(wanted, units) } else { wanting(wanted) }
+  })
+}
+
+// Draws stores that take only one unit over or under.
+pub fn tight_chain(
+  hidden: Mixes,
+  store_count: Size,
+  noise: Int,
+  edit rng: random.Rng,
+) -> List<Store> {
+  chain_from(hidden, store_count, cartons: (1, 6), edit rng, noise, slack: 1)
 }
 
 pub fn mixes_of(recipes: List<List<Units>>) -> Mixes {
@@ -118,6 +158,24 @@ pub fn hard_case() -> (Store, Mixes) {
     [0, 0, 24, 0, 24],
   ])
   (wanting([496_277, 550_111, 302_090, 374_558, 527_620]), mixes)
+}
+
+// The hard case's store, which now insists on an odd number of a flavor that comes in 24s. It's
+// quickly found to be unserved, but it's as hard as ever without that limit.
+pub fn unserved_hard_case() -> (Store, Mixes) {
+  (depot, mixes) = hard_case()
+  var store = depot
+  wanted = store.needs[0].wanted
+  store.needs[0].limits = Limits { minimum: wanted, shelf: wanted }
+  (store, mixes)
+}
+
+// These mixes repeat and blend each other, so countless orders tie for this store. The search only
+// ends once it turns to trades, which takes more than the usual branches but under 30,000.
+pub fn trading_case() -> (Store, Mixes) {
+  var store = wanting([4041, 9852])
+  store.needs[1].limits.shelf = 3293
+  (store, mixes_of([[24, 0], [0, 24], [24, 0], [12, 12], [24, 0], [16, 8], [0, 24]]))
 }
 
 pub fn plan_of(stores: [Store], mixes: Mixes, terms: Terms = Terms {}) -> Plan {

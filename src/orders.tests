@@ -3,7 +3,7 @@ import /test/model { least_misfit }
 import ./demand { Need, Units }
 import ./helpers {
   fewest_units_off, mixes_of, random_mixes, random_store, realistic_mixes, realistic_store,
-  tidy_mixes, wanting,
+  tidy_mixes, trading_case, wanting,
 }
 
 const plenty = 1_000_000
@@ -151,9 +151,7 @@ test "wanting a flavor between two of its multiples doesn't make the search try 
 }
 
 test "trades settle a store that branching alone doesn't" {
-  mixes = mixes_of([[24, 0], [0, 24], [24, 0], [12, 12], [24, 0], [16, 8], [0, 24]])
-  var store = wanting([4041, 9852])
-  store.needs[1].limits.shelf = 3293
+  (store, mixes) = trading_case()
   expect solve(store, mixes, 30_000, restart_at: Int.max_value()) fails TooHard { .. }
   expect solve(store, mixes, 30_000) succeeds
 }

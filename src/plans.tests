@@ -1,5 +1,5 @@
 import ./demand { Limits, Need, Units }
-import ./helpers { hard_case, mixes_of, plan_of, terms_of, wanting }
+import ./helpers { hard_case, mixes_of, plan_of, terms_of, trading_case, wanting }
 
 test "a closer set is recommended, and an equal or worse one isn't" {
   stores = [wanting([3, 3])]
@@ -27,9 +27,12 @@ test "serving one more store outranks any number of units" {
 test "a store that's too hard to solve isn't passed off as unserved" {
   (hard, mixes) = hard_case()
   stores = [wanting([0, 0, 0, 0, 0]), Store { ..hard, name: "Depot" }]
-  expect Plan.attempt(stores, mixes, Terms {}, 500 * work_per_branch(mixes)) fails HardStore {
+
+  // The easy store takes one branch. The depot uses up the usual ones, and then the spare ones.
+  spare = 500
+  expect Plan.attempt(stores, mixes, Terms {}, spare * work_per_branch(mixes)) fails HardStore {
     name: "Depot",
-    branches: 10_501,
+    branches: 1 + usual_branches + spare,
   }
 }
 
@@ -37,16 +40,17 @@ test "a set that's too hard for one store isn't tried on the whole chain" {
   (hard, mixes) = hard_case()
   var stores = List.filled(20_000, wanting([0, 0, 0, 0, 0]))
   stores[batch_size] = hard
+
+  // It stops after the second batch, which has the hard store. Each easy one takes one branch.
+  easy_stores_tried = 2 * batch_size - 1
   expect Plan.attempt(stores, mixes, Terms {}, 0) fails HardStore {
     name: "store",
-    branches: 10_999,
+    branches: easy_stores_tried + usual_branches,
   }
 }
 
 test "hard stores share the spare work, however many there are" {
-  mixes = mixes_of([[24, 0], [0, 24], [24, 0], [12, 12], [24, 0], [16, 8], [0, 24]])
-  var store = wanting([4041, 9852])
-  store.needs[1].limits.shelf = 3293
+  (store, mixes) = trading_case()
   alone = solve(store, mixes, 30_000)
   work = 3 * alone.branches * work_per_branch(mixes)
   plan = Plan.attempt(List.filled(3, store), mixes, Terms {}, work)

@@ -1,4 +1,4 @@
-import ./helpers { hard_case, mixes_of, plan_of, terms_of, wanting }
+import ./helpers { mixes_of, plan_of, terms_of, unserved_hard_case, wanting }
 
 fn after_swaps(plan: Plan) -> Mixes {
   var work_left = 0
@@ -21,9 +21,7 @@ test "an unserved store pulls a mix toward its minimum, unless no mix could serv
 }
 
 test "an unserved store that's too hard without its limits is left out of the swaps" {
-  (depot, mixes) = hard_case()
-  var store = depot
-  store.needs[0].limits = Limits { minimum: 496_277, shelf: 496_277 }
+  (store, mixes) = unserved_hard_case()
   plan = plan_of([store], mixes)
   expect plan.score.unserved == 1 and lenient(store, mixes.packing, []) is not none
 
