@@ -4,12 +4,14 @@
 part exchanges
 
 import random
-import ./deduction { deduce_recipes }
 import ./demand { Store, Units }
-import ./listing { every_set }
-import ./mixes { Mixes, Packing, Swap }
+import ./mixes { Mixes, Packing }
 import ./plans { Plan, Score, stands_against_unmixed, work_per_branch }
-import ./swapping { lenient, swap_units }
+import ./search/conforming { conform, recipe_near }
+import ./search/deduction { deduce_recipes }
+import ./search/drawing { fresh_mixes, pack, recipe_like, sample_recipe, shake }
+import ./search/listing { every_set }
+import ./search/swapping { lenient, swap_units }
 import ./terms { Terms }
 
 // The search starts afresh after this many shakes in a row that don't help.
@@ -20,98 +22,6 @@ const sample_size = 300
 
 // Mixes are deduced from at most this many stores, and each guess is judged on the same ones.
 const panel_size = 40
-
-// Returns a carton of whole sleeves in these proportions, without any flavor whose share is
-// negative.
-fn recipe_like(proportions: [Int], packing: Packing, edit rng: random.Rng) -> List<Units> {
-  var shares = proportions.map(share => max(share, 0))
-  if shares.sum() == 0 { shares[rng.below(shares.size)] = 1 }
-
-  // Each flavor's remainder is carried to the next, so the rounding loses no sleeve.
-  total = shares.sum()
-  var recipe = List<Units>(), carry = rng.below(total)
-  for share in shares {
-    due = share * packing.sleeves_per_carton() + carry
-    recipe.push(due / total * packing.sleeve)
-    carry = due % total
-  }
-
-  recipe
-}
-
-// Two stores whose demands differ by about one carton suggest what's in that carton.
-fn sample_difference(stores: [Store], packing: Packing, edit rng: random.Rng) -> List<Int> {
-  differences = List.filled_by(rng.between(1, 64), _ => {
-    more = stores[rng.below(stores.size)].wanted()
-    less = stores[rng.below(stores.size)].wanted()
-    List.filled_by(more.size, flavor => more[flavor] - less[flavor])
-  })
-
-  nearest = differences.find_min_by(difference => {
-    (difference.sum() - packing.carton_size).abs() + difference.sum(units => max(-units, 0))
-  })
-
-  differences[nearest else panic("at least one pair was drawn")]
-}
-
-// Good mixes are more lopsided than the demands that are blended from them. So a new one may also
-// follow what one store wants beyond another, or hold a single flavor.
-fn sample_recipe(stores: [Store], packing: Packing, edit rng: random.Rng) -> List<Units> {
-  needs = stores[rng.below(stores.size)].needs
-  only = rng.below(needs.size)
-  proportions = match rng.below(4) {
-    0 => needs.map(need => Int(max(need.wanted, need.limits.minimum)))
-    1 => List.filled_by(needs.size, flavor => if flavor == only { 1 } else { 0 })
-    else => sample_difference(stores, packing, edit rng)
-  }
-
-  recipe_like(proportions, packing, edit rng)
-}
-
-fn pack(packing: Packing, take recipes: List<List<Units>>) -> Mixes {
-  Mixes.of(packing, recipes) else panic("the search only makes sets that the packer allows")
-}
-
-fn fresh_mixes(stores: [Store], packing: Packing, edit rng: random.Rng) -> Mixes {
-  // Further mixes make every store slower to solve, so it's left to `shake` to add them.
-  count = min(packing.max_mixes, packing.flavor_count)
-  pack(packing, List.filled_by(count, _ => sample_recipe(stores, packing, edit rng)))
-}
-
-// Makes a proposed set into one that the terms allow. Current mixes fill any room that's left,
-// since they can only bring orders closer.
-fn conform(take proposed: Mixes, terms: Terms, edit rng: random.Rng) -> Mixes {
-  claim result.packing == proposed.packing
-
-  if not terms.are_binding(proposed.packing) { return proposed }
-
-  var candidates = copy proposed.recipes, current = terms.recipes()
-  rng.shuffle(edit candidates)
-  rng.shuffle(edit current)
-
-  // Where each change is charged, a set may do better with fewer of them.
-  if terms.retool > 0 and rng.chance(0.3) {
-    to_add = candidates.filter(recipe => not terms.is_current(recipe))
-    undone = to_add.first_items(rng.between(0, max(to_add.size - 1, 0)))
-    candidates.retain(recipe => not undone.has(recipe))
-  }
-
-  // No shake or swap leads back to a mix that splits sleeves, so some are given first place.
-  split = current.filter(recipe => proposed.packing.splits_sleeves(recipe))
-  if not split.is_empty() and rng.chance(0.2) {
-    candidates = split.first_items(rng.between(1, split.size)) + candidates
-  }
-
-  var recipes = List<List<Units>>()
-  for recipe in terms.with_pins(candidates + current) {
-    if recipes.size == proposed.packing.max_mixes { break }
-    if terms.is_current(recipe) or terms.may_add(terms.added_count(recipes) + 1) {
-      recipes.push(recipe)
-    }
-  }
-
-  pack(proposed.packing, recipes)
-}
 
 // Drops repeated mixes and those that nobody orders, unless they're pinned, but always leaves one.
 fn ordered_mixes(plan: Plan) -> Mixes {
@@ -128,50 +38,6 @@ fn ordered_mixes(plan: Plan) -> Mixes {
 
   if recipes.is_empty() { recipes.push(plan.mixes.recipes[0]) }
   pack(plan.mixes.packing, recipes)
-}
-
-// Brings in a new mix, shifts one by the difference between two, or makes a few swaps at random.
-// In place of a swap, a mix that splits sleeves is rounded to whole ones.
-fn shake(take mixes: Mixes, stores: [Store], edit rng: random.Rng) -> Mixes {
-  claim result.packing == old mixes.packing
-
-  packing = mixes.packing
-  if rng.chance(0.2) {
-    var recipes = copy mixes.recipes
-    if recipes.size == packing.max_mixes { _ = recipes.remove(rng.below(recipes.size)) }
-    recipes.push(sample_recipe(stores, packing, edit rng))
-    return pack(packing, recipes)
-  }
-
-  // A shift tends to keep the stores' orders possible, so it can cross ground that swaps can't.
-  if rng.chance(0.2) {
-    var recipes = copy mixes.recipes
-    (mix, plus, minus) = (rng.below(recipes.size), rng.below(recipes.size), rng.below(recipes.size))
-    shifted = List.filled_by(
-      packing.flavor_count,
-      at => recipes[mix][at] + recipes[plus][at] - recipes[minus][at],
-    )
-    recipes[mix] = recipe_like(shifted, packing, edit rng)
-    if minus != mix and minus != plus { return pack(packing, recipes) }
-  }
-
-  for _ in 0..rng.between(1, 3) {
-    mix = rng.below(mixes.recipes.size)
-    if packing.splits_sleeves(mixes.recipes[mix]) {
-      var recipes = copy mixes.recipes
-      recipes[mix] = recipe_like(recipes[mix].map(units => Int(units)), packing, edit rng)
-      mixes = pack(packing, recipes)
-      continue
-    }
-
-    from =
-      rng.weighted(mixes.recipes[mix].map(units => F64(units))) else panic("no carton is empty")
-    sleeves = mixes.recipes[mix][from] / packing.sleeve
-    units = rng.between(1, rng.between(1, sleeves)) * packing.sleeve
-    mixes.apply(Swap { mix, from, to: rng.below(packing.flavor_count), units })
-  }
-
-  mixes
 }
 
 // A set has a fixed cost on top of its branches, which keeps small problems quick.
@@ -337,17 +203,6 @@ fn is_tight(store: Store, carton_size: Int) -> Bool {
     need.wanted == 0
       or (need.limits.shelf is some(shelf) and shelf - need.limits.minimum <= carton_size / 4)
   })
-}
-
-// Returns the recipe that's nearest to a guess, of those in whole sleeves and the current ones.
-fn recipe_near(guess: [Int], packing: Packing, terms: Terms, edit rng: random.Rng) -> List<Units> {
-  exact = recipe_like(guess, Packing { ..packing, sleeve: 1 }, edit rng)
-  choices = terms.recipes() + [packing.round_to_sleeves(exact)]
-  nearest = choices.min_by(recipe => {
-    List.filled_by(exact.size, flavor => (recipe[flavor] - exact[flavor]).abs()).sum()
-  })
-
-  nearest else panic("the rounded recipe is a choice")
 }
 
 // Returns the best of many guesses at the mixes that these stores' demands are made of.

@@ -1,8 +1,9 @@
 import ./demand { Limits, Need }
 import ./helpers {
-  chain_from, hard_case, insisting, mixes_of, plan_of, random_mixes, random_store, random_terms,
-  standing, terms_of, tight_chain, unserved_hard_case, wanting,
+  chain_from, hard_case, in_sleeves, insisting, mixes_of, plan_of, random_mixes, random_store,
+  random_terms, standing, terms_of, tight_chain, unserved_hard_case, wanting,
 }
+import ./mixes { Swap }
 import ./plans { Score, usual_branches }
 
 const effort = Effort { work: 5_000_000, seed: 1 }
@@ -348,10 +349,6 @@ test "a tight chain is served by the one change that's allowed, whatever it cost
     == Score { unserved: 0, units_off: 0, retooling: 1_000_000 }
 }
 
-fn in_sleeves(mixes: Mixes, sleeve: Int) -> Mixes {
-  pack(Packing { ..mixes.packing, sleeve }, mixes.recipes)
-}
-
 test "whatever the sleeve and the terms, only current mixes split sleeves" (seed: Int) {
   var rng = random.new(seed)
   sleeve = rng.between(2, 13)
@@ -389,13 +386,6 @@ test "a tight chain is served in sleeves, though it's a unit off and has stores 
 
   stores = hopeless + tight_chain(hidden, 8, noise: 1, edit rng)
   expect design(stores, hidden.packing, none, effort).score.unserved == hopeless.size
-}
-
-test "a current mix that splits sleeves comes back into a full set now and then" {
-  var rng = random.new(1)
-  proposed = in_sleeves(mixes_of([[12, 0], [3, 9]]), 3)
-  sets = List.filled_by(50, _ => conform(proposed, terms_of([[7, 5]]), edit rng))
-  expect 0 < sets.count(mixes => mixes.recipes.has([7, 5])) < 25
 }
 
 test "a small chain gets the best set of three mixes that are current or in whole sleeves" {

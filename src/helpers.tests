@@ -59,6 +59,10 @@ pub fn mixes_of(recipes: List<List<Units>>) -> Mixes {
   Mixes.of(packing, recipes) else panic("a test's recipes all have the same size")
 }
 
+pub fn in_sleeves(mixes: Mixes, sleeve: Int) -> Mixes {
+  Mixes.of(Packing { ..mixes.packing, sleeve }, mixes.recipes) else panic("a set may split sleeves")
+}
+
 pub fn random_mixes(edit rng: random.Rng, count: Size, flavors: Size, size: Units) -> Mixes {
   mixes_of(List.filled_by(count, _ => {
     var recipe = List.filled(flavors, Units(0)), left = Int(size)

@@ -1,4 +1,4 @@
-import ./helpers { mixes_of, plan_of, terms_of, unserved_hard_case, wanting }
+import ../helpers { mixes_of, plan_of, terms_of, unserved_hard_case, wanting }
 
 fn after_swaps(plan: Plan) -> Mixes {
   var work_left = 0

@@ -1,8 +1,8 @@
 // Lists every set of mixes that's allowed, where sleeves leave few enough to try them all.
 
-import ./demand { Units }
-import ./mixes { Packing }
-import ./terms { Terms }
+import ../demand { Units }
+import ../mixes { Packing }
+import ../terms { Terms }
 
 // Returns every full carton of whole sleeves, or none if there are more than `most`.
 fn every_recipe(packing: Packing, most: Int) -> List<List<Units>>? {

@@ -1,5 +1,5 @@
-import ./demand { max_units }
-import ./helpers { mixes_of }
+import ../demand { max_units }
+import ../helpers { mixes_of }
 
 test "a mix is found though every demand has an even number of it" {
   hidden = mixes_of([[1, 17, 1, 2, 3], [5, 6, 10, 2, 1], [6, 2, 1, 10, 5]])

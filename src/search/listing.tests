@@ -1,4 +1,4 @@
-import ./helpers { terms_of }
+import ../helpers { terms_of }
 
 const halves = Packing { carton_size: 6, max_mixes: 2, flavor_count: 2, sleeve: 3 }
 

@@ -2,11 +2,11 @@
 // A swap then only affects two flavors, so judging one is far cheaper than solving the stores
 // again.
 
-import ./demand { Limits, Need, Store, Units, max_units }
-import ./mixes { Mixes, Packing, Swap }
-import ./plans { Plan, solve_each, work_per_branch }
-import ./serving { Order }
-import ./terms { Terms }
+import ../demand { Limits, Need, Store, Units, max_units }
+import ../mixes { Mixes, Packing, Swap }
+import ../plans { Plan, solve_each, work_per_branch }
+import ../serving { Order }
+import ../terms { Terms }
 
 // How many units off it's worth to bring a flavor one unit nearer to its limits.
 const limit_weight = 20

@@ -3,7 +3,7 @@
 
 import random
 import ./factoring { Factors, Matrix, add_multiple, factor, transposed, work_of }
-import ./mixes { CartonSize, Packing }
+import ../mixes { CartonSize, Packing }
 
 // More stores average out more of their noise, but take longer to factor.
 const max_stores_per_mix = 6
