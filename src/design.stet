@@ -6,98 +6,21 @@ part exchanges
 import random
 import ./demand { Store, Units }
 import ./mixes { Mixes, Packing }
-import ./plans { Plan, Score, stands_against_unmixed, work_per_branch }
+import ./plans { Plan, stands_against_unmixed }
 import ./search/conforming { conform, recipe_near }
 import ./search/deduction { deduce_recipes }
 import ./search/drawing { fresh_mixes, pack, recipe_like, sample_recipe, shake }
-import ./search/listing { every_set }
-import ./search/swapping { lenient, swap_units }
+import ./search/finishing { finish }
+import ./search/listing { try_every_set }
+import ./search/swapping { lenient }
+import ./search/trials { challenge, evaluate, ordered_mixes, sample_size, settle, work_per_set }
 import ./terms { Terms }
 
 // The search starts afresh after this many shakes in a row that don't help.
 const patience = 60
 
-// A larger chain's mixes are drafted on this many of its stores, which allows far more sets.
-const sample_size = 300
-
 // Mixes are deduced from at most this many stores, and each guess is judged on the same ones.
 const panel_size = 40
-
-// Drops repeated mixes and those that nobody orders, unless they're pinned, but always leaves one.
-fn ordered_mixes(plan: Plan) -> Mixes {
-  claim result.packing == plan.mixes.packing
-  claim plan.terms.added_count(result.recipes) <= plan.terms.added_count(plan.mixes.recipes)
-
-  var recipes = List<List<Units>>()
-  for mix, recipe in plan.mixes.recipes {
-    invariant plan.terms.added_count(recipes) <= plan.terms.added_count(plan.mixes.recipes[..mix])
-
-    copies = max(plan.terms.pins_on(recipe), min(plan.cartons_of(mix), 1))
-    if recipes.count(other => other == recipe) < copies { recipes.push(recipe) }
-  }
-
-  if recipes.is_empty() { recipes.push(plan.mixes.recipes[0]) }
-  pack(plan.mixes.packing, recipes)
-}
-
-// A set has a fixed cost on top of its branches, which keeps small problems quick.
-const work_per_set = 5000
-
-// This takes a few seconds.
-pub const usual_work = 150_000_000
-
-// The search passes over a set that's unusually hard for any store.
-fn evaluate(stores: [Store], mixes: Mixes, terms: Terms, edit work_left: Int) -> Plan? {
-  claim if result is some(plan) {
-    plan.is_for(stores) and plan.mixes == mixes and plan.terms == terms
-  }
-
-  work_left -= work_per_set
-  plan = Plan.attempt(stores, mixes, terms, spare_work: 0) catch too_hard {
-    work_left -= too_hard.branches * work_per_branch(mixes)
-    return none
-  }
-
-  work_left -= plan.branches * work_per_branch(mixes)
-  plan
-}
-
-// Takes turns at swapping units and solving the stores again, for as long as that helps.
-fn settle(stores: [Store], take plan: Plan, edit work_left: Int) -> Plan {
-  proved require plan.is_for(stores)
-  claim result.is_for(stores) and result.has_packing_and_terms_of(old plan)
-
-  while work_left > 0 {
-    swapped = swap_units(plan, edit work_left)
-    if swapped == plan.mixes { break }
-    next = evaluate(stores, swapped, plan.terms, edit work_left) else break
-    if not next.score.beats(plan.score) { break }
-    plan = next
-  }
-
-  plan
-}
-
-fn without_spare_mixes(stores: [Store], take plan: Plan, work: Int) -> Plan {
-  proved require plan.is_for(stores)
-  claim result.is_for(stores) and result.has_packing_and_terms_of(old plan)
-  claim not (old plan).score.beats(result.score)
-
-  loop {
-    invariant plan.is_for(stores)
-      and plan.has_packing_and_terms_of(old plan)
-      and not (old plan).score.beats(plan.score)
-
-    needed = ordered_mixes(plan)
-    if needed == plan.mixes { return plan }
-    fewer = Plan.attempt(stores, needed, plan.terms, work) catch _ { return plan }
-    if fewer.score != Score { ..plan.score, retooling: fewer.score.retooling } {
-      panic("a spare mix makes no order closer")
-    }
-
-    plan = fewer
-  }
-}
 
 fn search(
   stores: [Store],
@@ -148,17 +71,6 @@ fn single_mix(stores: [Store], packing: Packing, edit rng: random.Rng) -> Plan {
   Plan.attempt(stores, mixes, Terms {}, spare_work: 0) catch _ {
     panic("one mix only takes a few branches")
   }
-}
-
-// Takes the rival mixes if they beat `plan`, and aren't too hard to solve.
-fn challenge(stores: [Store], take plan: Plan, rival: Mixes, work: Int) -> Plan {
-  proved require plan.is_for(stores)
-
-  var next = Plan.attempt(stores, rival, plan.terms, work) catch _ { return plan }
-
-  // A mix that nobody orders mustn't be charged against the rival.
-  if next.score.retooling > 0 { next = without_spare_mixes(stores, next, work) }
-  if next.score.beats(plan.score) { next } else { plan }
 }
 
 // Designs mixes for `stand_ins` on `terms`, and takes them if they beat `plan` for the real stores.
@@ -251,77 +163,6 @@ fn fit_tight_stores(stores: [Store], take plan: Plan, work: Int, edit rng: rando
   draft = deduce_plan(panel, packing, terms, work, edit rng) else return plan
   drafted = challenge(stores, plan, draft.mixes, work)
   if drafted.score.beats(plan.score) { search(stores, drafted, work, edit rng) } else { plan }
-}
-
-// In whole sleeves, the best set may have no good one near it to lead the search there. But there
-// are far fewer sets, so this tries them all if that takes about as long as a usual search.
-fn try_every_set(stores: [Store], take plan: Plan, work: Int) -> Plan {
-  proved require plan.is_for(stores)
-  claim result.is_for(stores) and result.has_packing_and_terms_of(old plan)
-
-  (packing, terms) = (plan.mixes.packing, plan.terms)
-  if packing.sleeve == 1 or stores.size > sample_size or plan.is_unbeatable() { return plan }
-
-  work_for_each = work_per_set + plan.branches * work_per_branch(plan.mixes)
-  sets = every_set(packing, terms, min(work, usual_work) / work_for_each) else return plan
-
-  // Other sets may be harder than the one that the estimate came from.
-  var work_left = 2 * work
-  for recipes in sets {
-    invariant plan.is_for(stores) and plan.has_packing_and_terms_of(old plan)
-
-    if work_left <= 0 { break }
-    next = evaluate(stores, pack(packing, recipes), terms, edit work_left) else continue
-    if next.score.beats(plan.score) { plan = next }
-  }
-
-  plan
-}
-
-// Returns a better plan with a retired mix in an empty place, if there is one.
-fn keep_another(stores: [Store], plan: Plan, work: Int) -> Plan? {
-  proved require plan.is_for(stores)
-  claim if result is some(better) {
-    better.is_for(stores)
-      and better.has_packing_and_terms_of(plan)
-      and better.score.beats(plan.score)
-  }
-
-  claim if result is none { plan.wastes_no_place(stores, work) }
-
-  (packing, recipes) = (plan.mixes.packing, plan.mixes.recipes)
-  if recipes.size == packing.max_mixes { return none }
-
-  for at, mix in plan.terms.current {
-    invariant every tried in plan.terms.current[..at] {
-      recipes.has(tried.recipe) or plan.stands_without(tried.recipe, stores, work)
-    }
-
-    if recipes.has(mix.recipe) { continue }
-    next = challenge(stores, plan, pack(packing, copy recipes + [mix.recipe]), work)
-    if next.score.beats(plan.score) { return next }
-  }
-
-  none
-}
-
-// Dropping a spare mix makes room to keep another, which may in turn leave one spare.
-fn finish(stores: [Store], take plan: Plan, work: Int) -> Plan {
-  proved require plan.is_for(stores)
-  claim result.is_for(stores) and result.has_packing_and_terms_of(old plan)
-  claim not (old plan).score.beats(result.score)
-  claim result.terms.are_sorted(result.mixes.recipes)
-  claim result.wastes_no_place(stores, work)
-
-  loop {
-    invariant plan.is_for(stores)
-      and plan.has_packing_and_terms_of(old plan)
-      and not (old plan).score.beats(plan.score)
-
-    plan = without_spare_mixes(stores, plan, work)
-    plan.sort_mixes()
-    plan = keep_another(stores, plan, work) else return plan
-  }
 }
 
 pub data Effort { work: Size, seed: Int }

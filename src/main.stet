@@ -2,11 +2,12 @@ import cli
 import io
 import system
 import ./demand { Chain, Store, Units }
-import ./design { Effort, usual_work }
+import ./design { Effort }
 import ./input { Mistake, key_of }
 import ./mixes { CartonSize, MixCount, Mixes, Packing, SleeveSize }
 import ./plans { Advice, Plan, advise, stands_against_unmixed }
 import ./report
+import ./search/trials { usual_work }
 import ./terms { NamedMix, Terms, make_a_set }
 
 // Designs a few mixed-flavor cartons whose whole multiples come close to what each store wants.

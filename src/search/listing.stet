@@ -1,8 +1,11 @@
-// Lists every set of mixes that's allowed, where sleeves leave few enough to try them all.
+// Lists and tries every set of mixes that's allowed, where sleeves leave few enough.
 
-import ../demand { Units }
+import ../demand { Store, Units }
 import ../mixes { Packing }
+import ../plans { Plan, work_per_branch }
 import ../terms { Terms }
+import ./drawing { pack }
+import ./trials { evaluate, sample_size, usual_work, work_per_set }
 
 // Returns every full carton of whole sleeves, or none if there are more than `most`.
 fn every_recipe(packing: Packing, most: Int) -> List<List<Units>>? {
@@ -25,7 +28,7 @@ fn every_recipe(packing: Packing, most: Int) -> List<List<Units>>? {
 }
 
 // Returns every set that the packer and the terms allow, or none if there are more than `most`.
-pub fn every_set(packing: Packing, terms: Terms, most: Int) -> List<List<List<Units>>>? {
+fn every_set(packing: Packing, terms: Terms, most: Int) -> List<List<List<Units>>>? {
   pinned = terms.pinned()
   sleeved = try every_recipe(packing, most)
   choices = Set.of(terms.recipes() + sleeved).keys().filter(recipe => not pinned.has(recipe))
@@ -47,4 +50,29 @@ pub fn every_set(packing: Packing, terms: Terms, most: Int) -> List<List<List<Un
   }
 
   sets
+}
+
+// In whole sleeves, the best set may have no good one near it to lead the search there. But there
+// are far fewer sets, so this tries them all if that takes about as long as a usual search.
+pub fn try_every_set(stores: [Store], take plan: Plan, work: Int) -> Plan {
+  proved require plan.is_for(stores)
+  claim result.is_for(stores) and result.has_packing_and_terms_of(old plan)
+
+  (packing, terms) = (plan.mixes.packing, plan.terms)
+  if packing.sleeve == 1 or stores.size > sample_size or plan.is_unbeatable() { return plan }
+
+  work_for_each = work_per_set + plan.branches * work_per_branch(plan.mixes)
+  sets = every_set(packing, terms, min(work, usual_work) / work_for_each) else return plan
+
+  // Other sets may be harder than the one that the estimate came from.
+  var work_left = 2 * work
+  for recipes in sets {
+    invariant plan.is_for(stores) and plan.has_packing_and_terms_of(old plan)
+
+    if work_left <= 0 { break }
+    next = evaluate(stores, pack(packing, recipes), terms, edit work_left) else continue
+    if next.score.beats(plan.score) { plan = next }
+  }
+
+  plan
 }
