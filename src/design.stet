@@ -5,64 +5,20 @@ part exchanges
 
 import random
 import ./demand { Store, Units }
-import ./mixes { Mixes, Packing }
+import ./mixes { Packing }
 import ./plans { Plan, stands_against_unmixed }
 import ./search/conforming { conform, recipe_near }
 import ./search/deduction { deduce_recipes }
-import ./search/drawing { fresh_mixes, pack, recipe_like, sample_recipe, shake }
+import ./search/drawing { pack, recipe_like, sample_recipe }
 import ./search/finishing { finish }
 import ./search/listing { try_every_set }
 import ./search/swapping { lenient }
-import ./search/trials { challenge, evaluate, ordered_mixes, sample_size, settle, work_per_set }
+import ./search/trials { challenge, evaluate, sample_size, settle, work_per_set }
+import ./search/walking { redraft, refine, search }
 import ./terms { Terms }
-
-// The search starts afresh after this many shakes in a row that don't help.
-const patience = 60
 
 // Mixes are deduced from at most this many stores, and each guess is judged on the same ones.
 const panel_size = 40
-
-fn search(
-  stores: [Store],
-  take start: Plan,
-  work: Int,
-  edit rng: random.Rng,
-  may_restart: Bool = true,
-) -> Plan {
-  proved require start.is_for(stores)
-  claim result.is_for(stores) and result.has_packing_and_terms_of(start)
-
-  (packing, terms) = (start.mixes.packing, start.terms)
-  var work_left = work, setbacks = 0
-  var latest = settle(stores, start, edit work_left)
-  var best = latest
-
-  // Starting afresh is the quickest way to fill a set that has room for more mixes.
-  if latest.mixes.recipes.size < packing.max_mixes { setbacks = patience }
-  while work_left > 0 and not best.is_unbeatable() {
-    invariant latest.is_for(stores) and latest.mixes.packing == packing and latest.terms == terms
-
-    is_restart = may_restart and setbacks >= patience
-    proposed = if is_restart {
-      fresh_mixes(stores, packing, edit rng)
-    } else {
-      shake(ordered_mixes(latest), stores, edit rng)
-    }
-
-    solved = evaluate(stores, conform(proposed, terms, edit rng), terms, edit work_left) else {
-      // Fresh sets may all be too hard, so build on the latest one for a while.
-      setbacks = if is_restart { 0 } else { setbacks + 1 }
-      continue
-    }
-
-    next = settle(stores, solved, edit work_left)
-    setbacks = if is_restart or next.score.beats(latest.score) { 0 } else { setbacks + 1 }
-    if is_restart or not latest.score.beats(next.score) { latest = next }
-    if latest.score.beats(best.score) { best = latest }
-  }
-
-  best
-}
 
 fn single_mix(stores: [Store], packing: Packing, edit rng: random.Rng) -> Plan {
   claim result.is_for(stores) and result.mixes.packing == packing and result.terms == Terms {}
@@ -71,24 +27,6 @@ fn single_mix(stores: [Store], packing: Packing, edit rng: random.Rng) -> Plan {
   Plan.attempt(stores, mixes, Terms {}, spare_work: 0) catch _ {
     panic("one mix only takes a few branches")
   }
-}
-
-// Designs mixes for `stand_ins` on `terms`, and takes them if they beat `plan` for the real stores.
-fn redraft(
-  stores: [Store],
-  take plan: Plan,
-  stand_ins: [Store],
-  terms: Terms,
-  work: Int,
-  edit rng: random.Rng,
-  may_restart: Bool = true,
-) -> Plan {
-  proved require plan.is_for(stores)
-  claim result.is_for(stores) and result.has_packing_and_terms_of(plan)
-
-  start = Plan.attempt(stand_ins, plan.mixes, terms, work) catch _ { return plan }
-  draft = search(stand_ins, start, work, edit rng, may_restart)
-  challenge(stores, plan, draft.mixes, work)
 }
 
 // Under tight limits nearly every set serves nobody, so the search can't tell which are close. This

@@ -117,18 +117,6 @@ test "limits that an exact fit meets don't keep it from being found" {
   expect found.score == Score { unserved: 0, units_off: 0 }
 }
 
-test "a plan stands if there's no time to solve the stand-ins, or the draft" {
-  var rng = random.new(1)
-  (depot, hard) = hard_case()
-  kiosks = hard.recipes.map(recipe => wanting(recipe))
-  exact = plan_of(kiosks, hard)
-  expect redraft(kiosks, exact, [depot], Terms {}, 100_000, edit rng) == exact
-
-  // The kiosks lead to the hard mixes, which would beat a single one.
-  poor = plan_of([depot], pack(hard.packing, [hard.recipes[0]]))
-  expect redraft([depot], poor, kiosks, Terms {}, 2_000_000, edit rng) == poor
-}
-
 test "unmixed cartons never beat the design, however short the search" {
   var rng = random.new(each(0..40))
   (flavors, size, most) = (rng.between(1, 7), rng.between(1, 24), each(100, 5000))
@@ -206,14 +194,6 @@ test "however short the search, no place is left empty that a retired mix would 
   for recipe in current.recipes {
     expect standing(stores, recipes + [recipe], terms, 7) is some(fuller) and fuller >= advised
   }
-}
-
-test "the search goes on past sets that are too hard, to one that isn't" {
-  var rng = random.new(1)
-  (depot, hard) = hard_case()
-  stores = hard.recipes.map(recipe => wanting(recipe)) + [depot]
-  poor = plan_of(stores, pack(hard.packing, [hard.recipes[0]]))
-  expect search(stores, poor, effort.work, edit rng).score.beats(poor.score)
 }
 
 test "a deduced set that's too hard is passed over" {

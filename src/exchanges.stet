@@ -99,5 +99,6 @@ fn share_places(
   // With fewer places, the rest may need other mixes. It's worth a search if they've lost a tenth.
   // That doesn't start afresh, since a fresh set would drop the strict stores again.
   if 10 * plan.score.units_off <= 11 * first.score.units_off { return plan }
-  redraft(stores, plan, sample, terms, work, edit rng, may_restart: false)
+  start = Plan.attempt(sample, plan.mixes, terms, work) catch _ { return plan }
+  challenge(stores, plan, refine(sample, start, work, edit rng).mixes, work)
 }
