@@ -6,13 +6,13 @@ part exchanges
 import random
 import ./demand { Store, Units }
 import ./mixes { Packing }
-import ./plans { Plan, stands_against_unmixed }
+import ./plans { Outcome, Plan, stands_against_unmixed }
 import ./search/conforming { conform, recipe_near }
 import ./search/deduction { deduce_recipes }
 import ./search/drawing { pack, recipe_like, sample_recipe }
 import ./search/finishing { finish }
 import ./search/listing { try_every_set }
-import ./search/swapping { lenient }
+import ./search/reach { Reach }
 import ./search/trials { challenge, evaluate, sample_size, settle, work_per_set }
 import ./search/walking { redraft, refine, search }
 import ./terms { Terms }
@@ -29,14 +29,19 @@ fn single_mix(stores: [Store], packing: Packing, edit rng: random.Rng) -> Plan {
   }
 }
 
+// Returns the chosen outcomes, without those of stores that no set could serve.
+fn hopeful_outcomes(plan: Plan, is_chosen: fn(Outcome) -> Bool) -> List<Outcome> {
+  reach = Reach.of_any_set(plan.mixes.packing, plan.terms)
+  plan.outcomes.filter(outcome => is_chosen(outcome) and reach.might_serve(outcome.store))
+}
+
 // Under tight limits nearly every set serves nobody, so the search can't tell which are close. This
 // tries again from mixes that are designed without the flavors' limits.
 fn serve_more(stores: [Store], take plan: Plan, work: Int, edit rng: random.Rng) -> Plan {
   proved require plan.is_for(stores)
   claim result.is_for(stores) and result.has_packing_and_terms_of(plan)
 
-  current = plan.terms.recipes()
-  stand_ins = stores.filter_map(store => lenient(store, plan.mixes.packing, current))
+  stand_ins = Reach.of_any_set(plan.mixes.packing, plan.terms).stand_ins(stores)
   served = stores.size - plan.score.unserved
   if served == stand_ins.size { return plan }
 
@@ -65,7 +70,7 @@ fn deduce_plan(
 ) -> Plan? {
   claim if result is some(plan) { plan.mixes.packing == packing and plan.terms == terms }
 
-  demands = stores.filter_map(store => lenient(store, packing, terms.recipes())?.wanted())
+  demands = Reach.of_any_set(packing, terms).stand_ins(stores).map(stand_in => stand_in.wanted())
   var best: Plan? = none, work_left = work
   while work_left > 0 {
     work_left -= work_per_set
@@ -87,10 +92,9 @@ fn fit_tight_stores(stores: [Store], take plan: Plan, work: Int, edit rng: rando
 
   if plan.is_unbeatable() { return plan }
 
-  (packing, current) = (plan.mixes.packing, plan.terms.recipes())
-  demanding = plan.outcomes.filter(outcome => {
-    (outcome.order is none or is_tight(outcome.store, packing.carton_size))
-      and lenient(outcome.store, packing, current) is not none
+  packing = plan.mixes.packing
+  demanding = hopeful_outcomes(plan, outcome => {
+    outcome.order is none or is_tight(outcome.store, packing.carton_size)
   })
 
   // One demand says nothing about how it divides into mixes.

@@ -29,11 +29,7 @@ fn bring_in(stores: [Store], take plan: Plan, recipe: List<Units>, edit work_lef
 
 // Returns up to `most` of the unserved stores, leaving out those that no mixes could serve.
 fn sample_unserved(plan: Plan, most: Int, edit rng: random.Rng) -> List<Store> {
-  (packing, current) = (plan.mixes.packing, plan.terms.recipes())
-  unserved = plan.outcomes.filter(outcome => {
-    outcome.order is none and lenient(outcome.store, packing, current) is not none
-  })
-
+  unserved = hopeful_outcomes(plan, outcome => outcome.order is none)
   rng.sample(unserved, min(unserved.size, most)).map(outcome => outcome.store)
 }
 
@@ -51,8 +47,9 @@ fn exchange_mixes(
   packing = plan.mixes.packing
   loop {
     before = plan.score
-    own = sample_unserved(plan, packing.max_mixes, edit rng)
-      .filter_map(store => lenient(store, packing, []))
+    unserved = sample_unserved(plan, packing.max_mixes, edit rng)
+    own = Reach.of_added_mixes(packing)
+      .stand_ins(unserved)
       .map(stand_in => recipe_like(stand_in.wanted(), packing, edit rng))
     for recipe in own + recipes { plan = bring_in(stores, plan, recipe, edit work_left) }
     if not plan.score.beats(before) { return plan }

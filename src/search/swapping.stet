@@ -2,11 +2,12 @@
 // A swap then only affects two flavors, so judging one is far cheaper than solving the stores
 // again.
 
-import ../demand { Limits, Need, Store, Units, max_units }
-import ../mixes { Mixes, Packing, Swap }
+import ../demand { Need, Store, Units }
+import ../mixes { Mixes, Swap }
 import ../plans { Plan, solve_each, work_per_branch }
 import ../serving { Order }
 import ../terms { Terms }
+import ./reach { Reach }
 
 // How many units off it's worth to bring a flavor one unit nearer to its limits.
 const limit_weight = 20
@@ -18,53 +19,17 @@ fn strain(need: Need, units: Int) -> Int {
 
 type HeldOrder { needs: List<Need>, order: Order }
 
-// Narrows each flavor's limits to amounts that whole sleeves and the `kept` recipes could add up
-// to. Returns none if that leaves a flavor no amount.
-fn narrowed(take store: Store, sleeve: Int, kept: [List<Units>]) -> Store? {
-  for flavor in 0..store.needs.size {
-    var step = sleeve
-    for recipe in kept { step = step.gcd(recipe[flavor]) }
-
-    edit limits = store.needs[flavor].limits
-    least = limits.minimum.round_up(step)
-    if limits.shelf is some(shelf) and shelf < least { return none }
-    limits = Limits {
-      minimum: min(least, max_units),
-      shelf: limits.shelf.map(shelf => Units(shelf - shelf % step)),
-    }
-  }
-
-  store
-}
-
-// Returns the store without its flavors' limits, or none if no mixes could serve it that are in
-// whole sleeves or among `kept`.
-pub fn lenient(store: Store, packing: Packing, kept: [List<Units>]) -> Store? {
-  strict = try narrowed(store, packing.sleeve, kept)
-  room = strict.room()
-  if not room.fits_cartons_of(packing.carton_size) { return none }
-  Store {
-    name: store.name,
-    needs: strict.needs.map(need => Need {
-      wanted: max(need.limits.minimum, min(need.wanted, need.limits.shelf else max_units)),
-    }),
-    total: Limits {
-      minimum: min(room.least, max_units),
-      shelf: room.most.map(most => Units(min(most, max_units))),
-    },
-  }
-}
-
 // An unserved store is given the order that it would get without its flavors' limits, so that it
 // pulls the mixes toward serving it.
 fn hold_orders(plan: Plan, edit work_left: Int) -> List<HeldOrder> {
   mixes = plan.mixes
+  reach = Reach.of_swaps(mixes)
   var held = List<HeldOrder>(), stand_ins = List<Store>(), unmet = List<List<Need>>()
   for outcome in plan.outcomes {
     if outcome.order is some(order) {
       held.push(HeldOrder { needs: outcome.store.needs, order })
-    } else if lenient(outcome.store, mixes.packing, mixes.recipes) is some(stand_in) {
-      stand_ins.push(stand_in)
+    } else if reach.might_serve(outcome.store) {
+      stand_ins.push(reach.stand_in(outcome.store))
       unmet.push(outcome.store.needs)
     }
   }

@@ -1,3 +1,4 @@
+import ../demand { Limits }
 import ../helpers { mixes_of, plan_of, terms_of, unserved_hard_case, wanting }
 
 fn after_swaps(plan: Plan) -> Mixes {
@@ -23,7 +24,7 @@ test "an unserved store pulls a mix toward its minimum, unless no mix could serv
 test "an unserved store that's too hard without its limits is left out of the swaps" {
   (store, mixes) = unserved_hard_case()
   plan = plan_of([store], mixes)
-  expect plan.score.unserved == 1 and lenient(store, mixes.packing, []) is not none
+  expect plan.score.unserved == 1 and Reach.of_added_mixes(mixes.packing).might_serve(store)
 
   var work_left = 0
   expect hold_orders(plan, edit work_left).is_empty()
@@ -40,15 +41,4 @@ test "swaps leave a pinned mix alone, and only make changes that are allowed and
     (Terms { ..terms_of(current.recipes), retool: 2 }, [[6, 0], [0, 6]]),
   )
   expect after_swaps(plan_of(stores, current, terms)).recipes == swapped
-}
-
-test "a stand-in wants what sleeves can bring, and there's none if they miss a flavor's limits" {
-  packing = Packing { carton_size: 12, max_mixes: 2, flavor_count: 2, sleeve: 3 }
-  var store = wanting([7, 5])
-  store.needs[0].limits = Limits { minimum: 7, shelf: 10 }
-  expect lenient(store, packing, [])?.wanted() == [9, 5]
-
-  store.needs[0].limits.shelf = 8
-  expect lenient(store, packing, [[6, 6]]) is none
-  expect lenient(store, packing, [[7, 5]])?.wanted() == [7, 5]
 }
