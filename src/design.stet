@@ -1,25 +1,19 @@
-// Searches for good mixes. It shakes a set, lets swaps settle it, keeps it unless it got worse, and
-// starts afresh when that stops helping. The same seed always gives the same design.
-
-part exchanges
+// Designs a set of mixes, by running the stages in src/search in turn. Each takes the best plan so
+// far, and returns one that's no worse. The same seed always gives the same design.
 
 import random
-import ./demand { Store, Units }
+import ./demand { Store }
 import ./mixes { Packing }
-import ./plans { Outcome, Plan, stands_against_unmixed }
-import ./search/conforming { conform, recipe_near }
-import ./search/deduction { deduce_recipes }
-import ./search/drawing { pack, recipe_like, sample_recipe }
+import ./plans { Plan, stands_against_unmixed }
+import ./search/drawing { pack, sample_recipe }
 import ./search/finishing { finish }
 import ./search/listing { try_every_set }
-import ./search/reach { Reach }
-import ./search/trials { challenge, evaluate, sample_size, settle, work_per_set }
-import ./search/walking { redraft, refine, search }
+import ./search/rescue { fit_tight_stores, serve_more, share_places }
+import ./search/trials { challenge, sample_size }
+import ./search/walking { redraft, search }
 import ./terms { Terms }
 
-// Mixes are deduced from at most this many stores, and each guess is judged on the same ones.
-const panel_size = 40
-
+// Without current mixes the search starts from one mix, since that's never too hard to solve.
 fn single_mix(stores: [Store], packing: Packing, edit rng: random.Rng) -> Plan {
   claim result.is_for(stores) and result.mixes.packing == packing and result.terms == Terms {}
 
@@ -27,84 +21,6 @@ fn single_mix(stores: [Store], packing: Packing, edit rng: random.Rng) -> Plan {
   Plan.attempt(stores, mixes, Terms {}, spare_work: 0) catch _ {
     panic("one mix only takes a few branches")
   }
-}
-
-// Returns the chosen outcomes, without those of stores that no set could serve.
-fn hopeful_outcomes(plan: Plan, is_chosen: fn(Outcome) -> Bool) -> List<Outcome> {
-  reach = Reach.of_any_set(plan.mixes.packing, plan.terms)
-  plan.outcomes.filter(outcome => is_chosen(outcome) and reach.might_serve(outcome.store))
-}
-
-// Under tight limits nearly every set serves nobody, so the search can't tell which are close. This
-// tries again from mixes that are designed without the flavors' limits.
-fn serve_more(stores: [Store], take plan: Plan, work: Int, edit rng: random.Rng) -> Plan {
-  proved require plan.is_for(stores)
-  claim result.is_for(stores) and result.has_packing_and_terms_of(plan)
-
-  stand_ins = Reach.of_any_set(plan.mixes.packing, plan.terms).stand_ins(stores)
-  served = stores.size - plan.score.unserved
-  if served == stand_ins.size { return plan }
-
-  sample = rng.sample(stand_ins, min(stand_ins.size, sample_size))
-
-  // Serving another store is worth any retooling.
-  drafted = redraft(stores, plan, sample, Terms { ..plan.terms, retool: 0 }, work, edit rng)
-  if drafted.score.beats(plan.score) { search(stores, drafted, work, edit rng) } else { plan }
-}
-
-// Says whether each flavor that the store wants is limited to a range of a quarter of a carton.
-fn is_tight(store: Store, carton_size: Int) -> Bool {
-  store.needs.all(need => {
-    need.wanted == 0
-      or (need.limits.shelf is some(shelf) and shelf - need.limits.minimum <= carton_size / 4)
-  })
-}
-
-// Returns the best of many guesses at the mixes that these stores' demands are made of.
-fn deduce_plan(
-  stores: [Store],
-  packing: Packing,
-  terms: Terms,
-  work: Int,
-  edit rng: random.Rng,
-) -> Plan? {
-  claim if result is some(plan) { plan.mixes.packing == packing and plan.terms == terms }
-
-  demands = Reach.of_any_set(packing, terms).stand_ins(stores).map(stand_in => stand_in.wanted())
-  var best: Plan? = none, work_left = work
-  while work_left > 0 {
-    work_left -= work_per_set
-    guess = deduce_recipes(demands, packing, edit rng, edit work_left) else continue
-    mixes = pack(packing, guess.map(units => recipe_near(units, packing, terms, edit rng)))
-    solved = evaluate(stores, conform(mixes, terms, edit rng), terms, edit work_left) else continue
-    next = settle(stores, solved, edit work_left)
-    if next.is_unbeatable() { return next }
-    if best is not some(plan) or next.score.beats(plan.score) { best = next }
-  }
-
-  best
-}
-
-// Tries mixes that are worked out from what the tight stores and the unserved ones want.
-fn fit_tight_stores(stores: [Store], take plan: Plan, work: Int, edit rng: random.Rng) -> Plan {
-  proved require plan.is_for(stores)
-  claim result.is_for(stores) and result.has_packing_and_terms_of(plan)
-
-  if plan.is_unbeatable() { return plan }
-
-  packing = plan.mixes.packing
-  demanding = hopeful_outcomes(plan, outcome => {
-    outcome.order is none or is_tight(outcome.store, packing.carton_size)
-  })
-
-  // One demand says nothing about how it divides into mixes.
-  if demanding.size < 2 or demanding.all(outcome => outcome.is_exact()) { return plan }
-
-  panel = rng.sample(demanding, min(demanding.size, panel_size)).map(outcome => outcome.store)
-  terms = plan.terms.for_sample(panel.size, demanding.size)
-  draft = deduce_plan(panel, packing, terms, work, edit rng) else return plan
-  drafted = challenge(stores, plan, draft.mixes, work)
-  if drafted.score.beats(plan.score) { search(stores, drafted, work, edit rng) } else { plan }
 }
 
 pub data Effort { work: Size, seed: Int }
@@ -127,19 +43,30 @@ pub fn design(stores: [Store], packing: Packing, current: Plan?, effort: Effort)
 
   var rng = random.new(effort.seed)
   var start = current else single_mix(stores, packing, edit rng)
+
+  // The same work tries far more sets on a sample, so the whole chain only has to improve on those.
   if stores.size > sample_size {
     terms = start.terms.for_sample(sample_size, stores.size)
     start = redraft(stores, start, rng.sample(stores, sample_size), terms, effort.work, edit rng)
   }
 
+  // With loose limits this is usually enough, and the next two stages return at once.
   var best = search(stores, start, effort.work, edit rng)
+
+  // Deduction goes first, since it often serves every store, and then `serve_more` skips its two
+  // searches. The other way round, tight limits took about twice as long.
   best = fit_tight_stores(stores, best, effort.work, edit rng)
   best = serve_more(stores, best, effort.work, edit rng)
+
+  // Any of those may have served a few stores at the cost of the rest, so this has to follow them.
   best = share_places(stores, best, start, effort.work, edit rng)
+
+  // These rivals don't build on the best plan. Trying every set is skipped if that's unbeatable.
   best = try_every_set(stores, best, effort.work)
-  if best.terms.unmixed_with_pins(packing) is some(unmixed) {
-    best = challenge(stores, best, unmixed, effort.work)
+  if best.terms.unmixed_with_pins(packing) is some(rival) {
+    best = challenge(stores, best, rival, effort.work)
   }
 
+  // This comes last, since any other stage may leave a spare mix or an empty place.
   finish(stores, best, effort.work)
 }

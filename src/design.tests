@@ -1,4 +1,4 @@
-import ./demand { Limits }
+import ./demand { Limits, Units }
 import ./helpers {
   chain_from, hard_case, in_sleeves, insisting, mixes_of, plan_of, random_mixes, random_store,
   random_terms, standing, terms_of, tight_chain, unserved_hard_case, wanting,
@@ -194,16 +194,6 @@ test "however short the search, no place is left empty that a retired mix would 
   for recipe in current.recipes {
     expect standing(stores, recipes + [recipe], terms, 7) is some(fuller) and fuller >= advised
   }
-}
-
-test "a deduced set that's too hard is passed over" {
-  var rng = random.new(1), work_left = 0
-  hard =
-    mixes_of([[4, 0, 0, 4, 8, 8], [0, 0, 0, 0, 8, 16], [24, 0, 0, 0, 0, 0], [0, 0, 0, 24, 0, 0]])
-  depot = wanting([806_808, 0, 893_424, 0, 277_992, 277_992])
-  stores = List.filled_by(32, at => wanting(hard.recipes[at % 4])) + [depot]
-  expect evaluate(stores, hard, Terms {}, edit work_left) is none
-  expect deduce_plan(stores, hard.packing, Terms {}, effort.work, edit rng) is not none
 }
 
 test "a small chain gets the best set of three mixes that its terms allow" {

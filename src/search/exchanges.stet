@@ -1,7 +1,7 @@
 // Exchanges whole mixes between sets, so that a few strict stores get the mixes that they need and
 // the rest of the chain keeps its own.
 
-part of design
+part of rescue
 
 // Mixes are exchanged from one start at most this many times, each on a larger sample.
 const max_exchanges = 3
@@ -59,7 +59,7 @@ fn exchange_mixes(
 // A set wins by serving one more store, however badly it suits the rest, and a large chain's sample
 // seldom has that store. So `plan` may have given up mixes that the rest need, which `first` had.
 // This shares the places between the two, on a sample that has the stores that they leave out.
-fn share_places(
+pub fn share_places(
   stores: [Store],
   take plan: Plan,
   first: Plan,
