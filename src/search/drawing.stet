@@ -56,6 +56,8 @@ pub fn sample_recipe(stores: [Store], packing: Packing, edit rng: random.Rng) ->
 }
 
 pub fn fresh_mixes(stores: [Store], packing: Packing, edit rng: random.Rng) -> Mixes {
+  claim result.packing == packing
+
   // Further mixes make every store slower to solve, so it's left to `shake` to add them.
   count = min(packing.max_mixes, packing.flavor_count)
   pack(packing, List.filled_by(count, _ => sample_recipe(stores, packing, edit rng)))

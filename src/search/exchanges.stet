@@ -6,6 +6,9 @@ part of rescue
 // Mixes are exchanged from one start at most this many times, each on a larger sample.
 const max_exchanges = 3
 
+// At most this many of the stores that one set leaves out join the sample.
+const max_left_out = 40
+
 // Tries a recipe in each mix's place and in an empty one, and takes the best of those if it helps.
 fn bring_in(stores: [Store], take plan: Plan, recipe: List<Units>, edit work_left: Int) -> Plan {
   proved require plan.is_for(stores)
@@ -56,6 +59,72 @@ fn exchange_mixes(
   }
 }
 
+// Stores that stand for the chain, with their share of the retooling in `terms`. Those in
+// `left_out` were unserved by a recent set, and join the others before the next exchange.
+type Sample { stores: List<Store>, terms: Terms, left_out: List<Store> }
+
+// Returns none if neither plan leaves out a store that might be served.
+fn Sample.draw(stores: [Store], first: Plan, plan: Plan, edit rng: random.Rng) -> Sample? {
+  left_out =
+    sample_unserved(first, max_left_out, edit rng) + sample_unserved(plan, max_left_out, edit rng)
+  if left_out.is_empty() { return none }
+
+  count = min(stores.size, sample_size)
+  Sample {
+    stores: rng.sample(stores, count),
+    terms: plan.terms.for_sample(count, stores.size),
+    left_out,
+  }
+}
+
+// Brings `recipes` into `mixes` for the sample, and takes that set if it beats `plan` for the whole
+// chain. An exchange may drop a store that the sample lacks, and is then made again with that
+// store.
+fn exchange_on_sample(
+  stores: [Store],
+  take plan: Plan,
+  mixes: Mixes,
+  recipes: [List<Units>],
+  edit sample: Sample,
+  work: Int,
+  edit rng: random.Rng,
+) -> Plan {
+  proved require plan.is_for(stores) and mixes.packing == plan.mixes.packing
+  claim result.is_for(stores) and result.has_packing_and_terms_of(old plan)
+
+  // `share_places` starts from two sets, which get half of the work each.
+  var work_left = work / 2
+  for _ in 0..max_exchanges {
+    for store in sample.left_out { sample.stores.push_unique(store) }
+    start = evaluate(sample.stores, mixes, sample.terms, edit work_left) else break
+    draft = exchange_mixes(sample.stores, start, recipes, edit rng, edit work_left)
+    if draft.mixes == mixes { break }
+
+    next = Plan.attempt(stores, draft.mixes, plan.terms, work) catch _ { break }
+    sample.left_out = sample_unserved(next, max_left_out, edit rng)
+    if next.score.beats(plan.score) { plan = next }
+    if work_left <= 0 or sample.left_out.all(store => sample.stores.has(store)) { break }
+  }
+
+  plan
+}
+
+// This doesn't start afresh as `redraft` does, since a fresh set would drop the strict stores
+// again.
+fn refine_on_sample(
+  stores: [Store],
+  take plan: Plan,
+  sample: Sample,
+  work: Int,
+  edit rng: random.Rng,
+) -> Plan {
+  proved require plan.is_for(stores)
+  claim result.is_for(stores) and result.has_packing_and_terms_of(old plan)
+
+  start = Plan.attempt(sample.stores, plan.mixes, sample.terms, work) catch _ { return plan }
+  challenge(stores, plan, refine(sample.stores, start, work, edit rng).mixes, work)
+}
+
 // A set wins by serving one more store, however badly it suits the rest, and a large chain's sample
 // seldom has that store. So `plan` may have given up mixes that the rest need, which `first` had.
 // This shares the places between the two, on a sample that has the stores that they leave out.
@@ -69,33 +138,15 @@ pub fn share_places(
   proved require plan.is_for(stores) and first.has_packing_and_terms_of(plan)
   claim result.is_for(stores) and result.has_packing_and_terms_of(old plan)
 
-  var left_out =
-    sample_unserved(first, panel_size, edit rng) + sample_unserved(plan, panel_size, edit rng)
-  if left_out.is_empty() or plan.is_unbeatable() { return plan }
+  if plan.is_unbeatable() { return plan }
 
-  var sample = rng.sample(stores, min(stores.size, sample_size))
-  terms = plan.terms.for_sample(sample.size, stores.size)
-  recipes = Set.of(terms.recipes() + first.mixes.recipes + plan.mixes.recipes).keys()
+  var sample = Sample.draw(stores, first, plan, edit rng) else return plan
+  recipes = Set.of(plan.terms.recipes() + first.mixes.recipes + plan.mixes.recipes).keys()
   for mixes in [first.mixes, plan.mixes] {
-    var work_left = work / 2
-
-    // An exchange may drop a store that the sample lacks, and is then made again with that store.
-    for _ in 0..max_exchanges {
-      for store in left_out { sample.push_unique(store) }
-      start = evaluate(sample, mixes, terms, edit work_left) else break
-      draft = exchange_mixes(sample, start, recipes, edit rng, edit work_left)
-      if draft.mixes == mixes { break }
-
-      next = Plan.attempt(stores, draft.mixes, plan.terms, work) catch _ { break }
-      left_out = sample_unserved(next, panel_size, edit rng)
-      if next.score.beats(plan.score) { plan = next }
-      if work_left <= 0 or left_out.all(store => sample.has(store)) { break }
-    }
+    plan = exchange_on_sample(stores, plan, mixes, recipes, edit sample, work, edit rng)
   }
 
   // With fewer places, the rest may need other mixes. It's worth a search if they've lost a tenth.
-  // That doesn't start afresh, since a fresh set would drop the strict stores again.
   if 10 * plan.score.units_off <= 11 * first.score.units_off { return plan }
-  start = Plan.attempt(sample, plan.mixes, terms, work) catch _ { return plan }
-  challenge(stores, plan, refine(sample, start, work, edit rng).mixes, work)
+  refine_on_sample(stores, plan, sample, work, edit rng)
 }

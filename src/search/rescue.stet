@@ -5,7 +5,7 @@ part exchanges
 
 import random
 import ../demand { Store, Units }
-import ../mixes { Packing }
+import ../mixes { Mixes, Packing }
 import ../plans { Outcome, Plan }
 import ../terms { Terms }
 import ./conforming { conform, recipe_near }
