@@ -1,19 +1,11 @@
 // Gives the built program unmixed cartons of 40 flavors for 20,000 stores, as today's mixes and as
 // a rival to its design. The audit would take too long with so many mixes.
 
-import exec
 import random
 import /src/demand { Chain, Limits, Need, Store, Units }
 import /test/audit { Request }
 import /test/model { least_misfit }
-import /test/scripts { insist, prepare }
-
-// Returns the unserved stores and the units off in the report's first row of scores.
-fn first_score(request: Request) -> (Int, Int) {
-  report = exec.output(prepare(request), timeout: 10m)
-  numbers = report.lines()[2].words().filter_map(word => word.to_int())
-  (numbers[0], numbers[1])
-}
+import /test/scripts { first_score, insist }
 
 fn main() {
   var rng = random.new(1)
@@ -34,9 +26,10 @@ fn main() {
   flavors = List.filled_by(40, at => "味{at}")
   afresh = Request { chain: Chain { flavors, stores }, size: 24, max_mixes: 40 }
   current = flavors.map(only => flavors.map(flavor => Units(if flavor == only { 24 } else { 0 })))
-  kept = first_score(Request { ..afresh, current, current_names: flavors, changes: 0 })
+  kept =
+    first_score(Request { ..afresh, current, current_names: flavors, changes: 0 }, timeout: 10m)
   insist(kept == (0, units_off), "unmixed cartons to be {units_off} units off: {kept}")
 
-  designed = first_score(afresh)
+  designed = first_score(afresh, timeout: 10m)
   insist(designed <= kept, "the design to do as well as unmixed cartons: {designed}")
 }

@@ -1,7 +1,12 @@
 #!/usr/bin/env python3
-"""Each run in the second review has to serve every store, and be within twice its better figure."""
+"""Checks that a few strict kiosks don't cost a large chain the mixes that it needs.
 
-from reviews import kiosk_chain, run
+Each run has to serve every store, and be at most twice as far off as is known to be `possible`.
+That figure is the units off of a set that keeps the mixes which the stores were drawn from, and
+adds others for the kiosks. A shape is (stores, flavors, current mixes, kiosks, slack).
+"""
+
+from chains import kiosk_chain, run
 
 for shape, options, possible in [
     ((5000, 4, 4, 3, 0), "--mixes 8 --current current.csv", 11_921),

@@ -1,7 +1,12 @@
 #!/usr/bin/env python3
-"""Times each run in the first review's table against the same with loose limits. Run it alone."""
+"""Checks that tight limits don't make a run slow. It compares times, so run it alone.
 
-from reviews import run, tight_chain
+Each chain is run with limits of 2 units over or under, and with limits too wide to matter. The
+tight run has to serve every store, in at most six times as long. A shape is (stores, flavors,
+hidden mixes, their sleeve). README.md's table of times comes from this script.
+"""
+
+from chains import run, tight_chain
 
 for shape, options in [
     ((60, 12, 6, 3), "--mixes 6"),

@@ -1,12 +1,10 @@
 // Changes one mix for a nationwide chain, and gives the saved file to the next run. The built
 // program's reports are audited.
 
-import error
-import exec
 import io
 import random
 import ./audit { Request }
-import ./scripts { chain_of, insist, prepare, run }
+import ./scripts { chain_of, insist, prepare, run, run_prepared }
 
 fn main() {
   var rng = random.new(1)
@@ -35,6 +33,5 @@ fn main() {
 
   command = prepare(next_week)
   io.rename("next.csv", "current.csv")
-  next_report = exec.output(command, timeout: 5m)
-  _ = audit.audit(next_week, next_report) catch e { fail error.other("{e.message}") }
+  _ = run_prepared(next_week, command)
 }

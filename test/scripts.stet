@@ -52,11 +52,22 @@ pub fn prepare(request: Request) -> Command {
   "{program} stores.csv --size {size} --mixes {mixes} --save next.csv --current={any_argument(current)} --pin={any_argument(pins)} --changes={any_argument(changes)} --retool={any_argument(retool)} --sleeve={any_argument(sleeve)}"
 }
 
-// Returns the report, once it has passed the audit.
-pub fn run(request: Request) -> (Text, Findings) {
-  report = exec.output(prepare(request), timeout: 5m)
+// Runs the request's command, and returns the report once it has passed the audit.
+pub fn run_prepared(request: Request, command: Command) -> (Text, Findings) {
+  report = exec.output(command, timeout: 5m)
   findings = audit.audit(request, report) catch e { fail error.other("{e.message}") }
   (report, findings)
+}
+
+pub fn run(request: Request) -> (Text, Findings) { run_prepared(request, prepare(request)) }
+
+// Returns the unserved stores and the units off in the report's first row of scores, which is the
+// current mixes' if there are any. This is for sets with so many mixes that an audit takes too
+// long.
+pub fn first_score(request: Request, timeout: Duration) -> (Int, Int) {
+  report = exec.output(prepare(request), timeout: timeout)
+  numbers = report.lines()[2].words().filter_map(word => word.to_int())
+  (numbers[0], numbers[1])
 }
 
 pub fn chain_of(store_count: Int, flavor_count: Int, edit rng: random.Rng) -> Chain {

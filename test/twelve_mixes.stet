@@ -1,11 +1,10 @@
 // Every flavor's limits hold a multiple of 24 here, so unmixed cartons serve each store. The built
 // program has to do as well. The audit would take too long with so many mixes.
 
-import exec
 import random
 import /src/demand { Chain, Limits, Need, Store }
 import ./audit { Request }
-import ./scripts { insist, prepare }
+import ./scripts { first_score, insist }
 
 fn main() {
   var rng = random.new(1)
@@ -19,13 +18,11 @@ fn main() {
   })
 
   chain = Chain { flavors: List.filled_by(12, at => "味{at}"), stores }
-  report = exec.output(prepare(Request { chain, size: 24, max_mixes: 12 }), timeout: 5m)
-  summary = report.lines()[2]
-  numbers = summary.words().filter_map(word => word.to_int())
+  (unserved, units_off) = first_score(Request { chain, size: 24, max_mixes: 12 }, timeout: 5m)
   unmixed_off =
     stores.sum(store => store.needs.sum(need => Int(need.wanted).round_up(24) - need.wanted))
   insist(
-    numbers[0] == 0 and numbers[1] <= unmixed_off,
-    "none unserved, and at most {unmixed_off} units off: {summary}",
+    unserved == 0 and units_off <= unmixed_off,
+    "none unserved, and at most {unmixed_off} units off: {unserved} and {units_off}",
   )
 }

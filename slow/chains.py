@@ -1,4 +1,8 @@
-"""Draws the chains in REVIEWS.md, which take Python's random numbers, and runs the built program."""
+"""Draws chains for the scripts beside this one, and runs the built program on them.
+
+Cartons hold 24. The figures in kiosks.py and README.md were measured on exactly these chains, so
+keep the seed and the order in which numbers are drawn.
+"""
 
 import os, random, subprocess, tempfile, time
 
@@ -11,6 +15,11 @@ def row(store, flavor, wanted, slack=None):
 
 
 def tight_chain(stores, flavors, mixes, sleeve, slack):
+    """Returns the file of a chain that some hidden mixes, in whole sleeves, would serve.
+
+    Each store wants 1 to 4 cartons of every hidden mix, give or take a unit of each flavor, and
+    accepts `slack` units over or under.
+    """
     r = random.Random(1)
     hidden = [[r.randrange(flavors) for _ in range(24 // sleeve)] for _ in range(mixes)]
     rows = [HEADER]
@@ -22,6 +31,12 @@ def tight_chain(stores, flavors, mixes, sleeve, slack):
 
 
 def kiosk_chain(stores, flavors, mixes, kiosks, slack):
+    """Returns the files of a chain whose current mixes suit all but a few kiosks.
+
+    Each store has no limits, and wants 0 to 3 cartons of every current mix, give or take a unit of
+    each flavor. Each kiosk wants one carton of a mix of its own, and accepts `slack` units over or
+    under.
+    """
     r = random.Random(1)
 
     def mix():
