@@ -1,5 +1,6 @@
 // Designs a set of mixes, by running the stages in src/search in turn. Each takes the best plan so
-// far, and returns one that's no worse. The same seed always gives the same design.
+// far, and returns one that's no worse. The same seed always gives the same design. The stages
+// share one stream of random numbers, so adding or moving a draw changes what later ones find.
 
 import random
 import ./demand { Store }

@@ -1,7 +1,7 @@
 import ./demand { Limits, Units }
 import ./helpers {
-  chain_from, hard_case, in_sleeves, insisting, mixes_of, plan_of, random_mixes, random_store,
-  random_terms, standing, terms_of, tight_chain, unserved_hard_case, wanting,
+  chain_from, in_sleeves, insisting, mixes_of, plan_of, random_mixes, random_store, random_terms,
+  standing, terms_of, tight_chain, wanting,
 }
 import ./plans { Score }
 import ./search/trials { usual_work }

@@ -4,7 +4,7 @@
 import csv
 import unicode
 import ./demand { Chain, Limits, Need, Store, Units, max_units }
-import ./mixes { Mixes, Packing }
+import ./mixes { Packing }
 import ./terms { NamedMix, make_a_set }
 
 pub data Mistake { message: Text }

@@ -7,9 +7,7 @@ part proofs/bounds, proofs/equations, proofs/trades, proofs/search
 
 import ./demand { Limits, Need, Store, Units }
 import ./lattice
-import ./mixes {
-  Cartons, Mixes, is_multiple, is_step, orders_fill_cartons, orders_keep_step, units_in,
-}
+import ./mixes { Cartons, Mixes, is_step, orders_fill_cartons, orders_keep_step, units_in }
 import ./relaxation { Evidence, Measure, Relaxation, value_tolerance }
 import ./rounding { round_order }
 import ./serving { Order, can_serve, is_closest, is_fit_to_send }

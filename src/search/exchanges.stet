@@ -78,8 +78,7 @@ fn Sample.draw(stores: [Store], first: Plan, plan: Plan, edit rng: random.Rng) -
 }
 
 // Brings `recipes` into `mixes` for the sample, and takes that set if it beats `plan` for the whole
-// chain. An exchange may drop a store that the sample lacks, and is then made again with that
-// store.
+// chain. An exchange may drop a store that the sample lacks, and is then redone with that store.
 fn exchange_on_sample(
   stores: [Store],
   take plan: Plan,
@@ -109,8 +108,7 @@ fn exchange_on_sample(
   plan
 }
 
-// This doesn't start afresh as `redraft` does, since a fresh set would drop the strict stores
-// again.
+// Unlike `redraft`, this never starts afresh, which would drop the strict stores again.
 fn refine_on_sample(
   stores: [Store],
   take plan: Plan,
