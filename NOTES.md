@@ -22,14 +22,12 @@ None.
 16. A switch never retires a mix and leaves a place empty, if keeping that mix as well would beat the advice, unless that set's orders can't be found within the limit on work.
 
 ## Other rules
-- A limit that's left out doesn't apply, so a store with no minimum may get less than it wants, or nothing.
 - An unserved store is short of all that it wants. A winning set can drop a store that's served today, and the report then names that store.
-- Rows are taken as written. A misspelled name is another store or flavor, and takes that row's limits with it.
 - A flavor that a store has no row for is wanted 0 times, with no limit. A shelf limit of 0 keeps it out.
 - A store may want more or less than its limits allow, and the limits win. A row whose minimum is above its own shelf limit is refused, and a store whose rows contradict each other is unserved.
 - A name is printed in its first spelling. A name with nothing visible is blank, and a full row of blank cells is skipped.
 - Repeated rows and unknown columns are refused. So is a name with a control character or a mark that changes the text's direction, and a quantity with any invisible character.
-- The current mixes are refused if one isn't the carton size, there are more than the packer allows, or they have a flavor that no store lists.
+- The current mixes are refused if one isn't the carton size, or there are more than the packer allows.
 - A new set leaves out mixes that nobody orders, unless they're pinned, so it may have fewer than are allowed. It always has one, and keeps a spare mix if a store would take too long to solve without it. A spare that repeats a kept recipe counts as kept, and is numbered as an added mix is.
 - If current mixes share a recipe, a switch keeps those that are pinned, or else the first. Each that's pinned counts toward `--mixes`, and pinning one mix twice is the same as once.
 - An added mix skips any name that matches a current mix's, kept or retired.
