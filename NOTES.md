@@ -30,7 +30,6 @@ None.
 - The current mixes are refused if one isn't the carton size, or there are more than the packer allows.
 - A new set leaves out mixes that nobody orders, unless they're pinned, so it may have fewer than are allowed. It always has one, and keeps a spare mix if a store would take too long to solve without it. A spare that repeats a kept recipe counts as kept, and is numbered as an added mix is.
 - If current mixes share a recipe, a switch keeps those that are pinned, or else the first. Each that's pinned counts toward `--mixes`, and pinning one mix twice is the same as once.
-- An added mix skips any name that matches a current mix's, kept or retired.
 - Of two equally close orders, a store may get either. Of two new sets that tie, either may be advised, even if one adds more mixes.
 - `--save` writes before the report is printed, so the file is saved even if the report is then lost.
 - A store is given every reason about the carton size or a single flavor that applies to it. Only if there's none is it given one about several flavors.

@@ -84,7 +84,7 @@ The report advises two new mixes. Shibuya should order two cartons of Mix 1 and 
 
 "Units off" is surplus plus shortage. One set beats another if it leaves fewer stores unserved, or as many with a smaller sum of units off and any charge for retooling. A tie keeps the current mixes.
 
-A mix is *kept* if its recipe is a current one, and otherwise *added*. Kept mixes come first, with their names and in their file's order. Added mixes are numbered by their units of the first flavor, most first, and ties go by the next flavor. They skip any name that a current mix has.
+A mix is *kept* if its recipe is a current one, and otherwise *added*. Kept mixes come first, with their names and in their file's order. Added mixes are numbered by their units of the first flavor, most first, and ties go by the next flavor. They skip any name that matches a current mix's, whether that's kept or retired.
 
 ## The files
 Both files are CSV in UTF-8, and names can be Japanese. Names match whatever their case, character width or invisible characters. Quantities are whole numbers up to 1,000,000.
